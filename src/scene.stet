@@ -1,0 +1,97 @@
+// Draws the sea, the wreck and all that's in them. Everything can be told by its shape alone, for
+// terminals without color.
+import extra/tui { Color, Frame, Style }
+import ./game { Game }
+import ./wreck { Column, Depth, Spot, Tile }
+
+// A tile is this many cells wide, and one tall.
+const tile_cells = 3
+const sky_rows = 3
+
+const sky = Color.rgb(150, 200, 232)
+
+// The cell of the frame at which the surface's leftmost tile is drawn.
+data Camera { left: Int, top: Int }
+
+pub fn draw(edit frame: Frame, game: Game) {
+  camera = Camera {
+    left: offset(frame.columns, wreck.width * tile_cells, game.diver.column * tile_cells + 1),
+    top: offset(frame.rows, sky_rows + wreck.height, sky_rows + game.diver.depth) + sky_rows,
+  }
+
+  draw_sky(edit frame, camera)
+  draw_wreck(edit frame, camera)
+  draw_boat(edit frame, camera, game.diver.column)
+  draw_sprite(edit frame, camera, game.diver, "»■☻", :rgb(255, 150, 70))
+}
+
+// Returns where the world begins, along one side of a window that follows `focus`. A world that
+// fits is centered.
+fn offset(window: Int, world: Int, focus: Int) -> Int {
+  if window >= world { (window - world) / 2 } else { (window / 2 - focus).clamp(window - world, 0) }
+}
+
+fn draw_sky(edit frame: Frame, camera: Camera) {
+  for row in 1..=sky_rows {
+    blank = " ".repeat(wreck.width * tile_cells)
+    frame.put(camera.left, camera.top - row, blank, Style { background: sky })
+  }
+}
+
+fn draw_boat(edit frame: Frame, camera: Camera, column: Column) {
+  left = camera.left + column * tile_cells - 4
+  frame.put(left, camera.top - 2, "  ▟█▙ /┐", Style { color: :rgb(250, 250, 240), background: sky })
+  frame.put(left, camera.top - 1, "▀▜███████▛▀", Style {
+    color: :rgb(170, 50, 40),
+    background: sky,
+  })
+}
+
+fn draw_wreck(edit frame: Frame, camera: Camera) {
+  for depth in 0..wreck.height {
+    for column in 0..wreck.width {
+      spot = Spot { column, depth }
+      (shape, color) = if depth == 0 {
+        (" ~ ", Color.rgb(210, 240, 250))
+      } else {
+        look(spot.tile())
+      }
+
+      draw_sprite(edit frame, camera, spot, shape, color)
+    }
+  }
+}
+
+table look(tile: Tile) -> (Str, Color) {
+  :sea      => ("   ", :usual)
+  :weed     => (")(/", :rgb(50, 150, 100))
+  :cabin    => ("   ", :usual)
+  :porthole => (" ◦ ", :rgb(90, 150, 170))
+  :hull     => ("▓▓▓", :rgb(120, 84, 56))
+  :deck     => ("▓▓▓", :rgb(150, 112, 70))
+  :mast     => ("▐█▌", :rgb(120, 84, 56))
+  :crate    => ("▐╳▌", :rgb(150, 112, 70))
+  :sand     => ("▒▒▒", :rgb(150, 135, 95))
+}
+
+// The color of the water behind whatever is at this spot.
+fn water(spot: Spot) -> Color {
+  depth = spot.depth
+  if spot.tile() is :sea | :weed | :mast {
+    :rgb(u8(24 - depth / 2), u8(112 - depth * 5 / 2), u8(165 - depth * 3))
+  } else {
+    :rgb(22, 42, 54)
+  }
+}
+
+fn draw_sprite(edit frame: Frame, camera: Camera, spot: Spot, shape: Str, color: Color) {
+  style = Style { color, background: water(spot) }
+  frame.put(camera.left + spot.column * tile_cells, camera.top + spot.depth, shape, style)
+}
+
+test offset {
+  80, 60, 5    => 10
+  80, 132, 5   => 0
+  80, 132, 66  => -26
+  80, 132, 130 => -52
+}

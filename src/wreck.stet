@@ -1,0 +1,108 @@
+// The sunken ship and the water around it, seen from the side, as a grid of one-metre tiles.
+
+pub const width = 44
+pub const height = 32
+
+pub type Column = Int where 0 <= it < width
+
+// Metres below the surface, which is at 0.
+pub type Depth = Int where 0 <= it < height
+
+pub data Spot { column: Column, depth: Depth }
+
+pub table Direction | columns: Int | metres: Int {
+  up                | 0            | -1
+  down              | 0            | 1
+  left              | -1           | 0
+  right             | 1            | 0
+}
+
+pub table Tile | is_solid: Bool {
+  sea          | false
+  weed         | false
+  cabin        | false
+  porthole     | false
+  hull         | true
+  deck         | true
+  mast         | true
+  crate        | true
+  sand         | true
+}
+
+// One row for each metre of depth. A load and its bags are two tiles tall, so a passage that it
+// has to take must be too.
+const plan: List<Text> = [
+  `                                            `,
+  `                                            `,
+  `                                            `,
+  `                                            `,
+  `                                            `,
+  `                                            `,
+  `                     |                      `,
+  `                     |                      `,
+  `    ##########       |                      `,
+  `    #.o..o..o#       |                      `,
+  `    #.........       |                      `,
+  `    #.........       |                 ===  `,
+  `    #.....x...       |              ####    `,
+  `   #======================...==========###  `,
+  `   #..........#..............#.........##   `,
+  `   #.o..o..o.....o...o...o......o..o...#    `,
+  `   #...................................#    `,
+  `   #.......x..#......xx......#........##    `,
+  `   ##=..=======================..=====#     `,
+  `    #.......#.......#.......#.........#     `,
+  `    #...............#.......#........##     `,
+  `    #.........x.....#................#      `,
+  `    ##.......xxx....#....x...........#      `,
+  `     #=======..===========..=========#      `,
+  `     #.........#....#........#......##      `,
+  `"    ##........#...................         `,
+  `" "   #..................x.........       " `,
+  `%"" " ##........x.......xx...#...### "    ""`,
+  `%%%%%%%############################%%"    "%`,
+  `%%%%%%%%%%%%%%%%%%%%%%%%%%%%%%%%%%%%%%%%%%%%`,
+  `%%%%%%%%%%%%%%%%%%%%%%%%%%%%%%%%%%%%%%%%%%%%`,
+  `%%%%%%%%%%%%%%%%%%%%%%%%%%%%%%%%%%%%%%%%%%%%`,
+]
+
+table tile_for(mark: u8) -> Tile {
+  ' '  => :sea
+  '"'  => :weed
+  '.'  => :cabin
+  'o'  => :porthole
+  '#'  => :hull
+  '='  => :deck
+  '|'  => :mast
+  'x'  => :crate
+  '%'  => :sand
+  else => panic("the plan has an unknown mark")
+}
+
+const tiles: List<Tile> = plan.flat_map(row => row.bytes.map(mark => tile_for(mark)))
+
+// The spot's position in a list that has an item for each tile.
+pub fn Spot.index(self) -> Size { @depth * width + @column }
+
+pub fn Spot.tile(self) -> Tile { tiles[@index()] }
+
+pub fn Spot.is_open(self) -> Bool { not @tile().is_solid }
+
+// Returns none beyond the edge of the world, which includes the air above the surface.
+pub fn Spot.neighbor(self, direction: Direction) -> Spot? {
+  Spot {
+    column: try Column.of(@column + direction.columns),
+    depth: try Depth.of(@depth + direction.metres),
+  }
+}
+
+// Returns where a swimmer gets to, or none if the way is blocked.
+pub fn Spot.open_neighbor(self, direction: Direction) -> Spot? {
+  next = try @neighbor(direction)
+  if next.is_open() { next } else { none }
+}
+
+expect plan.size == height and plan.all(row => row.size == width)
+expect Spot { column: 0, depth: 0 }.neighbor(:up) is none
+expect Spot { column: 20, depth: 12 }.open_neighbor(:down) is none
+expect Spot { column: 27, depth: 12 }.open_neighbor(:down) == Spot { column: 27, depth: 13 }

@@ -14,3 +14,29 @@ test "the diver can't leave the water" {
   game.repeat(:move(:left), 50)
   expect game.diver == Spot { column: 0, depth: 0 }
 }
+
+test "breathing costs more at depth, and surfacing tops the tank up from the boat" {
+  var game = Game.new()
+  game.repeat(:wait, 5)
+  expect game.air.breathed == 0 and game.dives == 0
+
+  game.repeat(:move(:down), 2)
+  expect game.air.tank == air.tank_size - 11 - 12
+
+  game.repeat(:move(:up), 2)
+  expect game.air.tank == air.tank_size and game.air.breathed == 34
+  expect game.air.stored() == air.supply - 34
+
+  game.play(:move(:down))
+  expect game.dives == 2
+}
+
+test "a diver who runs out of air blacks out, and then nothing moves" {
+  var game = Game.new()
+  game.repeat(:move(:down), 500)
+  expect game.ending == :blacked_out and game.air.tank == 0
+
+  before = game
+  game.play(:move(:up))
+  expect game == before
+}

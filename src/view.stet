@@ -2,6 +2,7 @@
 import extra/term_ui as ui
 import extra/tui { Key }
 import ./game { Action, Game }
+import ./gauges
 import ./scene
 
 table action_for(key: Key) -> Action? {
@@ -15,7 +16,8 @@ table action_for(key: Key) -> Action? {
 
 // This runs again after every key or timer, so it changes the state only inside a handler.
 pub fn show(edit game: Game) {
-  ui.label("Depth {game.diver.depth} m")
+  ui.styled_text(gauges.tank_line(game), wraps: false)
+  ui.styled_text(gauges.account_line(game), wraps: false)
   ui.canvas((edit frame) => scene.draw(edit frame, game))
   ui.label("arrows swim  q quit")
 

@@ -17,3 +17,8 @@ test "the view follows the diver down to the seabed" {
   expect not screen_after("").contains("▒▒▒")
   expect screen_after("a".repeat(17) + "s".repeat(26)).contains("▒▒▒")
 }
+
+test "the screen accounts for the air" {
+  screen = screen_after("ss")
+  expect screen.contains("Tank  997.7 L") and screen.contains("stored 5997.7  breathed 2.3")
+}

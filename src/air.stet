@@ -1,0 +1,66 @@
+// The expedition's one supply of air, and the account of where it has gone. Air is counted in
+// tenths of a litre, as it would measure at the surface.
+import ./wreck { Depth }
+
+pub const litre = 10
+pub const tank_size = 1000 * litre
+pub const supply = 6 * tank_size
+
+pub type Amount = Int where 0 <= it <= supply
+
+// In tenths of an atmosphere. Every ten metres of water add one atmosphere.
+pub fn pressure(depth: Depth) -> Int { 10 + depth }
+
+// What the diver draws from the tank in one beat: a litre at that depth's pressure. At the surface,
+// air is free.
+pub fn breath(depth: Depth) -> Amount {
+  if depth == 0 { 0 } else { pressure(depth) }
+}
+
+// Stored air is in the diver's `tank` or the boat's `bank`.
+pub type Air {
+  pub readonly tank: Amount = tank_size,
+  pub readonly bank: Amount = supply - tank_size,
+  pub readonly breathed: Amount = 0,
+}
+  // No air appears, and none goes missing.
+  claim @tank + @bank + @breathed == supply
+  claim @tank <= tank_size
+
+pub fn Air.new() -> Air { Air {} }
+
+pub fn Air.stored(self) -> Amount { @tank + @bank }
+
+// Returns false if the tank ran dry before the breath was done.
+pub fn Air.breathe(edit self, depth: Depth) -> Bool {
+  claim result == (old @tank >= breath(depth))
+
+  drawn = min(breath(depth), @tank)
+  @tank -= drawn
+  @breathed += drawn
+  drawn == breath(depth)
+}
+
+// Fills the tank from the bank, as far as that goes.
+pub fn Air.top_up(edit self) {
+  claim @stored() == old @stored()
+  claim @tank == tank_size or @bank == 0
+
+  moved = min(tank_size - @tank, @bank)
+  @bank -= moved
+  @tank += moved
+}
+
+// Writes an amount exactly, so that the figures on the screen add up.
+pub fn in_litres(amount: Size) -> Text { "{amount / litre}.{amount % litre}" }
+
+test breath {
+  0  => 0
+  10 => 20
+  30 => 40
+}
+
+test in_litres {
+  0     => "0.0"
+  12345 => "1234.5"
+}

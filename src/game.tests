@@ -40,3 +40,25 @@ test "a diver who runs out of air blacks out, and then nothing moves" {
   game.play(:move(:up))
   expect game == before
 }
+
+test "from every spot, heading back takes exactly the air that was shown" {
+  for spot in wreck.all_spots().filter(each_spot => each_spot.is_open()) {
+    var game = Game { ..Game.new(), diver: spot }
+    shown = game.air_to_swim_back()
+    while not game.is_surfaced() and game.ending is none { game.play(:head_back) }
+    expect game.is_surfaced() and game.air.breathed == shown
+  }
+}
+
+test "the last breath in the tank is enough, and a tenth of a litre less isn't" {
+  shortfall = each(0, 1)
+  var game = Game.new()
+  game.repeat(:move(:down), 12)
+  while game.spare_air() > 250 { game.play(:wait) }
+
+  // Breaths of 1.1 and 1.2 litres can use up any amount of this size.
+  while (game.spare_air() + shortfall) % 11 != 0 { _ = game.air.breathe(2) }
+  while game.spare_air() > -shortfall { _ = game.air.breathe(1) }
+  game.repeat(:head_back, 12)
+  expect (game.ending == :blacked_out) == (shortfall == 1)
+}

@@ -10,6 +10,7 @@ table action_for(key: Key) -> Action? {
   :down or :char('s')  => :move(:down)
   :left or :char('a')  => :move(:left)
   :right or :char('d') => :move(:right)
+  :char('h')           => :head_back
   :char('.')           => :wait
   else                 => none
 }
@@ -19,7 +20,7 @@ pub fn show(edit game: Game) {
   ui.styled_text(gauges.tank_line(game), wraps: false)
   ui.styled_text(gauges.account_line(game), wraps: false)
   ui.canvas((edit frame) => scene.draw(edit frame, game))
-  ui.label("arrows swim  q quit")
+  ui.label("arrows swim  h head back  q quit")
 
   ui.intercept_keys(event => {
     :key(key, :plain) = event else return false

@@ -22,3 +22,8 @@ test "the screen accounts for the air" {
   screen = screen_after("ss")
   expect screen.contains("Tank  997.7 L") and screen.contains("stored 5997.7  breathed 2.3")
 }
+
+test "the screen shows the air to swim back, and h takes that way" {
+  expect screen_after("sss").contains("Swim back   2.3 L ↑")
+  expect screen_after("sssh").contains("Swim back   1.1 L ↑")
+}

@@ -84,6 +84,11 @@ const tiles: List<Tile> = plan.flat_map(row => row.bytes.map(mark => tile_for(ma
 // The spot's position in a list that has an item for each tile.
 pub fn Spot.index(self) -> Size { @depth * width + @column }
 
+// Every spot, in the order of `index`.
+pub fn all_spots() -> List<Spot> {
+  List.filled_by(width * height, at => Spot { column: at % width, depth: at / width })
+}
+
 pub fn Spot.tile(self) -> Tile { tiles[@index()] }
 
 pub fn Spot.is_open(self) -> Bool { not @tile().is_solid }

@@ -1,0 +1,68 @@
+// The cheapest way back to the surface from anywhere. Loads never block a swimmer, so the ways are
+// worked out once, when the program is built.
+import ./air { Amount, breath }
+import ./wreck { Direction, Spot }
+
+// The first stroke of a way back, and the air that the whole way takes.
+pub data Way { direction: Direction, air: Amount }
+
+const ways: List<Way> = chart_ways()
+
+// Improves each spot's way from its neighbors' until none gets any cheaper.
+fn chart_ways() -> List<Way> {
+  spots = wreck.all_spots()
+  var found =
+    spots.map(spot => Way { direction: :up, air: if spot.depth == 0 { 0 } else { air.supply } })
+
+  var is_settled = false
+  while not is_settled {
+    is_settled = true
+    for spot in spots {
+      for direction in Direction.all {
+        next = spot.open_neighbor(direction) else continue
+        cost = breath(next.depth) + found[next.index()].air
+        if cost < found[spot.index()].air {
+          found[spot.index()] = Way { direction, air: cost }
+          is_settled = false
+        }
+      }
+    }
+  }
+
+  found
+}
+
+pub fn way_back(from: Spot) -> Way { ways[from.index()] }
+
+// Returns where the first stroke of the way back leads.
+pub fn next_spot(from: Spot) -> Spot {
+  require from.is_open() and from.depth > 0
+
+  claim result.is_open() and from.neighbor(way_back(from).direction) == result
+
+  // The figure is exact: what's needed falls by just the breath that the stroke takes.
+  claim way_back(from).air == breath(result.depth) + way_back(result).air
+
+  from.neighbor(way_back(from).direction) else panic("a way back leaves the world")
+}
+
+test "in open water, the way back is straight up" {
+  expect way_back(Spot { column: 0, depth: 0 }).air == 0
+  expect way_back(Spot { column: 0, depth: 4 }) == Way { direction: :up, air: 13 + 12 + 11 }
+}
+
+test "under a deck, the way back leads to the hatch" {
+  expect way_back(Spot { column: 22, depth: 14 }).direction == :right
+
+  // Four breaths at 14 metres, and then one at each depth from 13 metres to 1.
+  expect way_back(Spot { column: 22, depth: 14 }).air == 4 * 24 + 13 * (23 + 11) / 2
+}
+
+test "no other stroke leads to a cheaper way back" {
+  for spot in wreck.all_spots() {
+    for direction in Direction.all {
+      next = spot.open_neighbor(direction) else continue
+      expect way_back(spot).air <= breath(next.depth) + way_back(next).air
+    }
+  }
+}

@@ -22,9 +22,11 @@ pub type Air {
   pub readonly tank: Amount = tank_size,
   pub readonly bank: Amount = supply - tank_size,
   pub readonly breathed: Amount = 0,
+  pub readonly bagged: Amount = 0,
+  pub readonly vented: Amount = 0,
 }
   // No air appears, and none goes missing.
-  claim @tank + @bank + @breathed == supply
+  claim @tank + @bank + @breathed + @bagged + @vented == supply
   claim @tank <= tank_size
 
 pub fn Air.new() -> Air { Air {} }
@@ -39,6 +41,22 @@ pub fn Air.breathe(edit self, depth: Depth) -> Bool {
   @tank -= drawn
   @breathed += drawn
   drawn == breath(depth)
+}
+
+// Moves air from the tank into a bag.
+pub fn Air.bag(edit self, amount: Amount) {
+  require amount <= @tank
+
+  @tank -= amount
+  @bagged += amount
+}
+
+// Lets air out of a bag.
+pub fn Air.vent(edit self, amount: Amount) {
+  require amount <= @bagged
+
+  @bagged -= amount
+  @vented += amount
 }
 
 // Fills the tank from the bank, as far as that goes.

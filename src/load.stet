@@ -1,0 +1,179 @@
+// A find with bags tied to it, and how it floats. Weight and lift are in tenths of a kilogram,
+// which is what a tenth of a litre of air lifts.
+import ./air { Air, Amount, pressure }
+import ./finds { Find }
+import ./wreck { Depth, Direction, Spot }
+
+pub const kilogram = 10
+
+pub const bag_count = 4
+pub const bag_size = 50 * air.litre
+pub const puff = 20 * air.litre
+
+// A load that's within this of weightless moves gently.
+pub const gentle = 12 * kilogram
+
+// The pull at which a load reaches its top speed, of a metre in each beat.
+pub const full_speed = 20 * kilogram
+
+pub type Bags = Int where 0 <= it <= bag_count
+
+// What can come of a load's moving.
+pub type Outcome = landed | spilled
+
+pub type Load {
+  pub readonly find: Find,
+  // Where the find is. Its bags take up the tile above.
+  pub readonly spot: Spot,
+  pub readonly bags: Bags = 0,
+  pub readonly air: Amount = 0,
+  pub readonly is_aboard: Bool = false,
+  // Progress toward the tile above, or if it's negative, the one below.
+  drift: Int = 0,
+}
+  // Neither the find nor its bags are ever inside the wreck's timbers.
+  claim has_room(@spot)
+  // The bags never swell beyond their size.
+  claim @air <= capacity(@bags, @spot.depth)
+  claim -full_speed < @drift < full_speed
+
+pub fn Load.new(find: Find) -> Load {
+  Load { find, spot: Spot { column: find.column, depth: find.depth } }
+}
+
+// Boyle's law: the room that this much air takes up at a depth, rounded down.
+pub fn volume(amount: Amount, depth: Depth) -> Int { amount * pressure(0) / pressure(depth) }
+
+// Rising never shrinks a bag.
+pub proof fn air_swells_as_it_rises(amount: Amount, higher: Depth, lower: Depth) {
+  require higher <= lower
+
+  claim volume(amount, higher) >= volume(amount, lower)
+}
+
+// The most air that the bags hold at a depth.
+fn capacity(bags: Bags, depth: Depth) -> Int { bags * bag_size * pressure(depth) / pressure(0) }
+
+pub fn has_room(spot: Spot) -> Bool {
+  spot.is_open() and (spot.depth == 0 or spot.open_neighbor(:up) is not none)
+}
+
+pub fn Load.weight(self) -> Int { Int(@find.kilograms) * kilogram }
+
+pub fn Load.lift(self) -> Int { volume(@air, @spot.depth) }
+
+// Positive for a load that tends to rise, and negative for one that tends to sink.
+pub fn Load.pull(self) -> Int { @lift() - @weight() }
+
+pub fn Load.is_gentle(self) -> Bool { @pull().abs() <= gentle }
+
+pub fn Load.is_full(self) -> Bool { @air == capacity(@bags, @spot.depth) }
+
+// Returns where the load would get to, or none if it's held back.
+pub fn Load.destination(self, direction: Direction) -> Spot? {
+  next = try @spot.neighbor(direction)
+  if has_room(next) { next } else { none }
+}
+
+// Returns the way that the load is drifting, or none if it's at rest.
+pub fn Load.heading(self) -> Direction? {
+  if @is_aboard or @pull() == 0 { return none }
+  direction: Direction = if @pull() > 0 { :up } else { :down }
+  if @destination(direction) is none { none } else { direction }
+}
+
+pub fn Load.tie_bag(edit self) {
+  require @bags < bag_count
+
+  @bags += 1
+}
+
+// Air that the other bags can't hold escapes.
+pub fn Load.untie_bag(edit self, edit supply: Air) {
+  require @bags > 0 and @air <= supply.bagged
+
+  kept = min(@air, capacity(@bags - 1, @spot.depth))
+  supply.vent(@air - kept)
+  @air = kept
+  @bags -= 1
+}
+
+// Adds a puff from the tank, or as much of one as there is air and room for.
+pub fn Load.inflate(edit self, edit supply: Air) {
+  require @air <= supply.bagged
+
+  amount = min(min(puff, supply.tank), capacity(@bags, @spot.depth) - @air)
+  supply.bag(amount)
+  @air += amount
+}
+
+// Lets out a puff, or what's left of one.
+pub fn Load.deflate(edit self, edit supply: Air) {
+  require @air <= supply.bagged
+
+  amount = min(puff, @air)
+  supply.vent(amount)
+  @air -= amount
+}
+
+// Lets the load rise or sink for a beat, at a speed in proportion to its pull.
+pub fn Load.float(edit self, edit supply: Air) -> Outcome? {
+  require @air <= supply.bagged
+
+  // It moves at most a metre, straight up or down, and only the way that it's pulled.
+  claim @spot.column == old @spot.column and (@spot.depth - old @spot.depth).abs() <= 1
+  claim if @spot.depth < old @spot.depth { old @lift() > old @weight() }
+  claim if @spot.depth > old @spot.depth { old @lift() < old @weight() }
+
+  // Any pull at all gets it somewhere, unless it's held back.
+  claim if not old @is_aboard
+      and old @lift() > old @weight()
+      and old @destination(:up) is not none {
+    @spot.depth < old @spot.depth or @drift > old @drift
+  }
+
+  claim if not old @is_aboard
+      and old @lift() < old @weight()
+      and old @destination(:down) is not none {
+    @spot.depth > old @spot.depth or @drift < old @drift
+  }
+
+  direction = @heading() else {
+    @drift = 0
+    return none
+  }
+
+  progress = @drift + @pull().clamp(-full_speed, full_speed)
+  @drift = progress % full_speed
+  if progress.abs() < full_speed { return none }
+  @move_to(@destination(direction) else panic("a drifting load has nowhere to go"), edit supply)
+}
+
+fn Load.move_to(edit self, next: Spot, edit supply: Air) -> Outcome? {
+  require has_room(next) and @air <= supply.bagged
+
+  if next.depth == 0 { return @surface_at(next, edit supply) }
+
+  // A full bag is open at the bottom, and loses whatever it can't hold as the air swells.
+  kept = min(@air, capacity(@bags, next.depth))
+  supply.vent(@air - kept)
+  @air = kept
+  @spot = next
+  none
+}
+
+// The bags are emptied either way: by the crew, or by leaping out of the water and falling over.
+fn Load.surface_at(edit self, next: Spot, edit supply: Air) -> Outcome {
+  require has_room(next) and @air <= supply.bagged
+
+  is_caught = @is_gentle()
+  supply.vent(@air)
+  @air = 0
+  @spot = next
+  @drift = 0
+  if not is_caught { return :spilled }
+
+  @bags = 0
+  @is_aboard = true
+  :landed
+}

@@ -1,0 +1,68 @@
+// A load, and the air that it draws on.
+data Rig { load: Load, supply: Air }
+
+fn rig(find: Find, column: wreck.Column, depth: Depth, bags: Bags, puffs: Int) -> Rig {
+  var load = Load { find, spot: Spot { column, depth }, bags }, supply = Air.new()
+  for _ in 0..puffs { load.inflate(edit supply) }
+  Rig { load, supply }
+}
+
+// Lets the load drift until it comes to rest or reaches the surface.
+fn Rig.settle(edit self) -> Outcome? {
+  while @load.heading() is not none {
+    if @load.float(edit @supply) is some(outcome) { return outcome }
+  }
+
+  none
+}
+
+test volume {
+  1200, 0  => 1200
+  1200, 10 => 600
+  1200, 20 => 400
+  1200, 30 => 300
+}
+
+test "every find starts on a floor" { expect Load.new(each(Find.all)).destination(:down) is none }
+
+test "the same air lifts a load from one depth, and lets it sink from a metre lower" {
+  var higher = rig(:plate, 1, 11, bags: 2, puffs: 7), lower = rig(:plate, 1, 12, bags: 2, puffs: 7)
+  expect higher.settle() == :spilled
+  expect lower.settle() is none and lower.load.spot.depth == 27
+}
+
+test "a rising load gathers speed" {
+  var rising = rig(:plate, 1, 20, bags: 2, puffs: 10), beats_at = List.filled(21, 0)
+  while rising.load.spot.depth > 0 {
+    beats_at[rising.load.spot.depth] += 1
+    _ = rising.load.float(edit rising.supply)
+  }
+
+  expect beats_at[20] == 13 and beats_at[17] == 2 and beats_at[5] == 1
+}
+
+test "a careless lift ends against the ceiling" {
+  var lifted = rig(:plate, 17, 17, bags: 2, puffs: 12)
+  expect lifted.settle() is none
+  expect lifted.load.spot.depth == 15 and not lifted.load.is_gentle()
+}
+
+test "a load that surfaces too fast loses its air, and sinks again" {
+  var bell = rig(:bell, 16, 12, bags: 1, puffs: 4)
+  expect bell.settle() == :spilled
+  expect bell.supply.vented == 4 * puff and bell.supply.bagged == 0
+  expect bell.settle() is none and bell.load.spot.depth == 12 and bell.load.bags == 1
+}
+
+test "a bag that's barely large enough overflows on the way, and comes up gently" {
+  var chest = rig(:sea_chest, 16, 12, bags: 1, puffs: 5)
+  expect chest.settle() == :landed
+  expect chest.load.is_aboard and chest.supply.vented == 5 * puff
+}
+
+test "a full bag takes no more, and untying a bag loses what the rest can't hold" {
+  var full = rig(:bullion, 1, 10, bags: 2, puffs: 30)
+  expect full.load.is_full() and full.supply.bagged == 200 * air.litre
+  full.load.untie_bag(edit full.supply)
+  expect full.load.air == 100 * air.litre and full.supply.vented == 100 * air.litre
+}

@@ -1,6 +1,8 @@
 // The state of an expedition, and what each of the player's actions does to it. This module knows
 // nothing about the screen.
 import ./air { Air }
+import ./finds { Find }
+import ./load { Load, Outcome }
 import ./route
 import ./wreck { Direction, Spot }
 
@@ -9,21 +11,67 @@ const start = Spot { column: 18, depth: 0 }
 // With less than this to spare, the diver is warned.
 const low_air = 80 * air.litre
 
-pub type Action = move(Direction) | head_back | wait
+// Something that the diver does to a load within reach.
+pub type Task = tie_bag | untie_bag | inflate | deflate
 
-pub type Ending = blacked_out
+pub type Action = move(Direction) | work(Task) | head_back | wait
+
+// Why an action can't be done. A refused action takes no time.
+pub table Refusal | message: Str {
+  game_over       | "The expedition is over."
+  out_of_reach    | "There's no load within reach."
+  no_spare_bag    | "All of your bags are in use."
+  no_bag_tied     | "It has no bag. Tie one on first."
+  bags_full       | "Its bags are full. Tie on another to lift more."
+  bags_empty      | "There's no air to let out."
+}
+
+pub data Event { find: Find, outcome: Outcome }
+
+pub type Ending = blacked_out | cleared
 
 pub type Game {
   pub readonly diver: Spot,
   pub readonly air: Air,
+  pub readonly loads: List<Load>,
   // How many times the diver has left the surface.
   pub readonly dives: Size = 0,
   pub readonly ending: Ending? = none,
 }
   // The diver is never inside the wreck's timbers.
   claim @diver.is_open()
+  // The air that's counted as bagged is just what's in the bags.
+  claim @air.bagged == @loads.sum(each_load => each_load.air)
+  claim @loads.sum(each_load => each_load.bags) <= load.bag_count
 
-pub fn Game.new() -> Game { Game { diver: start, air: Air.new() } }
+pub fn Game.new() -> Game {
+  Game { diver: start, air: Air.new(), loads: Find.all.map(find => Load.new(find)) }
+}
+
+pub fn Game.spare_bags(self) -> Int { load.bag_count - @loads.sum(each_load => each_load.bags) }
+
+pub fn Game.gold_aboard(self) -> Int {
+  @loads.sum(each_load => if each_load.is_aboard { Int(each_load.find.gold) } else { 0 })
+}
+
+// Returns the position in `loads` of the one that the diver would work on: the nearest of those on
+// the diver's tile or the eight around it.
+pub fn Game.load_in_reach(self) -> Size? {
+  claim if result is some(at) { at < @loads.size and not @loads[at].is_aboard }
+
+  var nearest: Size? = none
+  for at, candidate in @loads {
+    if candidate.is_aboard or not candidate.spot.touches(@diver) { continue }
+    if nearest is some(other)
+        and @loads[other].spot.distance(@diver) <= candidate.spot.distance(@diver) {
+      continue
+    }
+
+    nearest = at
+  }
+
+  nearest
+}
 
 pub fn Game.is_surfaced(self) -> Bool { @diver.depth == 0 }
 
@@ -34,27 +82,74 @@ pub fn Game.spare_air(self) -> Int { @air.tank - @air_to_swim_back() }
 
 pub fn Game.is_low_on_air(self) -> Bool { not @is_surfaced() and @spare_air() < low_air }
 
-// Plays one beat: the diver acts, and then breathes.
-pub fn Game.play(edit self, action: Action) {
+// Plays one beat: the diver acts, the loads drift, and the diver breathes.
+pub fn Game.play(edit self, action: Action) -> ignorable List<Event> {
+  claim if fails { identical(self, old self) }
+
   // A diver who heads back with enough air stays conscious, and surfaces or gets nearer with just
   // as much to spare.
   claim if action is :head_back and old @ending is none and old @spare_air() >= 0 {
-    @ending != :blacked_out
+    succeeds
+      and @ending != :blacked_out
       and (@is_surfaced()
         or @spare_air() == old @spare_air() and @air_to_swim_back() < old @air_to_swim_back())
   }
 
-  if @ending is not none { return }
+  // What's aboard stays aboard.
+  claim @loads.size == old @loads.size
+  claim every at, before in old @loads {
+    @loads[at].find == before.find and if before.is_aboard { @loads[at].is_aboard }
+  }
+
+  if @ending is not none { fail Refusal.game_over }
 
   was_surfaced = @is_surfaced()
   match action {
     :move(direction) => if @diver.open_neighbor(direction) is some(next) { @diver = next }
+    :work(task) => @work(task)
     :head_back => if not @is_surfaced() { @diver = route.next_spot(@diver) }
     :wait => {}
   }
 
+  events = @float_loads()
   if was_surfaced and not @is_surfaced() { @dives += 1 }
   @breathe()
+  if @ending is none and @loads.all(each_load => each_load.is_aboard) { @ending = :cleared }
+  events
+}
+
+fn Game.refusal(self, task: Task, target: Load) -> Refusal? {
+  match task {
+    :tie_bag if @spare_bags() == 0 => :no_spare_bag
+    :untie_bag | :inflate if target.bags == 0 => :no_bag_tied
+    :inflate if target.is_full() => :bags_full
+    :deflate if target.air == 0 => :bags_empty
+    else => none
+  }
+}
+
+fn Game.work(edit self, task: Task) {
+  at = @load_in_reach() else fail Refusal.out_of_reach
+  if @refusal(task, @loads[at]) is some(refusal) { fail refusal }
+
+  edit target = @loads[at]
+  match task {
+    :tie_bag => target.tie_bag()
+    :untie_bag => target.untie_bag(edit @air)
+    :inflate => target.inflate(edit @air)
+    :deflate => target.deflate(edit @air)
+  }
+}
+
+fn Game.float_loads(edit self) -> List<Event> {
+  var events = List<Event>()
+  for edit afloat in @loads {
+    if afloat.float(edit @air) is some(outcome) {
+      events.push(Event { find: afloat.find, outcome })
+    }
+  }
+
+  events
 }
 
 fn Game.breathe(edit self) {

@@ -2,6 +2,17 @@ fn Game.repeat(edit self, action: Action, times: Int) {
   for _ in 0..times { @play(action) }
 }
 
+// A new game, with the diver on the same tile as this find.
+fn beside(find: Find) -> Game { Game { ..Game.new(), diver: Load.new(find).spot } }
+
+fn Game.load_of(self, find: Find) -> Load { @loads[Int(find)] }
+
+fn Game.wait_for_event(edit self) -> Event {
+  loop {
+    if @play(:wait).first() is some(event) { return event }
+  }
+}
+
 test "the diver swims down until the deck is in the way" {
   var game = Game.new()
   game.repeat(:move(:down), 20)
@@ -33,12 +44,10 @@ test "breathing costs more at depth, and surfacing tops the tank up from the boa
 
 test "a diver who runs out of air blacks out, and then nothing moves" {
   var game = Game.new()
-  game.repeat(:move(:down), 500)
+  while game.ending is none { game.play(:move(:down)) }
   expect game.ending == :blacked_out and game.air.tank == 0
 
-  before = game
-  game.play(:move(:up))
-  expect game == before
+  expect game.play(:move(:up)) fails :game_over
 }
 
 test "from every spot, heading back takes exactly the air that was shown" {
@@ -59,6 +68,54 @@ test "the last breath in the tank is enough, and a tenth of a litre less isn't" 
   // Breaths of 1.1 and 1.2 litres can use up any amount of this size.
   while (game.spare_air() + shortfall) % 11 != 0 { _ = game.air.breathe(2) }
   while game.spare_air() > -shortfall { _ = game.air.breathe(1) }
-  game.repeat(:head_back, 12)
+  while not game.is_surfaced() and game.ending is none { game.play(:head_back) }
   expect (game.ending == :blacked_out) == (shortfall == 1)
+}
+
+test "a puff moves air from the tank to a bag, and venting loses it" {
+  var game = beside(:plate)
+  game.play(:work(:tie_bag))
+  game.repeat(:work(:inflate), 3)
+  game.play(:work(:deflate))
+  expect game.air.bagged == 40 * air.litre and game.air.vented == 20 * air.litre
+  expect game.air.tank == air.tank_size - 60 * air.litre - 5 * air.breath(17)
+  expect game.spare_bags() == 3
+}
+
+test "work that can't be done is refused" {
+  var game = Game.new()
+  expect game.play(:work(:tie_bag)) fails :out_of_reach
+
+  game = beside(:bullion)
+  expect game.play(:work(:inflate)) fails :no_bag_tied
+  expect game.play(:work(:untie_bag)) fails :no_bag_tied
+  game.play(:work(:tie_bag))
+  expect game.play(:work(:deflate)) fails :bags_empty
+  game.repeat(:work(:inflate), 10)
+  expect game.play(:work(:inflate)) fails :bags_full
+  game.repeat(:work(:tie_bag), 3)
+  expect game.play(:work(:tie_bag)) fails :no_spare_bag
+}
+
+test "a load that's vented on the way up is landed, counts once and gives its bag back" {
+  var game = beside(:bell)
+  game.play(:work(:tie_bag))
+  game.repeat(:work(:inflate), 4)
+  while game.load_of(:bell).spot.depth > 0 {
+    bell = game.load_of(:bell)
+    is_too_fast = bell.pull() > 13 * load.kilogram and game.load_in_reach() is not none
+    is_behind = bell.spot.depth <= game.diver.depth
+    game.play(if is_too_fast { :work(:deflate) } else if is_behind { :move(:up) } else { :wait })
+  }
+
+  game.repeat(:wait, 20)
+  expect game.gold_aboard() == 100 and game.spare_bags() == load.bag_count
+}
+
+test "a load that's left to run away spills" {
+  var game = beside(:bell)
+  game.play(:work(:tie_bag))
+  game.repeat(:work(:inflate), 4)
+  expect game.wait_for_event() == Event { find: :bell, outcome: :spilled }
+  expect game.gold_aboard() == 0 and game.air.vented == 4 * load.puff
 }

@@ -2,12 +2,15 @@
 import extra/tui { Color, Run, Style }
 import ./air { in_litres }
 import ./game { Game }
+import ./load { Load }
 import ./route
 import ./wreck { Direction }
 
 const tank_bar_cells = 16
 
 fn dim(text: Str) -> Run { Run { text, style: Style { dim: true } } }
+
+fn plain(text: Str) -> Run { Run { text } }
 
 fn bold(text: Str, color: Color = :usual) -> Run {
   Run { text, style: Style { color, bold: true } }
@@ -42,5 +45,50 @@ pub fn tank_line(game: Game) -> List<Run> {
 }
 
 pub fn account_line(game: Game) -> List<Run> {
-  [dim("Litres stored {in_litres(game.air.stored())}  breathed {in_litres(game.air.breathed)}")]
+  [
+    dim("Air stored "),
+    plain(in_litres(game.air.stored())),
+    dim("  breathed "),
+    plain(in_litres(game.air.breathed)),
+    dim("  bagged "),
+    plain(in_litres(game.air.bagged)),
+    dim("  vented "),
+    plain(in_litres(game.air.vented)),
+    dim("  Gold "),
+    bold("{game.gold_aboard()}", :yellow),
+  ]
+}
+
+// Describes the load within reach.
+pub fn load_line(game: Game) -> List<Run> {
+  at = game.load_in_reach() else return [dim("Spare bags {game.spare_bags()}")]
+  target = game.loads[at]
+  (state, color) = describe(target)
+  [
+    bold(target.find.title, :yellow),
+    dim("  weighs "),
+    plain("{target.weight() / load.kilogram}"),
+    dim("  lift "),
+    plain(in_litres(target.lift())),
+    dim("/{target.bags * load.bag_size / air.litre} kg  "),
+    bold(state, color),
+  ]
+}
+
+fn describe(target: Load) -> (Text, Color) {
+  pull = "{if target.pull() < 0 { "-" } else { "+" }}{in_litres(target.pull().abs())}"
+  (
+    "{pull} {motion(target.heading(), target.pull() > 0, target.is_gentle())}",
+    if target.is_gentle() { :green } else if target.pull() > 0 { :red } else { :usual },
+  )
+}
+
+table motion(heading: Direction?, is_buoyant: Bool, is_gentle: Bool) -> Str {
+  none | _     | true  => "nearly weightless"
+  none | true  | false => "pinned"
+  none | false | false => "too heavy to move"
+  _    | true  | true  => "rising gently"
+  _    | true  | false => "rising fast!"
+  _    | false | true  => "sinking gently"
+  _    | false | false => "sinking fast!"
 }

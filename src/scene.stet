@@ -1,7 +1,10 @@
 // Draws the sea, the wreck and all that's in them. Everything can be told by its shape alone, for
 // terminals without color.
 import extra/tui { Color, Frame, Style }
+import ./air
 import ./game { Game }
+import ./finds { Find }
+import ./load { Load }
 import ./wreck { Column, Depth, Spot, Tile }
 
 // A tile is this many cells wide, and one tall.
@@ -9,6 +12,8 @@ const tile_cells = 3
 const sky_rows = 3
 
 const sky = Color.rgb(150, 200, 232)
+const gold = Color.rgb(255, 210, 70)
+const silver = Color.rgb(215, 225, 235)
 
 // The cell of the frame at which the surface's leftmost tile is drawn.
 data Camera { left: Int, top: Int }
@@ -22,6 +27,10 @@ pub fn draw(edit frame: Frame, game: Game) {
   draw_sky(edit frame, camera)
   draw_wreck(edit frame, camera)
   draw_boat(edit frame, camera, game.diver.column)
+  for afloat in game.loads {
+    if not afloat.is_aboard { draw_load(edit frame, camera, afloat) }
+  }
+
   draw_sprite(edit frame, camera, game.diver, "»■☻", :rgb(255, 150, 70))
 }
 
@@ -72,6 +81,39 @@ table look(tile: Tile) -> (Str, Color) {
   :mast     => ("▐█▌", :rgb(120, 84, 56))
   :crate    => ("▐╳▌", :rgb(150, 112, 70))
   :sand     => ("▒▒▒", :rgb(150, 135, 95))
+}
+
+fn draw_load(edit frame: Frame, camera: Camera, afloat: Load) {
+  (shape, color) = find_look(afloat.find)
+  draw_sprite(edit frame, camera, afloat.spot, shape, color)
+  if afloat.bags > 0 and afloat.spot.neighbor(:up) is some(above) {
+    is_straining = afloat.pull() > load.gentle
+    cloth: Color = if is_straining { :rgb(255, 95, 85) } else { :rgb(245, 240, 215) }
+    draw_sprite(edit frame, camera, above, bag_shape(afloat.lift() / air.litre), cloth)
+  }
+}
+
+table find_look(find: Find) -> (Str, Color) {
+  :bell      => ("/Ω\\", gold)
+  :sea_chest => ("[≡]", gold)
+  :plate     => ("(o)", silver)
+  :strongbox => ("[£]", silver)
+  :cannon    => ("o══", :rgb(215, 160, 90))
+  :idol      => ("<¥>", :rgb(110, 235, 160))
+  :ingots    => ("≡≡≡", silver)
+  :bullion   => ("$$$", gold)
+}
+
+table bag_shape(litres: Int) -> Str {
+  0         => " ╷ "
+  1..=9     => " ▂ "
+  10..=17   => " ▄ "
+  18..=31   => "▗▄▖"
+  32..=44   => "▗▆▖"
+  45..=69   => "▗█▖"
+  70..=99   => "▄█▄"
+  100..=149 => "▟█▙"
+  else      => "███"
 }
 
 // The color of the water behind whatever is at this spot.

@@ -1,7 +1,8 @@
 // How the screen is laid out, and what each key does.
 import extra/term_ui as ui
 import extra/tui { Key }
-import ./game { Action, Game }
+import ./app { App }
+import ./game { Action }
 import ./gauges
 import ./scene
 
@@ -10,21 +11,27 @@ table action_for(key: Key) -> Action? {
   :down or :char('s')  => :move(:down)
   :left or :char('a')  => :move(:left)
   :right or :char('d') => :move(:right)
+  :char('b')           => :work(:tie_bag)
+  :char('B')           => :work(:untie_bag)
+  :char(' ')           => :work(:inflate)
+  :char('v')           => :work(:deflate)
   :char('h')           => :head_back
   :char('.')           => :wait
   else                 => none
 }
 
 // This runs again after every key or timer, so it changes the state only inside a handler.
-pub fn show(edit game: Game) {
-  ui.styled_text(gauges.tank_line(game), wraps: false)
-  ui.styled_text(gauges.account_line(game), wraps: false)
-  ui.canvas((edit frame) => scene.draw(edit frame, game))
-  ui.label("arrows swim  h head back  q quit")
+pub fn show(edit app: App) {
+  ui.styled_text(gauges.tank_line(app.game), wraps: false)
+  ui.styled_text(gauges.account_line(app.game), wraps: false)
+  ui.canvas((edit frame) => scene.draw(edit frame, app.game))
+  ui.styled_text(gauges.load_line(app.game), wraps: false)
+  ui.label(app.notice)
+  ui.label("arrows swim  b bag  space puff  v vent  h head back  q quit")
 
   ui.intercept_keys(event => {
     :key(key, :plain) = event else return false
-    game.play(action_for(key) else return false)
+    app.play(action_for(key) else return false)
     true
   })
 

@@ -2,9 +2,9 @@
 
 // Returns the text on the screen after these keys are typed.
 fn screen_after(keys: Str) -> Text {
-  var game = Game.new(), session = ui.Session.new((80, 24))
+  var app = App.new(), session = ui.Session.new((80, 24))
   session.send_keys(keys)
-  frame = session.render((edit provider) => with ui.View = edit provider { show(edit game) })
+  frame = session.render((edit provider) => with ui.View = edit provider { show(edit app) })
   frame.text()
 }
 
@@ -26,4 +26,16 @@ test "the screen accounts for the air" {
 test "the screen shows the air to swim back, and h takes that way" {
   expect screen_after("sss").contains("Swim back   2.3 L ↑")
   expect screen_after("sssh").contains("Swim back   1.1 L ↑")
+}
+
+const to_the_bell = "a" + "s".repeat(12)
+
+test "the screen shows the load within reach, and its bag" {
+  screen = screen_after(to_the_bell + "b  ")
+  expect screen.contains("ship's bell") and screen.contains("weighs 30  lift 18.1")
+  expect screen.contains("bagged 40.0") and screen.contains("▗▄▖")
+}
+
+test "the screen says why a key did nothing" {
+  expect screen_after(to_the_bell + " ").contains("It has no bag.")
 }

@@ -93,6 +93,16 @@ pub fn Spot.tile(self) -> Tile { tiles[@index()] }
 
 pub fn Spot.is_open(self) -> Bool { not @tile().is_solid }
 
+// In metres, going along and then up or down.
+pub fn Spot.distance(self, other: Spot) -> Int {
+  (@column - other.column).abs() + (@depth - other.depth).abs()
+}
+
+// True for the same tile, and for the eight around it.
+pub fn Spot.touches(self, other: Spot) -> Bool {
+  (@column - other.column).abs() <= 1 and (@depth - other.depth).abs() <= 1
+}
+
 // Returns none beyond the edge of the world, which includes the air above the surface.
 pub fn Spot.neighbor(self, direction: Direction) -> Spot? {
   Spot {

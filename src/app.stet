@@ -11,13 +11,15 @@ pub fn App.play(edit self, action: Action) {
     return
   }
 
-  @notice = events.map(event => describe(event)).join(" ")
+  @notice = if events.last() is some(event) { describe(event) } else { "" }
 }
 
 fn describe(event: Event) -> Text {
-  title = event.find.title
-  match event.outcome {
-    :landed => "The crew haul the {title} aboard: {event.find.gold} gold!"
-    :spilled => "Too fast! The bags leap out and spill, and down goes the {title}."
+  match event {
+    :moved(find, :landed) => "The crew haul the {find.title} aboard: {find.gold} gold!"
+    :moved(find, :spilled) =>
+      "Too fast! The bags leap out and spill, and down goes the {find.title}."
+    :moved(find, :pinned) => "Thud! Too much air has pinned the {find.title} to the ceiling."
+    :slipped(find) => "You lose your grip on the {find.title}!"
   }
 }

@@ -14,7 +14,8 @@ const low_air = 80 * air.litre
 // Something that the diver does to a load within reach.
 pub type Task = tie_bag | untie_bag | inflate | deflate
 
-pub type Action = move(Direction) | work(Task) | head_back | wait
+// While the diver holds a load, a move to one side nudges it. `grip` takes hold, or lets go.
+pub type Action = move(Direction) | work(Task) | grip | head_back | wait
 
 // Why an action can't be done. A refused action takes no time.
 pub table Refusal | message: Str {
@@ -24,9 +25,12 @@ pub table Refusal | message: Str {
   no_bag_tied     | "It has no bag. Tie one on first."
   bags_full       | "Its bags are full. Tie on another to lift more."
   bags_empty      | "There's no air to let out."
+  too_heavy       | "It's too heavy to nudge. Give it more air, or let go."
+  too_buoyant     | "It's pulling too hard to nudge. Vent some air, or let go."
+  blocked         | "Something is in the way. Float it over, or sink it under."
 }
 
-pub data Event { find: Find, outcome: Outcome }
+pub type Event = moved(Find, Outcome) | slipped(Find)
 
 pub type Ending = blacked_out | cleared
 
@@ -34,6 +38,8 @@ pub type Game {
   pub readonly diver: Spot,
   pub readonly air: Air,
   pub readonly loads: List<Load>,
+  // The position in `loads` of the one that the diver is holding on to.
+  pub readonly held: Size? = none,
   // How many times the diver has left the surface.
   pub readonly dives: Size = 0,
   pub readonly ending: Ending? = none,
@@ -43,6 +49,7 @@ pub type Game {
   // The air that's counted as bagged is just what's in the bags.
   claim @air.bagged == @loads.sum(each_load => each_load.air)
   claim @loads.sum(each_load => each_load.bags) <= load.bag_count
+  claim if @held is some(at) { at < @loads.size and not @loads[at].is_aboard }
 
 pub fn Game.new() -> Game {
   Game { diver: start, air: Air.new(), loads: Find.all.map(find => Load.new(find)) }
@@ -54,10 +61,12 @@ pub fn Game.gold_aboard(self) -> Int {
   @loads.sum(each_load => if each_load.is_aboard { Int(each_load.find.gold) } else { 0 })
 }
 
-// Returns the position in `loads` of the one that the diver would work on: the nearest of those on
-// the diver's tile or the eight around it.
+// Returns the position in `loads` of the one that the diver would work on: the one that's held, or
+// else the nearest of those on the diver's tile or the eight around it.
 pub fn Game.load_in_reach(self) -> Size? {
   claim if result is some(at) { at < @loads.size and not @loads[at].is_aboard }
+
+  if @held is some(at) { return at }
 
   var nearest: Size? = none
   for at, candidate in @loads {
@@ -105,9 +114,10 @@ pub fn Game.play(edit self, action: Action) -> ignorable List<Event> {
 
   was_surfaced = @is_surfaced()
   match action {
-    :move(direction) => if @diver.open_neighbor(direction) is some(next) { @diver = next }
+    :move(direction) => @move(direction)
     :work(task) => @work(task)
-    :head_back => if not @is_surfaced() { @diver = route.next_spot(@diver) }
+    :grip => @grip()
+    :head_back => @head_back()
     :wait => {}
   }
 
@@ -116,6 +126,33 @@ pub fn Game.play(edit self, action: Action) -> ignorable List<Event> {
   @breathe()
   if @ending is none and @loads.all(each_load => each_load.is_aboard) { @ending = :cleared }
   events
+}
+
+fn Game.move(edit self, direction: Direction) {
+  if @held is some(at) and direction.metres == 0 { return @nudge(at, direction) }
+
+  @held = none
+  if @diver.open_neighbor(direction) is some(next) { @diver = next }
+}
+
+// The diver pushes from behind, and so ends up where the load was.
+fn Game.nudge(edit self, at: Size, direction: Direction) {
+  edit target = @loads[at]
+  if target.pull() < -load.gentle { fail Refusal.too_heavy }
+  if target.pull() > load.gentle { fail Refusal.too_buoyant }
+  if target.destination(direction) is none { fail Refusal.blocked }
+
+  @diver = target.spot
+  target.nudge(direction)
+}
+
+fn Game.grip(edit self) {
+  if @held is none { @held = @load_in_reach() else fail Refusal.out_of_reach } else { @held = none }
+}
+
+fn Game.head_back(edit self) {
+  @held = none
+  if not @is_surfaced() { @diver = route.next_spot(@diver) }
 }
 
 fn Game.refusal(self, task: Task, target: Load) -> Refusal? {
@@ -142,14 +179,33 @@ fn Game.work(edit self, task: Task) {
 }
 
 fn Game.float_loads(edit self) -> List<Event> {
+  claim @air.tank == old @air.tank
+  claim if old @held is none { @diver == old @diver and @held is none }
+
   var events = List<Event>()
-  for edit afloat in @loads {
-    if afloat.float(edit @air) is some(outcome) {
-      events.push(Event { find: afloat.find, outcome })
+  for at, edit afloat in @loads {
+    from = afloat.spot
+    tears_free = afloat.is_running_away()
+    if afloat.float(edit @air) is some(outcome) { events.push(:moved(afloat.find, outcome)) }
+    if @held != at { continue }
+
+    if tears_free {
+      @held = none
+      events.insert(0, :slipped(afloat.find))
+    } else if afloat.spot != from {
+      @diver = carried(@diver, from, afloat.spot)
     }
+
+    if afloat.is_aboard { @held = none }
   }
 
   events
+}
+
+// Returns where a diver gets to by holding on to a load that drifts a metre: alongside it as before
+// if there's room, and otherwise in its wake.
+fn carried(diver: Spot, from: Spot, to: Spot) -> Spot {
+  diver.open_neighbor(if to.depth < from.depth { :up } else { :down }) else from
 }
 
 fn Game.breathe(edit self) {

@@ -116,6 +116,48 @@ test "a load that's left to run away spills" {
   var game = beside(:bell)
   game.play(:work(:tie_bag))
   game.repeat(:work(:inflate), 4)
-  expect game.wait_for_event() == Event { find: :bell, outcome: :spilled }
+  expect game.wait_for_event() == :moved(:bell, :spilled)
   expect game.gold_aboard() == 0 and game.air.vented == 4 * load.puff
+}
+
+// A game in which the diver holds this find, with two bags and this many puffs in them.
+fn holding(find: Find, puffs: Int) -> Game {
+  var game = beside(find)
+  game.repeat(:work(:tie_bag), 2)
+  game.play(:grip)
+  game.repeat(:work(:inflate), puffs)
+  game
+}
+
+test "only a nearly weightless load can be nudged, and not through a crate" {
+  var game = holding(:plate, puffs: 7)
+  expect game.play(:move(:right)) fails :too_heavy
+
+  game.play(:work(:inflate))
+  game.repeat(:move(:right), 3)
+  expect game.load_of(:plate).spot == Spot { column: 20, depth: 17 }
+  expect game.diver == Spot { column: 19, depth: 17 }
+  expect game.play(:move(:right)) fails :blocked
+}
+
+test "a pinned load can't be nudged until it's vented" {
+  var game = holding(:plate, puffs: 10)
+  expect game.wait_for_event() == :moved(:plate, :pinned)
+  expect game.diver.depth == 15 and game.play(:move(:right)) fails :too_buoyant
+
+  game.play(:work(:deflate))
+  game.repeat(:move(:right), 5)
+  expect game.load_of(:plate).spot == Spot { column: 22, depth: 15 }
+}
+
+test "a load that runs away tears out of the diver's hands" {
+  var game = holding(:bell, puffs: 4)
+  expect game.wait_for_event() == :slipped(:bell)
+  expect game.held is none and game.diver.depth > game.load_of(:bell).spot.depth
+}
+
+test "swimming up, heading back and gripping again all let go" {
+  var game = holding(:plate, puffs: 8)
+  game.play(each(Action.move(:up), :head_back, :grip))
+  expect game.held is none and game.load_of(:plate).spot == Load.new(:plate).spot
 }

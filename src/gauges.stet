@@ -65,6 +65,7 @@ pub fn load_line(game: Game) -> List<Run> {
   target = game.loads[at]
   (state, color) = describe(target)
   [
+    plain(if game.held is none { "" } else { "Holding " }),
     bold(target.find.title, :yellow),
     dim("  weighs "),
     plain("{target.weight() / load.kilogram}"),

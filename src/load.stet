@@ -19,7 +19,7 @@ pub const full_speed = 20 * kilogram
 pub type Bags = Int where 0 <= it <= bag_count
 
 // What can come of a load's moving.
-pub type Outcome = landed | spilled
+pub type Outcome = landed | spilled | pinned
 
 pub type Load {
   pub readonly find: Find,
@@ -67,6 +67,8 @@ pub fn Load.pull(self) -> Int { @lift() - @weight() }
 
 pub fn Load.is_gentle(self) -> Bool { @pull().abs() <= gentle }
 
+pub fn Load.is_pinned(self) -> Bool { @pull() > gentle and @destination(:up) is none }
+
 pub fn Load.is_full(self) -> Bool { @air == capacity(@bags, @spot.depth) }
 
 // Returns where the load would get to, or none if it's held back.
@@ -81,6 +83,9 @@ pub fn Load.heading(self) -> Direction? {
   direction: Direction = if @pull() > 0 { :up } else { :down }
   if @destination(direction) is none { none } else { direction }
 }
+
+// True if it's moving too fast for a diver to hold on.
+pub fn Load.is_running_away(self) -> Bool { @heading() is not none and @pull().abs() >= full_speed }
 
 pub fn Load.tie_bag(edit self) {
   require @bags < bag_count
@@ -114,6 +119,15 @@ pub fn Load.deflate(edit self, edit supply: Air) {
   amount = min(puff, @air)
   supply.vent(amount)
   @air -= amount
+}
+
+// Moves the load a metre to one side.
+pub fn Load.nudge(edit self, direction: Direction) {
+  require direction.metres == 0 and @is_gentle()
+
+  claim @spot.depth == old @spot.depth
+
+  @spot = @destination(direction) else panic("a load was nudged into something")
 }
 
 // Lets the load rise or sink for a beat, at a speed in proportion to its pull.
@@ -159,7 +173,7 @@ fn Load.move_to(edit self, next: Spot, edit supply: Air) -> Outcome? {
   supply.vent(@air - kept)
   @air = kept
   @spot = next
-  none
+  if @is_pinned() { :pinned } else { none }
 }
 
 // The bags are emptied either way: by the crew, or by leaping out of the water and falling over.

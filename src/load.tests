@@ -7,7 +7,7 @@ fn rig(find: Find, column: wreck.Column, depth: Depth, bags: Bags, puffs: Int) -
   Rig { load, supply }
 }
 
-// Lets the load drift until it comes to rest or reaches the surface.
+// Lets the load drift until it comes to rest, or something comes of it.
 fn Rig.settle(edit self) -> Outcome? {
   while @load.heading() is not none {
     if @load.float(edit @supply) is some(outcome) { return outcome }
@@ -43,8 +43,7 @@ test "a rising load gathers speed" {
 
 test "a careless lift ends against the ceiling" {
   var lifted = rig(:plate, 17, 17, bags: 2, puffs: 12)
-  expect lifted.settle() is none
-  expect lifted.load.spot.depth == 15 and not lifted.load.is_gentle()
+  expect lifted.settle() == :pinned and lifted.load.spot.depth == 15
 }
 
 test "a load that surfaces too fast loses its air, and sinks again" {

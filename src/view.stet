@@ -15,6 +15,7 @@ table action_for(key: Key) -> Action? {
   :char('B')           => :work(:untie_bag)
   :char(' ')           => :work(:inflate)
   :char('v')           => :work(:deflate)
+  :char('g') or :enter => :grip
   :char('h')           => :head_back
   :char('.')           => :wait
   else                 => none
@@ -27,7 +28,7 @@ pub fn show(edit app: App) {
   ui.canvas((edit frame) => scene.draw(edit frame, app.game))
   ui.styled_text(gauges.load_line(app.game), wraps: false)
   ui.label(app.notice)
-  ui.label("arrows swim  b bag  space puff  v vent  h head back  q quit")
+  ui.label("arrows swim  b bag  space puff  v vent  g grip  h head back  q quit")
 
   ui.intercept_keys(event => {
     :key(key, :plain) = event else return false

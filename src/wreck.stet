@@ -53,8 +53,8 @@ const plan: List<Text> = [
   `   ##=..=======================..=====#     `,
   `    #.......#.......#.......#.........#     `,
   `    #...............#.......#........##     `,
-  `    #.........x.....#................#      `,
-  `    ##.......xxx....#....x...........#      `,
+  `    #.....x.........#................#      `,
+  `    ##...xxx........#....x...........#      `,
   `     #=======..===========..=========#      `,
   `     #.........#....#........#......##      `,
   `"    ##........#...................         `,
@@ -121,3 +121,15 @@ expect plan.size == height and plan.all(row => row.size == width)
 expect Spot { column: 0, depth: 0 }.neighbor(:up) is none
 expect Spot { column: 20, depth: 12 }.open_neighbor(:down) is none
 expect Spot { column: 27, depth: 12 }.open_neighbor(:down) == Spot { column: 27, depth: 13 }
+
+// A diver reaches across corners, so a gap like that would lead through a wall.
+test "no two solid tiles meet only at a corner" {
+  for spot in all_spots() {
+    below = spot.neighbor(:down) else continue
+    right = spot.neighbor(:right) else continue
+    across = Spot { column: right.column, depth: below.depth }
+    expect spot.is_open() != across.is_open()
+      or below.is_open() != right.is_open()
+      or spot.is_open() == below.is_open()
+  }
+}

@@ -12,7 +12,7 @@ const start = Spot { column: 18, depth: 0 }
 const low_air = 80 * air.litre
 
 // Something that the diver does to a load within reach.
-pub type Task = tie_bag | untie_bag | inflate | deflate
+pub type Task = tie_bag | untie_bag | inflate | deflate | add_lead | remove_lead
 
 // While the diver holds a load, a move to one side nudges it. `grip` takes hold, or lets go.
 pub type Action = move(Direction) | work(Task) | grip | head_back | wait
@@ -25,8 +25,10 @@ pub table Refusal | message: Str {
   no_bag_tied     | "It has no bag. Tie one on first."
   bags_full       | "Its bags are full. Tie on another to lift more."
   bags_empty      | "There's no air to let out."
-  too_heavy       | "It's too heavy to nudge. Give it more air, or let go."
-  too_buoyant     | "It's pulling too hard to nudge. Vent some air, or let go."
+  no_spare_lead   | "All of your lead is in use."
+  no_lead_tied    | "It has no lead to take off."
+  too_heavy       | "It's too heavy to nudge. Add air, take off lead, or let go."
+  too_buoyant     | "It's pulling too hard to nudge. Vent, add lead, or let go."
   blocked         | "Something is in the way. Float it over, or sink it under."
 }
 
@@ -49,6 +51,7 @@ pub type Game {
   // The air that's counted as bagged is just what's in the bags.
   claim @air.bagged == @loads.sum(each_load => each_load.air)
   claim @loads.sum(each_load => each_load.bags) <= load.bag_count
+  claim @loads.sum(each_load => each_load.leads) <= load.lead_count
   claim if @held is some(at) { at < @loads.size and not @loads[at].is_aboard }
 
 pub fn Game.new() -> Game {
@@ -56,6 +59,8 @@ pub fn Game.new() -> Game {
 }
 
 pub fn Game.spare_bags(self) -> Int { load.bag_count - @loads.sum(each_load => each_load.bags) }
+
+pub fn Game.spare_leads(self) -> Int { load.lead_count - @loads.sum(each_load => each_load.leads) }
 
 pub fn Game.gold_aboard(self) -> Int {
   @loads.sum(each_load => if each_load.is_aboard { Int(each_load.find.gold) } else { 0 })
@@ -161,6 +166,8 @@ fn Game.refusal(self, task: Task, target: Load) -> Refusal? {
     :untie_bag | :inflate if target.bags == 0 => :no_bag_tied
     :inflate if target.is_full() => :bags_full
     :deflate if target.air == 0 => :bags_empty
+    :add_lead if @spare_leads() == 0 => :no_spare_lead
+    :remove_lead if target.leads == 0 => :no_lead_tied
     else => none
   }
 }
@@ -175,6 +182,8 @@ fn Game.work(edit self, task: Task) {
     :untie_bag => target.untie_bag(edit @air)
     :inflate => target.inflate(edit @air)
     :deflate => target.deflate(edit @air)
+    :add_lead => target.add_lead()
+    :remove_lead => target.remove_lead()
   }
 }
 

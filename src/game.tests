@@ -161,3 +161,31 @@ test "swimming up, heading back and gripping again all let go" {
   game.play(each(Action.move(:up), :head_back, :grip))
   expect game.held is none and game.load_of(:plate).spot == Load.new(:plate).spot
 }
+
+test "a block of lead tames the lift that would have spilled the bell, and comes back with it" {
+  var game = beside(:bell)
+  game.play(:work(:tie_bag))
+  game.play(:work(:add_lead))
+  game.repeat(:work(:inflate), 5)
+  expect game.spare_leads() == 3
+  expect game.wait_for_event() == :moved(:bell, :landed) and game.spare_leads() == 4
+}
+
+test "lead sinks a load and floats it again, without using any air" {
+  var game = holding(:plate, puffs: 9)
+  while game.load_of(:plate).heading() is not none { game.play(:wait) }
+  game.play(:work(:add_lead))
+  while game.load_of(:plate).heading() is not none { game.play(:wait) }
+  expect game.load_of(:plate).spot.depth == 17
+
+  game.play(:work(:remove_lead))
+  expect game.load_of(:plate).heading() == :up
+  expect game.air.vented == 0 and game.air.bagged == 9 * load.puff
+}
+
+test "there's only so much lead" {
+  var game = beside(:bell)
+  expect game.play(:work(:remove_lead)) fails :no_lead_tied
+  game.repeat(:work(:add_lead), 4)
+  expect game.play(:work(:add_lead)) fails :no_spare_lead
+}

@@ -59,9 +59,13 @@ pub fn account_line(game: Game) -> List<Run> {
   ]
 }
 
+pub fn kit_line(game: Game) -> List<Run> {
+  [dim("Spare bags "), plain("{game.spare_bags()}"), dim("  lead "), plain("{game.spare_leads()}")]
+}
+
 // Describes the load within reach.
 pub fn load_line(game: Game) -> List<Run> {
-  at = game.load_in_reach() else return [dim("Spare bags {game.spare_bags()}")]
+  at = game.load_in_reach() else return kit_line(game)
   target = game.loads[at]
   (state, color) = describe(target)
   [

@@ -10,6 +10,9 @@ pub const bag_count = 4
 pub const bag_size = 50 * air.litre
 pub const puff = 20 * air.litre
 
+pub const lead_count = 4
+pub const lead_weight = 10 * kilogram
+
 // A load that's within this of weightless moves gently.
 pub const gentle = 12 * kilogram
 
@@ -17,6 +20,7 @@ pub const gentle = 12 * kilogram
 pub const full_speed = 20 * kilogram
 
 pub type Bags = Int where 0 <= it <= bag_count
+pub type Leads = Int where 0 <= it <= lead_count
 
 // What can come of a load's moving.
 pub type Outcome = landed | spilled | pinned
@@ -27,6 +31,8 @@ pub type Load {
   pub readonly spot: Spot,
   pub readonly bags: Bags = 0,
   pub readonly air: Amount = 0,
+  // Blocks of lead, as ballast.
+  pub readonly leads: Leads = 0,
   pub readonly is_aboard: Bool = false,
   // Progress toward the tile above, or if it's negative, the one below.
   drift: Int = 0,
@@ -58,7 +64,7 @@ pub fn has_room(spot: Spot) -> Bool {
   spot.is_open() and (spot.depth == 0 or spot.open_neighbor(:up) is not none)
 }
 
-pub fn Load.weight(self) -> Int { Int(@find.kilograms) * kilogram }
+pub fn Load.weight(self) -> Int { Int(@find.kilograms) * kilogram + @leads * lead_weight }
 
 pub fn Load.lift(self) -> Int { volume(@air, @spot.depth) }
 
@@ -101,6 +107,18 @@ pub fn Load.untie_bag(edit self, edit supply: Air) {
   supply.vent(@air - kept)
   @air = kept
   @bags -= 1
+}
+
+pub fn Load.add_lead(edit self) {
+  require @leads < lead_count
+
+  @leads += 1
+}
+
+pub fn Load.remove_lead(edit self) {
+  require @leads > 0
+
+  @leads -= 1
 }
 
 // Adds a puff from the tank, or as much of one as there is air and room for.
@@ -188,6 +206,7 @@ fn Load.surface_at(edit self, next: Spot, edit supply: Air) -> Outcome {
   if not is_caught { return :spilled }
 
   @bags = 0
+  @leads = 0
   @is_aboard = true
   :landed
 }

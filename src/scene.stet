@@ -11,12 +11,20 @@ import ./wreck { Column, Depth, Spot, Tile }
 const tile_cells = 3
 const sky_rows = 3
 
+// The pile of lead at the side of a load, from one block up.
+const lead_shapes = ["▂", "▄", "▆", "█"]
+
 const sky = Color.rgb(150, 200, 232)
 const gold = Color.rgb(255, 210, 70)
 const silver = Color.rgb(215, 225, 235)
 
 // The cell of the frame at which the surface's leftmost tile is drawn.
 data Camera { left: Int, top: Int }
+
+// Returns the column and row of the spot's leftmost cell.
+fn Camera.cell_of(self, spot: Spot) -> (Int, Int) {
+  (@left + spot.column * tile_cells, @top + spot.depth)
+}
 
 pub fn draw(edit frame: Frame, game: Game) {
   camera = Camera {
@@ -86,6 +94,12 @@ table look(tile: Tile) -> (Str, Color) {
 fn draw_load(edit frame: Frame, camera: Camera, afloat: Load) {
   (shape, color) = find_look(afloat.find)
   draw_sprite(edit frame, camera, afloat.spot, shape, color)
+  if afloat.leads > 0 {
+    style = Style { color: :rgb(150, 155, 170), background: water(afloat.spot) }
+    (left, row) = camera.cell_of(afloat.spot)
+    frame.put(left, row, lead_shapes[afloat.leads - 1], style)
+  }
+
   if afloat.bags > 0 and afloat.spot.neighbor(:up) is some(above) {
     is_straining = afloat.pull() > load.gentle
     cloth: Color = if is_straining { :rgb(255, 95, 85) } else { :rgb(245, 240, 215) }
@@ -128,7 +142,8 @@ fn water(spot: Spot) -> Color {
 
 fn draw_sprite(edit frame: Frame, camera: Camera, spot: Spot, shape: Str, color: Color) {
   style = Style { color, background: water(spot) }
-  frame.put(camera.left + spot.column * tile_cells, camera.top + spot.depth, shape, style)
+  (left, row) = camera.cell_of(spot)
+  frame.put(left, row, shape, style)
 }
 
 test offset {

@@ -12,9 +12,11 @@ table action_for(key: Key) -> Action? {
   :left or :char('a')  => :move(:left)
   :right or :char('d') => :move(:right)
   :char('b')           => :work(:tie_bag)
-  :char('B')           => :work(:untie_bag)
+  :char('n')           => :work(:untie_bag)
   :char(' ')           => :work(:inflate)
   :char('v')           => :work(:deflate)
+  :char('l')           => :work(:add_lead)
+  :char('k')           => :work(:remove_lead)
   :char('g') or :enter => :grip
   :char('h')           => :head_back
   :char('.')           => :wait
@@ -28,7 +30,7 @@ pub fn show(edit app: App) {
   ui.canvas((edit frame) => scene.draw(edit frame, app.game))
   ui.styled_text(gauges.load_line(app.game), wraps: false)
   ui.label(app.notice)
-  ui.label("arrows swim  b bag  space puff  v vent  g grip  h head back  q quit")
+  ui.label("arrows swim  b bag  space puff  v vent  g grip  l lead  h head back  q quit")
 
   ui.intercept_keys(event => {
     :key(key, :plain) = event else return false

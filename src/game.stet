@@ -4,6 +4,7 @@ import ./air { Air }
 import ./finds { Find }
 import ./load { Load, Outcome }
 import ./route
+import ./tether
 import ./wreck { Direction, Spot }
 
 const start = Spot { column: 18, depth: 0 }
@@ -12,7 +13,15 @@ const start = Spot { column: 18, depth: 0 }
 const low_air = 80 * air.litre
 
 // Something that the diver does to a load within reach.
-pub type Task = tie_bag | untie_bag | inflate | deflate | add_lead | remove_lead
+pub type Task =
+  | tie_bag
+  | untie_bag
+  | inflate
+  | deflate
+  | add_lead
+  | remove_lead
+  | tie_or_cast_off
+  | pay_out
 
 // While the diver holds a load, a move to one side nudges it. `grip` takes hold, or lets go.
 pub type Action = move(Direction) | work(Task) | grip | head_back | wait
@@ -27,6 +36,11 @@ pub table Refusal | message: Str {
   bags_empty      | "There's no air to let out."
   no_spare_lead   | "All of your lead is in use."
   no_lead_tied    | "It has no lead to take off."
+  no_spare_line   | "Both of your lines are in use."
+  no_anchor       | "There's nothing near enough to tie it to."
+  no_line_tied    | "It has no line to pay out."
+  line_all_out    | "That's the whole line."
+  line_taut       | "Its line is taut. Pay some out, or cast it off."
   too_heavy       | "It's too heavy to nudge. Add air, take off lead, or let go."
   too_buoyant     | "It's pulling too hard to nudge. Vent, add lead, or let go."
   blocked         | "Something is in the way. Float it over, or sink it under."
@@ -52,6 +66,7 @@ pub type Game {
   claim @air.bagged == @loads.sum(each_load => each_load.air)
   claim @loads.sum(each_load => each_load.bags) <= load.bag_count
   claim @loads.sum(each_load => each_load.leads) <= load.lead_count
+  claim @loads.count(each_load => each_load.tether is not none) <= tether.line_count
   claim if @held is some(at) { at < @loads.size and not @loads[at].is_aboard }
 
 pub fn Game.new() -> Game {
@@ -61,6 +76,10 @@ pub fn Game.new() -> Game {
 pub fn Game.spare_bags(self) -> Int { load.bag_count - @loads.sum(each_load => each_load.bags) }
 
 pub fn Game.spare_leads(self) -> Int { load.lead_count - @loads.sum(each_load => each_load.leads) }
+
+pub fn Game.spare_lines(self) -> Int {
+  tether.line_count - @loads.count(each_load => each_load.tether is not none)
+}
 
 pub fn Game.gold_aboard(self) -> Int {
   @loads.sum(each_load => if each_load.is_aboard { Int(each_load.find.gold) } else { 0 })
@@ -145,7 +164,8 @@ fn Game.nudge(edit self, at: Size, direction: Direction) {
   edit target = @loads[at]
   if target.pull() < -load.gentle { fail Refusal.too_heavy }
   if target.pull() > load.gentle { fail Refusal.too_buoyant }
-  if target.destination(direction) is none { fail Refusal.blocked }
+  if target.is_blocked(direction) { fail Refusal.blocked }
+  if target.destination(direction) is none { fail Refusal.line_taut }
 
   @diver = target.spot
   target.nudge(direction)
@@ -168,6 +188,10 @@ fn Game.refusal(self, task: Task, target: Load) -> Refusal? {
     :deflate if target.air == 0 => :bags_empty
     :add_lead if @spare_leads() == 0 => :no_spare_lead
     :remove_lead if target.leads == 0 => :no_lead_tied
+    :tie_or_cast_off if target.tether is none and @spare_lines() == 0 => :no_spare_line
+    :tie_or_cast_off if target.tether is none and tether.tie_off(target.spot) is none => :no_anchor
+    :pay_out if target.tether is none => :no_line_tied
+    :pay_out if target.tether?.length == tether.max_length => :line_all_out
     else => none
   }
 }
@@ -184,6 +208,8 @@ fn Game.work(edit self, task: Task) {
     :deflate => target.deflate(edit @air)
     :add_lead => target.add_lead()
     :remove_lead => target.remove_lead()
+    :tie_or_cast_off => if target.tether is none { target.tie_off() } else { target.cast_off() }
+    :pay_out => target.pay_out()
   }
 }
 

@@ -189,3 +189,48 @@ test "there's only so much lead" {
   game.repeat(:work(:add_lead), 4)
   expect game.play(:work(:add_lead)) fails :no_spare_lead
 }
+
+test "a line holds a load down however hard it pulls, and lets it up a metre at a time" {
+  var game = holding(:bell, puffs: 0)
+  game.play(:work(:tie_or_cast_off))
+  game.repeat(:work(:inflate), 10)
+  expect game.load_of(:bell).spot.depth == 12 and game.spare_lines() == 1
+
+  game.repeat(:work(:pay_out), 7)
+  expect game.load_of(:bell).spot.depth == 5 and game.held is not none
+  expect game.play(:work(:pay_out)) fails :line_all_out
+
+  game.play(:work(:tie_or_cast_off))
+  expect game.spare_lines() == 2 and game.wait_for_event() == :moved(:bell, :spilled)
+}
+
+test "a line from the mast lands a load that would have spilled" {
+  var game = holding(:bell, puffs: 3)
+  game.repeat(:move(:right), 4)
+  game.play(:work(:inflate))
+  while game.load_of(:bell).spot.depth > 7 { game.play(:wait) }
+  game.play(:work(:tie_or_cast_off))
+  game.repeat(:work(:inflate), 3)
+  game.repeat(:work(:pay_out), 6)
+  expect game.play(:work(:pay_out)) == [:moved(:bell, :landed)] and game.spare_lines() == 2
+}
+
+test "a taut line stops a nudge" {
+  var game = holding(:plate, puffs: 8)
+  expect game.play(:work(:pay_out)) fails :no_line_tied
+  game.play(:work(:tie_or_cast_off))
+  expect game.play(:move(:right)) fails :line_taut
+  game.play(:work(:pay_out))
+  expect game.play(:move(:right)) succeeds
+}
+
+test "there are only two lines" {
+  var game = Game.new()
+  for find in [Find.bell, :plate] {
+    game.diver = game.load_of(find).spot
+    game.play(:work(:tie_or_cast_off))
+  }
+
+  game.diver = game.load_of(:idol).spot
+  expect game.play(:work(:tie_or_cast_off)) fails :no_spare_line
+}

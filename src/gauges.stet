@@ -60,13 +60,21 @@ pub fn account_line(game: Game) -> List<Run> {
 }
 
 pub fn kit_line(game: Game) -> List<Run> {
-  [dim("Spare bags "), plain("{game.spare_bags()}"), dim("  lead "), plain("{game.spare_leads()}")]
+  [
+    dim("Spare bags "),
+    plain("{game.spare_bags()}"),
+    dim("  lead "),
+    plain("{game.spare_leads()}"),
+    dim("  lines "),
+    plain("{game.spare_lines()}"),
+  ]
 }
 
 // Describes the load within reach.
 pub fn load_line(game: Game) -> List<Run> {
   at = game.load_in_reach() else return kit_line(game)
   target = game.loads[at]
+  sign = if target.pull() < 0 { "-" } else { "+" }
   (state, color) = describe(target)
   [
     plain(if game.held is none { "" } else { "Holding " }),
@@ -76,24 +84,20 @@ pub fn load_line(game: Game) -> List<Run> {
     dim("  lift "),
     plain(in_litres(target.lift())),
     dim("/{target.bags * load.bag_size / air.litre} kg  "),
-    bold(state, color),
+    bold("{sign}{in_litres(target.pull().abs())} {state}", color),
+    dim(if target.tether is some(line) { "  line {line.length} m" } else { "" }),
   ]
 }
 
-fn describe(target: Load) -> (Text, Color) {
-  pull = "{if target.pull() < 0 { "-" } else { "+" }}{in_litres(target.pull().abs())}"
-  (
-    "{pull} {motion(target.heading(), target.pull() > 0, target.is_gentle())}",
-    if target.is_gentle() { :green } else if target.pull() > 0 { :red } else { :usual },
-  )
-}
-
-table motion(heading: Direction?, is_buoyant: Bool, is_gentle: Bool) -> Str {
-  none | _     | true  => "nearly weightless"
-  none | true  | false => "pinned"
-  none | false | false => "too heavy to move"
-  _    | true  | true  => "rising gently"
-  _    | true  | false => "rising fast!"
-  _    | false | true  => "sinking gently"
-  _    | false | false => "sinking fast!"
+fn describe(target: Load) -> (Str, Color) {
+  match target.heading() {
+    some(:up) if target.is_gentle() => ("rising", :green)
+    some(:up) => ("rising fast!", :red)
+    some(_) if target.is_gentle() => ("sinking", :green)
+    some(_) => ("sinking fast!", :red)
+    none if target.is_gentle() => ("light", :green)
+    none if target.is_pinned() => ("pinned", :red)
+    none if target.pull() > 0 => ("straining", :yellow)
+    none => ("heavy", :usual)
+  }
 }

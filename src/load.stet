@@ -2,6 +2,7 @@
 // which is what a tenth of a litre of air lifts.
 import ./air { Air, Amount, pressure }
 import ./finds { Find }
+import ./tether { Tether }
 import ./wreck { Depth, Direction, Spot }
 
 pub const kilogram = 10
@@ -33,6 +34,7 @@ pub type Load {
   pub readonly air: Amount = 0,
   // Blocks of lead, as ballast.
   pub readonly leads: Leads = 0,
+  pub readonly tether: Tether? = none,
   pub readonly is_aboard: Bool = false,
   // Progress toward the tile above, or if it's negative, the one below.
   drift: Int = 0,
@@ -41,6 +43,8 @@ pub type Load {
   claim has_room(@spot)
   // The bags never swell beyond their size.
   claim @air <= capacity(@bags, @spot.depth)
+  // It's never farther from its anchor than its line is long.
+  claim if @tether is some(line) { line.reaches(@spot) }
   claim -full_speed < @drift < full_speed
 
 pub fn Load.new(find: Find) -> Load {
@@ -73,14 +77,23 @@ pub fn Load.pull(self) -> Int { @lift() - @weight() }
 
 pub fn Load.is_gentle(self) -> Bool { @pull().abs() <= gentle }
 
-pub fn Load.is_pinned(self) -> Bool { @pull() > gentle and @destination(:up) is none }
+pub fn Load.is_pinned(self) -> Bool { @pull() > gentle and @is_blocked(:up) }
+
+// True if the wreck is in the way, whatever the line allows.
+pub fn Load.is_blocked(self, direction: Direction) -> Bool {
+  not (@spot.neighbor(direction) is some(next) and has_room(next))
+}
+
+fn Load.line_reaches(self, spot: Spot) -> Bool {
+  if @tether is some(line) { line.reaches(spot) } else { true }
+}
 
 pub fn Load.is_full(self) -> Bool { @air == capacity(@bags, @spot.depth) }
 
 // Returns where the load would get to, or none if it's held back.
 pub fn Load.destination(self, direction: Direction) -> Spot? {
   next = try @spot.neighbor(direction)
-  if has_room(next) { next } else { none }
+  if has_room(next) and @line_reaches(next) { next } else { none }
 }
 
 // Returns the way that the load is drifting, or none if it's at rest.
@@ -90,8 +103,10 @@ pub fn Load.heading(self) -> Direction? {
   if @destination(direction) is none { none } else { direction }
 }
 
-// True if it's moving too fast for a diver to hold on.
-pub fn Load.is_running_away(self) -> Bool { @heading() is not none and @pull().abs() >= full_speed }
+// True if it's moving too fast for a diver to hold on, with no line to check it.
+pub fn Load.is_running_away(self) -> Bool {
+  @tether is none and @heading() is not none and @pull().abs() >= full_speed
+}
 
 pub fn Load.tie_bag(edit self) {
   require @bags < bag_count
@@ -119,6 +134,18 @@ pub fn Load.remove_lead(edit self) {
   require @leads > 0
 
   @leads -= 1
+}
+
+pub fn Load.tie_off(edit self) {
+  @tether = tether.tie_off(@spot) else panic("there's nothing to tie the load to")
+}
+
+pub fn Load.cast_off(edit self) { @tether = none }
+
+// Lengthens the line by a metre.
+pub fn Load.pay_out(edit self) {
+  edit line = @tether else panic("the load has no line")
+  line.length += 1
 }
 
 // Adds a puff from the tank, or as much of one as there is air and room for.
@@ -182,7 +209,7 @@ pub fn Load.float(edit self, edit supply: Air) -> Outcome? {
 }
 
 fn Load.move_to(edit self, next: Spot, edit supply: Air) -> Outcome? {
-  require has_room(next) and @air <= supply.bagged
+  require has_room(next) and @line_reaches(next) and @air <= supply.bagged
 
   if next.depth == 0 { return @surface_at(next, edit supply) }
 
@@ -196,9 +223,9 @@ fn Load.move_to(edit self, next: Spot, edit supply: Air) -> Outcome? {
 
 // The bags are emptied either way: by the crew, or by leaping out of the water and falling over.
 fn Load.surface_at(edit self, next: Spot, edit supply: Air) -> Outcome {
-  require has_room(next) and @air <= supply.bagged
+  require has_room(next) and @line_reaches(next) and @air <= supply.bagged
 
-  is_caught = @is_gentle()
+  is_caught = @is_gentle() or @tether is not none
   supply.vent(@air)
   @air = 0
   @spot = next
@@ -207,6 +234,7 @@ fn Load.surface_at(edit self, next: Spot, edit supply: Air) -> Outcome {
 
   @bags = 0
   @leads = 0
+  @tether = none
   @is_aboard = true
   :landed
 }

@@ -16,6 +16,7 @@ const lead_shapes = ["▂", "▄", "▆", "█"]
 
 const sky = Color.rgb(150, 200, 232)
 const gold = Color.rgb(255, 210, 70)
+const rope = Color.rgb(255, 240, 190)
 const silver = Color.rgb(215, 225, 235)
 
 // The cell of the frame at which the surface's leftmost tile is drawn.
@@ -35,6 +36,10 @@ pub fn draw(edit frame: Frame, game: Game) {
   draw_sky(edit frame, camera)
   draw_wreck(edit frame, camera)
   draw_boat(edit frame, camera, game.diver.column)
+  for afloat in game.loads {
+    if afloat.tether is some(line) { draw_line(edit frame, camera, afloat.spot, line.anchor) }
+  }
+
   for afloat in game.loads {
     if not afloat.is_aboard { draw_load(edit frame, camera, afloat) }
   }
@@ -89,6 +94,28 @@ table look(tile: Tile) -> (Str, Color) {
   :mast     => ("▐█▌", :rgb(120, 84, 56))
   :crate    => ("▐╳▌", :rgb(150, 112, 70))
   :sand     => ("▒▒▒", :rgb(150, 135, 95))
+}
+
+// Draws a knot on the anchor, and a line that runs up or down from it and then along to the load.
+fn draw_line(edit frame: Frame, camera: Camera, to: Spot, anchor: Spot) {
+  for depth in min(anchor.depth, to.depth)..=max(anchor.depth, to.depth) {
+    for column in min(anchor.column, to.column)..=max(anchor.column, to.column) {
+      spot = Spot { column, depth }
+      if column != anchor.column and depth != to.depth or not spot.is_open() { continue }
+      shape = if depth != to.depth {
+        " ┊ "
+      } else if column == anchor.column {
+        " · "
+      } else {
+        "┄┄┄"
+      }
+
+      draw_sprite(edit frame, camera, spot, shape, rope)
+    }
+  }
+
+  (left, row) = camera.cell_of(anchor)
+  frame.put(left + 1, row, "§", Style { color: rope, background: look(anchor.tile()).1 })
 }
 
 fn draw_load(edit frame: Frame, camera: Camera, afloat: Load) {

@@ -17,6 +17,8 @@ table action_for(key: Key) -> Action? {
   :char('v')           => :work(:deflate)
   :char('l')           => :work(:add_lead)
   :char('k')           => :work(:remove_lead)
+  :char('t')           => :work(:tie_or_cast_off)
+  :char('y')           => :work(:pay_out)
   :char('g') or :enter => :grip
   :char('h')           => :head_back
   :char('.')           => :wait
@@ -30,7 +32,7 @@ pub fn show(edit app: App) {
   ui.canvas((edit frame) => scene.draw(edit frame, app.game))
   ui.styled_text(gauges.load_line(app.game), wraps: false)
   ui.label(app.notice)
-  ui.label("arrows swim  b bag  space puff  v vent  g grip  l lead  h head back  q quit")
+  ui.label("arrows swim  b bag  space puff  v vent  g grip  l lead  t tether  h head back  q quit")
 
   ui.intercept_keys(event => {
     :key(key, :plain) = event else return false

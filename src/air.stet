@@ -4,7 +4,7 @@ import ./wreck { Depth }
 
 pub const litre = 10
 pub const tank_size = 1000 * litre
-pub const supply = 6 * tank_size
+pub const supply = 8 * tank_size
 
 pub type Amount = Int where 0 <= it <= supply
 

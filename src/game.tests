@@ -1,3 +1,5 @@
+import ./careful_diver
+
 fn Game.repeat(edit self, action: Action, times: Int) {
   for _ in 0..times { @play(action) }
 }
@@ -233,4 +235,34 @@ test "there are only two lines" {
 
   game.diver = game.load_of(:idol).spot
   expect game.play(:work(:tie_or_cast_off)) fails :no_spare_line
+}
+
+test "a careful diver raises every find, first to last or last to first, with air to spare" {
+  var game = Game.new(), actions = List<Action>()
+  order = if each(true, false) { copy Find.all[..] } else { Find.all.reversed() }
+  for find in order { careful_diver.raise(edit game, find, edit actions) }
+  expect game.ending == :cleared and game.gold_aboard() == finds.total_gold
+  expect game.air.stored() >= air.supply / 4
+}
+
+type Steps = List<(Action, u8)> where it.size <= 40
+
+// Random actions would seldom find a load, so these start with one in hand, and repeat.
+test "nothing jumps, and the air adds up, whatever the diver does" (find: Find, steps: Steps) {
+  var game = holding(find, puffs: 3)
+  for (action, times) in steps {
+    for _ in 0..=times % 8 {
+      before = game
+      _ = game.play(action) catch _ { continue }
+      expect game.diver.distance(before.diver) <= 3
+      expect game.air.stored()
+          + game.air.breathed
+          + game.loads.sum(tied => tied.air)
+          + game.air.vented
+        == air.supply
+      expect game.air.stored() <= before.air.stored() and game.air.vented >= before.air.vented
+      expect game.loads.all(now => now.spot.touches(before.load_of(now.find).spot))
+      if game.held is some(at) { expect game.loads[at].spot.touches(game.diver) }
+    }
+  }
 }

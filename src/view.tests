@@ -20,7 +20,7 @@ test "the view follows the diver down to the seabed" {
 
 test "the screen accounts for the air" {
   screen = screen_after("ss")
-  expect screen.contains("Tank  997.7 L") and screen.contains("stored 5997.7  breathed 2.3")
+  expect screen.contains("Tank  997.7 L") and screen.contains("stored 7997.7  breathed 2.3")
 }
 
 test "the screen shows the air to swim back, and h takes that way" {

@@ -1,9 +1,13 @@
-// A game as it's being played: the expedition, and what the player has last been told.
+// A game as it's being played: the expedition, and what the player has seen and been told.
 import ./game { Action, Event, Game }
+import ./lamp { Sight }
 
-pub type App { pub readonly game: Game, pub readonly notice: Text = "" }
+pub type App { pub readonly game: Game, pub readonly sight: Sight, pub readonly notice: Text = "" }
 
-pub fn App.new() -> App { App { game: Game.new() } }
+pub fn App.new() -> App {
+  game = Game.new()
+  App { game, sight: Sight.new(game.diver) }
+}
 
 pub fn App.play(edit self, action: Action) {
   events = @game.play(action) catch refusal {
@@ -11,6 +15,7 @@ pub fn App.play(edit self, action: Action) {
     return
   }
 
+  @sight.shine_from(@game.diver)
   @notice = if events.last() is some(event) { describe(event) } else { "" }
 }
 

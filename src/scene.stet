@@ -2,7 +2,8 @@
 // terminals without color.
 import extra/tui { Color, Frame, Style }
 import ./air
-import ./game { Game }
+import ./app { App }
+import ./lamp { Sight }
 import ./finds { Find }
 import ./load { Load }
 import ./wreck { Column, Depth, Spot, Tile }
@@ -16,21 +17,24 @@ const lead_shapes = ["▂", "▄", "▆", "█"]
 
 const sky = Color.rgb(150, 200, 232)
 const gold = Color.rgb(255, 210, 70)
+const darkness = Style { color: :rgb(24, 26, 34), background: :rgb(8, 10, 16) }
 const rope = Color.rgb(255, 240, 190)
 const silver = Color.rgb(215, 225, 235)
 
-// The cell of the frame at which the surface's leftmost tile is drawn.
-data Camera { left: Int, top: Int }
+// `left` and `top` give the cell of the frame at which the surface's leftmost tile is drawn.
+data Camera { left: Int, top: Int, sight: read Sight }
 
 // Returns the column and row of the spot's leftmost cell.
 fn Camera.cell_of(self, spot: Spot) -> (Int, Int) {
   (@left + spot.column * tile_cells, @top + spot.depth)
 }
 
-pub fn draw(edit frame: Frame, game: Game) {
+pub fn draw(edit frame: Frame, app: App) {
+  game = app.game
   camera = Camera {
     left: offset(frame.columns, wreck.width * tile_cells, game.diver.column * tile_cells + 1),
     top: offset(frame.rows, sky_rows + wreck.height, sky_rows + game.diver.depth) + sky_rows,
+    sight: app.sight,
   }
 
   draw_sky(edit frame, camera)
@@ -41,7 +45,9 @@ pub fn draw(edit frame: Frame, game: Game) {
   }
 
   for afloat in game.loads {
-    if not afloat.is_aboard { draw_load(edit frame, camera, afloat) }
+    if not afloat.is_aboard and app.sight.has_seen(afloat.spot) {
+      draw_load(edit frame, camera, afloat)
+    }
   }
 
   draw_sprite(edit frame, camera, game.diver, "»■☻", :rgb(255, 150, 70))
@@ -73,6 +79,12 @@ fn draw_wreck(edit frame: Frame, camera: Camera) {
   for depth in 0..wreck.height {
     for column in 0..wreck.width {
       spot = Spot { column, depth }
+      if not camera.sight.has_seen(spot) {
+        (left, row) = camera.cell_of(spot)
+        frame.put(left, row, "░░░", darkness)
+        continue
+      }
+
       (shape, color) = if depth == 0 {
         (" ~ ", Color.rgb(210, 240, 250))
       } else {
@@ -122,7 +134,7 @@ fn draw_load(edit frame: Frame, camera: Camera, afloat: Load) {
   (shape, color) = find_look(afloat.find)
   draw_sprite(edit frame, camera, afloat.spot, shape, color)
   if afloat.leads > 0 {
-    style = Style { color: :rgb(150, 155, 170), background: water(afloat.spot) }
+    style = Style { color: :rgb(150, 155, 170), background: camera.water(afloat.spot) }
     (left, row) = camera.cell_of(afloat.spot)
     frame.put(left, row, lead_shapes[afloat.leads - 1], style)
   }
@@ -158,17 +170,21 @@ table bag_shape(litres: Int) -> Str {
 }
 
 // The color of the water behind whatever is at this spot.
-fn water(spot: Spot) -> Color {
+fn Camera.water(self, spot: Spot) -> Color {
   depth = spot.depth
-  if spot.tile() is :sea | :weed | :mast {
+  if spot.tile() is :sand | :hull | :deck {
+    :rgb(70, 52, 38)
+  } else if spot.tile().is_outside {
     :rgb(u8(24 - depth / 2), u8(112 - depth * 5 / 2), u8(165 - depth * 3))
+  } else if @sight.is_lit(spot) {
+    :rgb(44, 82, 92)
   } else {
     :rgb(22, 42, 54)
   }
 }
 
 fn draw_sprite(edit frame: Frame, camera: Camera, spot: Spot, shape: Str, color: Color) {
-  style = Style { color, background: water(spot) }
+  style = Style { color, background: camera.water(spot) }
   (left, row) = camera.cell_of(spot)
   frame.put(left, row, shape, style)
 }

@@ -29,7 +29,7 @@ table action_for(key: Key) -> Action? {
 pub fn show(edit app: App) {
   ui.styled_text(gauges.tank_line(app.game), wraps: false)
   ui.styled_text(gauges.account_line(app.game), wraps: false)
-  ui.canvas((edit frame) => scene.draw(edit frame, app.game))
+  ui.canvas((edit frame) => scene.draw(edit frame, app))
   ui.styled_text(gauges.load_line(app.game), wraps: false)
   ui.label(app.notice)
   ui.label("arrows swim  b bag  space puff  v vent  g grip  l lead  t tether  h head back  q quit")

@@ -39,3 +39,9 @@ test "the screen shows the load within reach, and its bag" {
 test "the screen says why a key did nothing" {
   expect screen_after(to_the_bell + " ").contains("It has no bag.")
 }
+
+test "a find below deck is hidden until the lamp reaches it" {
+  to_the_hatch = "d".repeat(8) + "s".repeat(15)
+  expect not screen_after(to_the_hatch).contains("(o)")
+  expect screen_after(to_the_hatch + "a".repeat(6)).contains("(o)")
+}

@@ -17,16 +17,16 @@ pub table Direction | columns: Int | metres: Int {
   right             | 1            | 0
 }
 
-pub table Tile | is_solid: Bool {
-  sea          | false
-  weed         | false
-  cabin        | false
-  porthole     | false
-  hull         | true
-  deck         | true
-  mast         | true
-  crate        | true
-  sand         | true
+pub table Tile | is_solid: Bool | is_outside: Bool {
+  sea          | false          | true
+  weed         | false          | true
+  cabin        | false          | false
+  porthole     | false          | false
+  hull         | true           | false
+  deck         | true           | false
+  mast         | true           | true
+  crate        | true           | false
+  sand         | true           | true
 }
 
 // One row for each metre of depth. A load and its bags are two tiles tall, so a passage that it

@@ -1,30 +1,48 @@
-// A game as it's being played: the expedition, and what the player has seen and been told.
-import ./game { Action, Event, Game }
+// A game as it's being played: the expedition, its clock, and what the player has seen and been
+// told.
+import ./game { Action, Event, Game, Refusal }
 import ./lamp { Sight }
 
-pub type App { pub readonly game: Game, pub readonly sight: Sight, pub readonly notice: Text = "" }
+pub type App {
+  pub readonly game: Game,
+  pub readonly sight: Sight,
+  pub readonly beats: Size = 0,
+  pub readonly is_clock_on: Bool = true,
+  // Why the last key did nothing.
+  pub readonly refusal: Refusal? = none,
+  // The latest event, until it has been on the screen for long enough.
+  pub news: Event? = none,
+}
 
 pub fn App.new() -> App {
   game = Game.new()
   App { game, sight: Sight.new(game.diver) }
 }
 
+pub fn App.toggle_clock(edit self) { @is_clock_on = not @is_clock_on }
+
+// True if beats pass with no key pressed. They stop when air is low, so that nobody drowns by
+// looking away.
+pub fn App.is_clock_running(self) -> Bool {
+  @is_clock_on and @game.ending is none and not @game.is_low_on_air()
+}
+
+// Does what a key asks.
 pub fn App.play(edit self, action: Action) {
+  @refusal = none
+  @advance(action)
+}
+
+// Lets a beat pass by itself.
+pub fn App.idle(edit self) { @advance(:wait) }
+
+fn App.advance(edit self, action: Action) {
   events = @game.play(action) catch refusal {
-    @notice = refusal.message
+    @refusal = refusal
     return
   }
 
+  @beats += 1
   @sight.shine_from(@game.diver)
-  @notice = if events.last() is some(event) { describe(event) } else { "" }
-}
-
-fn describe(event: Event) -> Text {
-  match event {
-    :moved(find, :landed) => "The crew haul the {find.title} aboard: {find.gold} gold!"
-    :moved(find, :spilled) =>
-      "Too fast! The bags leap out and spill, and down goes the {find.title}."
-    :moved(find, :pinned) => "Thud! Too much air has pinned the {find.title} to the ceiling."
-    :slipped(find) => "You lose your grip on the {find.title}!"
-  }
+  if events.last() is some(event) { @news = event }
 }

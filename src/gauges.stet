@@ -1,6 +1,7 @@
 // The lines of figures above and below the scene.
 import extra/tui { Color, Run, Style }
 import ./air { in_litres }
+import ./app { App }
 import ./game { Game }
 import ./load { Load }
 import ./route
@@ -59,20 +60,9 @@ pub fn account_line(game: Game) -> List<Run> {
   ]
 }
 
-pub fn kit_line(game: Game) -> List<Run> {
-  [
-    dim("Spare bags "),
-    plain("{game.spare_bags()}"),
-    dim("  lead "),
-    plain("{game.spare_leads()}"),
-    dim("  lines "),
-    plain("{game.spare_lines()}"),
-  ]
-}
-
 // Describes the load within reach.
 pub fn load_line(game: Game) -> List<Run> {
-  at = game.load_in_reach() else return kit_line(game)
+  at = game.load_in_reach() else return [plain(" ")]
   target = game.loads[at]
   sign = if target.pull() < 0 { "-" } else { "+" }
   (state, color) = describe(target)
@@ -100,4 +90,31 @@ fn describe(target: Load) -> (Str, Color) {
     none if target.pull() > 0 => ("straining", :yellow)
     none => ("heavy", :usual)
   }
+}
+
+// The keys, with how much of each kind of kit is spare.
+pub fn key_lines(app: App) -> [List<Run>; 2] {
+  game = app.game
+  [
+    key_line([
+      ("b/n", "bag on/off ×{game.spare_bags()}"),
+      ("space", "puff"),
+      ("v", "vent"),
+      ("l/k", "lead ×{game.spare_leads()}"),
+      ("t", "tether ×{game.spare_lines()}"),
+      ("y", "pay out"),
+    ]),
+    key_line([
+      ("arrows", if game.held is none { "swim" } else { "nudge" }),
+      ("g", if game.held is none { "grip" } else { "let go" }),
+      ("h", "head back"),
+      (".", "wait"),
+      ("p", if app.is_clock_on { "pause" } else { "PAUSED" }),
+      ("q", "quit"),
+    ]),
+  ]
+}
+
+fn key_line(keys: [(Str, Text)]) -> List<Run> {
+  keys.flat_map(((key, job)) => [bold(key), dim(" {job}  ")])
 }

@@ -1,10 +1,15 @@
 // How the screen is laid out, and what each key does.
 import extra/term_ui as ui
-import extra/tui { Key }
+import extra/tui { Key, Style }
 import ./app { App }
 import ./game { Action }
 import ./gauges
+import ./messages
 import ./scene
+
+// How long after the last beat the next one passes by itself.
+const idle_beat = 700ms
+const news_time = 5s
 
 table action_for(key: Key) -> Action? {
   :up or :char('w')    => :move(:up)
@@ -27,18 +32,31 @@ table action_for(key: Key) -> Action? {
 
 // This runs again after every key or timer, so it changes the state only inside a handler.
 pub fn show(edit app: App) {
+  (notice, color) = messages.notice(app)
   ui.styled_text(gauges.tank_line(app.game), wraps: false)
   ui.styled_text(gauges.account_line(app.game), wraps: false)
   ui.canvas((edit frame) => scene.draw(edit frame, app))
   ui.styled_text(gauges.load_line(app.game), wraps: false)
-  ui.label(app.notice)
-  ui.label("arrows swim  b bag  space puff  v vent  g grip  l lead  t tether  h head back  q quit")
+  ui.label(notice, style: Style { color })
+  for line in gauges.key_lines(app) { ui.styled_text(line, wraps: false) }
 
+  handle_keys(edit app)
+  handle_timers(edit app)
+}
+
+fn handle_keys(edit app: App) {
   ui.intercept_keys(event => {
     :key(key, :plain) = event else return false
     app.play(action_for(key) else return false)
     true
   })
 
+  if ui.is_pressed(:char('p')) { app.toggle_clock() }
   if ui.is_pressed(:char('q')) { ui.quit() }
+}
+
+// A timer with a new name starts again, so each beat and each piece of news gets its full time.
+fn handle_timers(edit app: App) {
+  if app.is_clock_running() and ui.after("beat {app.beats}", idle_beat) { app.idle() }
+  if app.news is some(event) and ui.after("{event}", news_time) { app.news = none }
 }

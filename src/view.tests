@@ -1,11 +1,34 @@
 // A Session runs the view with no terminal.
 
-// Returns the text on the screen after these keys are typed.
+data Player { app: App, session: ui.Session }
+
+fn Player.new(size: (Int, Int) = (80, 24)) -> Player {
+  Player { app: App.new(), session: ui.Session.new(size) }
+}
+
+fn Player.screen(edit self) -> Text {
+  @session.render((edit provider) => with ui.View = edit provider { show(edit @app) }).text()
+}
+
+// Returns the text on the screen after these keys.
+fn Player.press(edit self, keys: Str) -> ignorable Text {
+  @session.send_keys(keys)
+  @screen()
+}
+
+// Returns the text on the screen after this many beats' time with no key.
+fn Player.look_away(edit self, beats: Int) -> ignorable Text {
+  for _ in 0..beats {
+    @session.advance(idle_beat)
+    _ = @screen()
+  }
+
+  @screen()
+}
+
 fn screen_after(keys: Str) -> Text {
-  var app = App.new(), session = ui.Session.new((80, 24))
-  session.send_keys(keys)
-  frame = session.render((edit provider) => with ui.View = edit provider { show(edit app) })
-  frame.text()
+  var player = Player.new()
+  player.press(keys)
 }
 
 test "arrows and letters both swim" {
@@ -44,4 +67,27 @@ test "a find below deck is hidden until the lamp reaches it" {
   to_the_hatch = "d".repeat(8) + "s".repeat(15)
   expect not screen_after(to_the_hatch).contains("(o)")
   expect screen_after(to_the_hatch + "a".repeat(6)).contains("(o)")
+}
+
+test "beats pass by themselves, unless the game is paused" {
+  var player = Player.new()
+  player.press("s")
+  expect player.look_away(3).contains("breathed 4.4")
+  expect player.press("p").contains("PAUSED")
+  expect player.look_away(3).contains("breathed 4.4")
+  expect player.press(".").contains("breathed 5.5")
+}
+
+test "a diver who's left alone still has the air to get back" {
+  var player = Player.new()
+  player.press("a".repeat(17) + "s".repeat(27))
+  expect player.look_away(300).contains("Low air!")
+  expect player.press("h".repeat(27)).contains("Depth 0 m") and player.app.game.ending is none
+}
+
+test "news stays on the screen for a few seconds" {
+  var player = Player.new()
+  expect player.press(to_the_bell + "pb    " + ".".repeat(22)).contains("The bags spill")
+  expect player.look_away(6).contains("The bags spill")
+  expect not player.look_away(2).contains("The bags spill")
 }

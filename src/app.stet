@@ -3,11 +3,14 @@
 import ./game { Action, Event, Game, Refusal }
 import ./lamp { Sight }
 
+pub type Dialog = help | confirm_quit
+
 pub type App {
   pub readonly game: Game,
   pub readonly sight: Sight,
   pub readonly beats: Size = 0,
   pub readonly is_clock_on: Bool = true,
+  pub dialog: Dialog? = none,
   // Why the last key did nothing.
   pub readonly refusal: Refusal? = none,
   // The latest event, until it has been on the screen for long enough.
@@ -19,12 +22,14 @@ pub fn App.new() -> App {
   App { game, sight: Sight.new(game.diver) }
 }
 
+pub fn App.is_playing(self) -> Bool { @dialog is none and @game.ending is none }
+
 pub fn App.toggle_clock(edit self) { @is_clock_on = not @is_clock_on }
 
 // True if beats pass with no key pressed. They stop when air is low, so that nobody drowns by
 // looking away.
 pub fn App.is_clock_running(self) -> Bool {
-  @is_clock_on and @game.ending is none and not @game.is_low_on_air()
+  @is_clock_on and @is_playing() and not @game.is_low_on_air()
 }
 
 // Does what a key asks.

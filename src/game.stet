@@ -48,7 +48,7 @@ pub table Refusal | message: Str {
 
 pub type Event = moved(Find, Outcome) | slipped(Find)
 
-pub type Ending = blacked_out | cleared
+pub type Ending = blacked_out | cleared | air_spent
 
 pub type Game {
   pub readonly diver: Spot,
@@ -148,7 +148,7 @@ pub fn Game.play(edit self, action: Action) -> ignorable List<Event> {
   events = @float_loads()
   if was_surfaced and not @is_surfaced() { @dives += 1 }
   @breathe()
-  if @ending is none and @loads.all(each_load => each_load.is_aboard) { @ending = :cleared }
+  if @ending is none { @ending = @peaceful_ending() }
   events
 }
 
@@ -249,4 +249,11 @@ fn Game.breathe(edit self) {
   } else if not @air.breathe(@diver.depth) {
     @ending = :blacked_out
   }
+}
+
+// An expedition isn't over while a load may still be on its way up.
+fn Game.peaceful_ending(self) -> Ending? {
+  if @loads.all(each_load => each_load.is_aboard) { return :cleared }
+  is_still = @loads.all(each_load => each_load.heading() is none)
+  if is_still and @is_surfaced() and @air.stored() < load.puff { :air_spent } else { none }
 }

@@ -266,3 +266,12 @@ test "nothing jumps, and the air adds up, whatever the diver does" (find: Find, 
     }
   }
 }
+
+test "the expedition ends at the surface, once less than a puff is left" {
+  var game = Game.new()
+  while game.ending is none {
+    game.play(:move(if game.is_surfaced() { :down } else { :up }))
+  }
+
+  expect game.ending == :air_spent and load.puff - 11 <= game.air.stored() < load.puff
+}

@@ -7,6 +7,7 @@ import screen_io { ScreenIo }
 import terminal
 import extra/term_ui as ui
 import ./app { App }
+import ./messages
 import ./view
 
 // Dive on a wreck, and float its gold to the surface on bags of air.
@@ -18,9 +19,11 @@ const time_to_stop = 5s
 // Takes over the terminal, runs the view until it ends, and then puts the terminal back.
 fn run_on_screen(edit app: App) -> ui.Ending {
   (ending, received) = terminal.full_screen(time_to_stop, screen => with ScreenIo = screen.io() {
-    ui.run(edit app, (edit draft, edit provider) => with ui.View = edit provider {
-      view.show(edit draft)
-    })
+    ui.run(
+      edit app,
+      ui.Options { uses_mouse: false, uses_alt: false },
+      (edit draft, edit provider) => with ui.View = edit provider { view.show(edit draft) },
+    )
   })
 
   // If a signal stopped the program, it exits by that signal once main has returned.
@@ -35,6 +38,7 @@ fn main() -> u8 {
     return io.report(1, "gold: can't use the terminal: {e}")
   }
 
+  if ending is :quit { Console.print(messages.summary(app.game)) }
   match ending {
     :quit => 0
     :interrupted => 130  // as a shell reports Ctrl-C

@@ -14,9 +14,10 @@ test "q quits, and the terminal is put back" {
   // If the q were lost, the program would rightly keep running.
   run_as_written()
   Stdin.after(1s, "s")
-  Stdin.after(2s, "q")
+  Stdin.after(2s, "qy")
   expect main() == 0 and Terminal.mode is :normal
   expect Stdout.out.contains("Depth")
+  expect Stdout.out.contains("You raised 0 of 8 finds in 1 dive: 0 of 5000 gold.")
 }
 
 test "Ctrl-C isn't a success" {

@@ -1,7 +1,14 @@
 // What the player is told in words.
 import extra/tui { Color }
 import ./app { App }
-import ./game { Event }
+import ./finds
+import ./game { Ending, Event, Game }
+import ./load
+import ./air
+import ./tether
+
+const bag_lift = load.bag_size / air.litre
+const gentle_kilograms = load.gentle / load.kilogram
 
 // Returns the most pressing thing to say, and its color.
 pub fn notice(app: App) -> (Text, Color) {
@@ -12,7 +19,60 @@ pub fn notice(app: App) -> (Text, Color) {
   }
 
   if app.news is some(event) { return describe(event) }
-  ("", :usual)
+  (hint(app.game), :cyan)
+}
+
+// Walks the player through the first lift.
+fn hint(game: Game) -> Text {
+  if game.gold_aboard() > 0 { return "" }
+  if game.is_surfaced() {
+    return "Dive! The ship's bell lies on the deck below. Press ? for help."
+  }
+
+  at = game.load_in_reach() else return "Swim up beside a find to work on it."
+  target = game.loads[at]
+  if target.bags == 0 {
+    "Press b to tie on a bag, and g to hold on."
+  } else if target.bags * load.bag_size <= target.weight() {
+    "A bag lifts {bag_lift} kg at most, so tie on another with b."
+  } else if target.bags * load.bag_size - target.weight() > load.gentle and target.tether is none {
+    "Swollen, its bags would lift too hard. Add lead with l, or be ready to vent."
+  } else if target.pull() <= 0 {
+    "Add puffs with space until it's just lighter than water."
+  } else {
+    "It floats! While you hold it, left and right nudge it along."
+  }
+}
+
+pub const help = """
+  Float the wreck's eight finds to the surface. One tank feeds both your
+  lungs and your bags, and the boat tops it up whenever you surface, for
+  as long as its air lasts. Keep more in it than it takes to swim back.
+
+  Bags     Each lifts up to {bag_lift} kg. Air swells as it rises, so a rising
+           load speeds up. What a full bag can't hold overflows.
+  Nudging  Grip a load that's within {gentle_kilograms} kg of weightless, and push it
+           left or right. Only air and lead move it up or down.
+  Surface  A load that arrives pulling over {gentle_kilograms} kg spills, and sinks.
+  Lead     Each block weighs {load.lead_weight / load.kilogram} kg. Use it to duck under a beam, or to
+           leave full bags only just enough lift.
+  Tethers  Tie off to the wreck, and pay out up to {tether.max_length} m. A tethered load
+           never spills, if its line reaches the surface.
+  Time     Each key is a beat, and takes a breath. Beats also pass by
+           themselves, unless you pause. You can still move while paused.
+  """
+
+pub table epilogue(ending: Ending) -> Str {
+  :cleared     => "The wreck is bare, and the boat sits low in the water."
+  :air_spent   => "The last of the air is gone. The sea keeps the rest."
+  :blacked_out => "Your tank ran dry. The crew pull you out, and sail for home."
+}
+
+pub fn summary(game: Game) -> Text {
+  raised = game.loads.count(each_load => each_load.is_aboard)
+  dives = game.dives.with_noun("dive", "dives")
+  gold = "{game.gold_aboard()} of {finds.total_gold} gold"
+  "You raised {raised} of {game.loads.size} finds in {dives}: {gold}."
 }
 
 fn describe(event: Event) -> (Text, Color) {

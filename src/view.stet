@@ -2,7 +2,7 @@
 import extra/term_ui as ui
 import extra/tui { Key, Style }
 import ./app { App }
-import ./game { Action }
+import ./game { Action, Ending }
 import ./gauges
 import ./messages
 import ./scene
@@ -30,21 +30,30 @@ table action_for(key: Key) -> Action? {
   else                 => none
 }
 
-// This runs again after every key or timer, so it changes the state only inside a handler.
+// This runs again after every key or timer, so it changes the state only inside a handler. Dialogs
+// are panels, since one that floats could cover the air to swim back.
 pub fn show(edit app: App) {
-  (notice, color) = messages.notice(app)
   ui.styled_text(gauges.tank_line(app.game), wraps: false)
-  ui.styled_text(gauges.account_line(app.game), wraps: false)
-  ui.canvas((edit frame) => scene.draw(edit frame, app))
+  ui.column(height: :fill, () => {
+    ui.styled_text(gauges.account_line(app.game), wraps: false)
+    if app.dialog != :help { ui.canvas((edit frame) => scene.draw(edit frame, app)) }
+    match (app.game.ending, app.dialog) {
+      (some(ending), _) => show_ending(edit app, ending)
+      (none, some(:help)) => show_help(edit app)
+      (none, some(:confirm_quit)) => show_quit_question(edit app)
+      (none, none) => show_controls(edit app)
+    }
+  })
+
+  handle_timers(edit app)
+}
+
+fn show_controls(edit app: App) {
+  (notice, color) = messages.notice(app)
   ui.styled_text(gauges.load_line(app.game), wraps: false)
   ui.label(notice, style: Style { color })
   for line in gauges.key_lines(app) { ui.styled_text(line, wraps: false) }
 
-  handle_keys(edit app)
-  handle_timers(edit app)
-}
-
-fn handle_keys(edit app: App) {
   ui.intercept_keys(event => {
     :key(key, :plain) = event else return false
     app.play(action_for(key) else return false)
@@ -52,7 +61,39 @@ fn handle_keys(edit app: App) {
   })
 
   if ui.is_pressed(:char('p')) { app.toggle_clock() }
-  if ui.is_pressed(:char('q')) { ui.quit() }
+  if ui.is_pressed(:char('?')) { app.dialog = :help }
+  if ui.is_pressed(:char('q')) { app.dialog = :confirm_quit }
+}
+
+fn show_help(edit app: App) {
+  ui.panel("Gold on a Bag of Air (Esc closes)", height: :fill, () => {
+    ui.scroll("text", () => for line in messages.help.lines() { ui.label(line) })
+    if [Key.escape, :enter, :char('?'), :char('q')].any(key => ui.is_pressed(key)) {
+      app.dialog = none
+    }
+  })
+}
+
+fn show_quit_question(edit app: App) {
+  ui.panel("Sail for home?", () => {
+    ui.text(messages.summary(app.game))
+    if ui.is_pressed(:char('y'), help: "quit") { ui.quit() }
+    if ui.is_pressed(:char('n'), help: "keep diving") or ui.is_pressed(:escape) {
+      app.dialog = none
+    }
+
+    ui.key_help()
+  })
+}
+
+// This appears by itself, so it takes no key that the player may still be holding down.
+fn show_ending(edit app: App, ending: Ending) {
+  ui.panel("The expedition is over", () => {
+    ui.text("{messages.epilogue(ending)}\n{messages.summary(app.game)}")
+    if ui.is_pressed(:char('r'), help: "dive again") { app = App.new() }
+    if ui.is_pressed(:char('q'), help: "quit") { ui.quit() }
+    ui.key_help()
+  })
 }
 
 // A timer with a new name starts again, so each beat and each piece of news gets its full time.

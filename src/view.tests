@@ -91,3 +91,41 @@ test "news stays on the screen for a few seconds" {
   expect player.look_away(6).contains("The bags spill")
   expect not player.look_away(2).contains("The bags spill")
 }
+
+test "following the hints raises the bell" {
+  var player = Player.new()
+  expect player.press("").contains("Dive!")
+  expect player.press(to_the_bell).contains("Press b")
+  expect player.press("bg").contains("Add lead")
+  expect player.press("l").contains("Add puffs")
+  expect player.press("     ").contains("It floats!")
+  screen = player.look_away(26)
+  expect screen.contains("aboard: 100 gold!") and screen.contains("Gold 100")
+}
+
+test "the help fits on the screen, and the game waits behind it" {
+  var player = Player.new()
+  screen = player.press("s?s")
+  expect messages.help.lines().all(line => screen.contains(line))
+  expect player.look_away(3).contains("breathed 1.1")
+  expect player.press("?s").contains("Depth 2 m")
+}
+
+test "q asks before it quits" {
+  var player = Player.new()
+  expect player.press("q").contains("Sail for home?")
+  expect not player.press("n").contains("Sail for home?") and not player.session.has_quit()
+  player.press("qy")
+  expect player.session.has_quit()
+}
+
+test "a blackout ends the game, and r starts another" {
+  var player = Player.new()
+  expect player.press("s".repeat(500)).contains("Your tank ran dry.")
+  expect player.press("r").contains("Air stored 8000.0")
+}
+
+test "the air to swim back is on the screen at any size, and behind any dialog" {
+  var player = Player.new((each(20, 40, 80, 200), each(1, 5, 12, 24, 60)))
+  expect player.press("sss" + each("", "?", "q")).contains("Swim back   2.3 L")
+}

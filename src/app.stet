@@ -1,13 +1,17 @@
 // A game as it's being played: the expedition, its clock, and what the player has seen and been
 // told.
+import ./bubbles { Bubble }
 import ./game { Action, Event, Game, Refusal }
 import ./lamp { Sight }
+import ./wreck { Spot }
 
 pub type Dialog = help | confirm_quit
 
 pub type App {
   pub readonly game: Game,
   pub readonly sight: Sight,
+  pub readonly bubbles: List<Bubble> = [],
+  pub readonly faces_left: Bool = false,
   pub readonly beats: Size = 0,
   pub readonly is_clock_on: Bool = true,
   pub dialog: Dialog? = none,
@@ -42,12 +46,27 @@ pub fn App.play(edit self, action: Action) {
 pub fn App.idle(edit self) { @advance(:wait) }
 
 fn App.advance(edit self, action: Action) {
+  before = @game
   events = @game.play(action) catch refusal {
     @refusal = refusal
     return
   }
 
   @beats += 1
+  @bubbles = bubbles.after_beat(@bubbles, before, @game, @beats)
+  @face(before.diver)
   @sight.shine_from(@game.diver)
   if events.last() is some(event) { @news = event }
+}
+
+// The diver looks at a load that's in hand, and otherwise the way that the last stroke went.
+fn App.face(edit self, came_from: Spot) {
+  column = @game.diver.column
+  ahead = if @game.held is some(at) {
+    @game.loads[at].spot.column - column
+  } else {
+    column - came_from.column
+  }
+
+  if ahead != 0 { @faces_left = ahead < 0 }
 }

@@ -3,6 +3,7 @@
 import extra/tui { Color, Frame, Style }
 import ./air
 import ./app { App }
+import ./bubbles { Bubble }
 import ./lamp { Sight }
 import ./finds { Find }
 import ./load { Load }
@@ -14,6 +15,8 @@ const sky_rows = 3
 
 // The pile of lead at the side of a load, from one block up.
 const lead_shapes = ["▂", "▄", "▆", "█"]
+
+const waves = ["~  ", " ~~", "   ", "~ ~", " ~ "]
 
 const sky = Color.rgb(150, 200, 232)
 const gold = Color.rgb(255, 210, 70)
@@ -38,7 +41,9 @@ pub fn draw(edit frame: Frame, app: App) {
   }
 
   draw_sky(edit frame, camera)
-  draw_wreck(edit frame, camera)
+  draw_wreck(edit frame, camera, app.beats)
+  draw_fish(edit frame, camera, app.beats)
+  draw_bubbles(edit frame, camera, app.bubbles)
   draw_boat(edit frame, camera, game.diver.column)
   for afloat in game.loads {
     if afloat.tether is some(line) { draw_line(edit frame, camera, afloat.spot, line.anchor) }
@@ -50,7 +55,13 @@ pub fn draw(edit frame: Frame, app: App) {
     }
   }
 
-  draw_sprite(edit frame, camera, game.diver, "»■☻", :rgb(255, 150, 70))
+  draw_sprite(
+    edit frame,
+    camera,
+    game.diver,
+    diver_shape(app.faces_left, app.beats % 2 == 0),
+    :rgb(255, 150, 70),
+  )
 }
 
 // Returns where the world begins, along one side of a window that follows `focus`. A world that
@@ -75,7 +86,7 @@ fn draw_boat(edit frame: Frame, camera: Camera, column: Column) {
   })
 }
 
-fn draw_wreck(edit frame: Frame, camera: Camera) {
+fn draw_wreck(edit frame: Frame, camera: Camera, beats: Size) {
   for depth in 0..wreck.height {
     for column in 0..wreck.width {
       spot = Spot { column, depth }
@@ -86,7 +97,7 @@ fn draw_wreck(edit frame: Frame, camera: Camera) {
       }
 
       (shape, color) = if depth == 0 {
-        (" ~ ", Color.rgb(210, 240, 250))
+        (waves[(column + beats / 2) % waves.size], Color.rgb(210, 240, 250))
       } else {
         look(spot.tile())
       }
@@ -106,6 +117,43 @@ table look(tile: Tile) -> (Str, Color) {
   :mast     => ("▐█▌", :rgb(120, 84, 56))
   :crate    => ("▐╳▌", :rgb(150, 112, 70))
   :sand     => ("▒▒▒", :rgb(150, 135, 95))
+}
+
+table diver_shape(faces_left: Bool, is_kicking: Bool) -> Str {
+  false | false => ">■☻"
+  false | true  => "»■☻"
+  true  | false => "☻■<"
+  true  | true  => "☻■«"
+}
+
+// A few fish cross the open water above the mast, each at its own pace.
+fn draw_fish(edit frame: Frame, camera: Camera, beats: Size) {
+  for (depth, start, pace, swims_left) in [(2, 30, 2, true), (4, 5, 3, false), (5, 8, 3, false)] {
+    swum = (start + beats / pace) % wreck.width
+    spot = Spot { column: if swims_left { wreck.width - 1 - swum } else { swum }, depth }
+    draw_sprite(
+      edit frame,
+      camera,
+      spot,
+      if swims_left { "<><" } else { "><>" },
+      :rgb(110, 190, 215),
+    )
+  }
+}
+
+fn draw_bubbles(edit frame: Frame, camera: Camera, rising: [Bubble]) {
+  for bubble in rising {
+    if not camera.sight.has_seen(bubble.spot) { continue }
+    shape = bubble_shape(bubble.source, bubble.spot.depth % 2 == 0)
+    draw_sprite(edit frame, camera, bubble.spot, shape, :rgb(200, 235, 250))
+  }
+}
+
+table bubble_shape(source: bubbles.Source, leans_left: Bool) -> Str {
+  :diver | true  => "°  "
+  :diver | false => " ° "
+  :bag   | true  => "oO°"
+  :bag   | false => "°Oo"
 }
 
 // Draws a knot on the anchor, and a line that runs up or down from it and then along to the load.

@@ -129,3 +129,9 @@ test "the air to swim back is on the screen at any size, and behind any dialog" 
   var player = Player.new((each(20, 40, 80, 200), each(1, 5, 12, 24, 60)))
   expect player.press("sss" + each("", "?", "q")).contains("Swim back   2.3 L")
 }
+
+test "the diver turns, and vented air bubbles up" {
+  expect screen_after("d").contains("■☻") and screen_after("a").contains("☻■")
+  expect not screen_after(to_the_bell + "b ").contains("oO°")
+  expect screen_after(to_the_bell + "b v").contains("oO°")
+}

@@ -60,14 +60,23 @@ pub fn account_line(game: Game) -> List<Run> {
   ]
 }
 
-// Describes the load within reach.
+// Describes the load within reach, or else one that's adrift, which may be off the screen.
 pub fn load_line(game: Game) -> List<Run> {
-  at = game.load_in_reach() else return [plain(" ")]
-  target = game.loads[at]
+  if game.load_in_reach() is some(at) { return balance(game.loads[at]) }
+  adrift = game.loads.first_where(tied => tied.heading() is not none) else return [plain(" ")]
+  (state, color) = describe(adrift)
+  [
+    bold(adrift.find.title, :yellow),
+    dim("  at "),
+    plain("{adrift.spot.depth} m  "),
+    bold(state, color),
+  ]
+}
+
+fn balance(target: Load) -> List<Run> {
   sign = if target.pull() < 0 { "-" } else { "+" }
   (state, color) = describe(target)
   [
-    plain(if game.held is none { "" } else { "Holding " }),
     bold(target.find.title, :yellow),
     dim("  weighs "),
     plain("{target.weight() / load.kilogram}"),

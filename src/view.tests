@@ -135,3 +135,8 @@ test "the diver turns, and vented air bubbles up" {
   expect not screen_after(to_the_bell + "b ").contains("oO°")
   expect screen_after(to_the_bell + "b v").contains("oO°")
 }
+
+test "a load that has drifted out of reach is still reported" {
+  expect screen_after(to_the_bell + "b    " + ".".repeat(12))
+    .contains("ship's bell  at 6 m  rising fast!")
+}

@@ -70,6 +70,9 @@ pub type Game {
   claim if @held is some(at) { at < @loads.size and not @loads[at].is_aboard }
 
 pub fn Game.new() -> Game {
+  // There's one of each find.
+  claim result.loads.map(each_load => each_load.find) == Find.all
+
   Game { diver: start, air: Air.new(), loads: Find.all.map(find => Load.new(find)) }
 }
 
@@ -115,6 +118,12 @@ pub fn Game.spare_air(self) -> Int { @air.tank - @air_to_swim_back() }
 
 pub fn Game.is_low_on_air(self) -> Bool { not @is_surfaced() and @spare_air() < low_air }
 
+spec fn follows_its_pull(before: Load, after: Load) -> Bool {
+  after.spot.column == before.spot.column
+    and (after.spot.depth >= before.spot.depth or before.lift() > before.weight())
+    and (after.spot.depth <= before.spot.depth or before.lift() < before.weight())
+}
+
 // Plays one beat: the diver acts, the loads drift, and the diver breathes.
 pub fn Game.play(edit self, action: Action) -> ignorable List<Event> {
   claim if fails { identical(self, old self) }
@@ -126,6 +135,15 @@ pub fn Game.play(edit self, action: Action) -> ignorable List<Event> {
       and @ending != :blacked_out
       and (@is_surfaced()
         or @spare_air() == old @spare_air() and @air_to_swim_back() < old @air_to_swim_back())
+  }
+
+  // Air that has left the tank never comes back.
+  claim @air.stored() <= old @air.stored()
+  claim @air.breathed >= old @air.breathed and @air.vented >= old @air.vented
+
+  // Left alone, a load only ever moves the way that it's pulled.
+  claim if action is :wait {
+    every at, before in old @loads { follows_its_pull(before, @loads[at]) }
   }
 
   // What's aboard stays aboard.
@@ -215,6 +233,8 @@ fn Game.work(edit self, task: Task) {
 
 fn Game.float_loads(edit self) -> List<Event> {
   claim @air.tank == old @air.tank
+  claim @loads.size == old @loads.size
+  claim every at, before in old @loads { follows_its_pull(before, @loads[at]) }
   claim if old @held is none { @diver == old @diver and @held is none }
 
   var events = List<Event>()

@@ -52,7 +52,11 @@ pub fn Load.new(find: Find) -> Load {
 }
 
 // Boyle's law: the room that this much air takes up at a depth, rounded down.
-pub fn volume(amount: Amount, depth: Depth) -> Int { amount * pressure(0) / pressure(depth) }
+pub fn volume(amount: Amount, depth: Depth) -> Int {
+  claim result * (10 + depth) <= amount * 10 < (result + 1) * (10 + depth)
+
+  amount * pressure(0) / pressure(depth)
+}
 
 // Rising never shrinks a bag.
 pub proof fn air_swells_as_it_rises(amount: Amount, higher: Depth, lower: Depth) {

@@ -78,7 +78,8 @@ fn draw_sky(edit frame: Frame, camera: Camera) {
 }
 
 fn draw_boat(edit frame: Frame, camera: Camera, column: Column) {
-  left = camera.left + column * tile_cells - 4
+  // It stops short of the edges, so that all of it stays in the sky.
+  left = camera.left + column.clamp(2, wreck.width - 3) * tile_cells - 4
   frame.put(left, camera.top - 2, "  ▟█▙ /┐", Style { color: :rgb(250, 250, 240), background: sky })
   frame.put(left, camera.top - 1, "▀▜███████▛▀", Style {
     color: :rgb(170, 50, 40),

@@ -1,4 +1,7 @@
 // A Session runs the view with no terminal.
+import ./careful_diver
+import ./finds { Find }
+import ./game { Game }
 
 data Player { app: App, session: ui.Session }
 
@@ -139,4 +142,17 @@ test "the diver turns, and vented air bubbles up" {
 test "a load that has drifted out of reach is still reported" {
   expect screen_after(to_the_bell + "b    " + ".".repeat(12))
     .contains("ship's bell  at 6 m  rising fast!")
+}
+
+fn key_for(action: Action) -> Char {
+  "wasdbn vlktygh.".chars.first_where(key => action_for(:char(key)) == action) else panic("no key")
+}
+
+test "a whole expedition can be played from the keyboard" {
+  set_time_limit(120s)
+  var planned = Game.new(), actions = List<Action>(), keys = "", player = Player.new()
+  for find in Find.all { careful_diver.raise(edit planned, find, edit actions) }
+  for action in actions { keys.push_char(key_for(action)) }
+  screen = player.press(keys)
+  expect screen.contains("The wreck is bare") and screen.contains("5000 of 5000 gold")
 }

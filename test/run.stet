@@ -1,6 +1,4 @@
 // Types into the built program, PROGRAM, on a terminal of its own, and checks what it draws.
-//
-// Keep this to starting, a key or two and quitting. Test whole screens with a ui.Session.
 import exec
 import net
 import settings
@@ -9,7 +7,10 @@ import extra/tui
 
 // Plays the program's output on `screen`, which is a terminal emulator, until that shows `text`.
 fn wait_for(terminal: net.Conn, edit screen: tui.Pane, text: Str) {
+  // The sea keeps moving, so there's output even if the text never comes.
+  deadline = Clock.monotonic() + 90s
   while not screen.frame(0).text().contains(text) {
+    if Clock.monotonic() > deadline { panic("it didn't show {text} in time") }
     output = tasks.limit_waits(10s, () => terminal.next()) catch _ { none }
     _ = screen.push(output else panic("it didn't show {text}, but {screen.frame(0).text()}"))
   }
@@ -25,13 +26,15 @@ fn main() {
     input_permit: exec.any_input(),
   }
 
-  // To pass arguments, write "{program} ARG" in place of `program`.
   :started(child) = exec.start(program, options) else panic("it didn't start")
   terminal = Exec.stream(child, :input) else panic("it has no terminal")
   var screen = tui.Pane.new(80, 24, 0)
   wait_for(terminal, edit screen, "Depth 0 m")
-  terminal.add("s".bytes)
-  wait_for(terminal, edit screen, "Depth 1 m")
+
+  // Swim down to the bell, rig it and fill its bag. The rest of the lift is in real time.
+  terminal.add("a{"s".repeat(12)}bgl     ".bytes)
+  wait_for(terminal, edit screen, "bagged 100.0")
+  wait_for(terminal, edit screen, "Gold 100")
   terminal.add("qy".bytes)
 
   // Read to the end, since it can't end while the terminal's buffer is full.

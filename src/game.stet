@@ -232,7 +232,8 @@ fn Game.work(edit self, task: Task) {
 }
 
 fn Game.float_loads(edit self) -> List<Event> {
-  claim @air.tank == old @air.tank
+  claim @air.tank == old @air.tank and @air.bank == old @air.bank
+  claim @air.breathed == old @air.breathed and @air.vented >= old @air.vented
   claim @loads.size == old @loads.size
   claim every at, before in old @loads { follows_its_pull(before, @loads[at]) }
   claim if old @held is none { @diver == old @diver and @held is none }

@@ -275,3 +275,21 @@ test "the expedition ends at the surface, once less than a puff is left" {
 
   expect game.ending == :air_spent and load.puff - 11 <= game.air.stored() < load.puff
 }
+
+test "a spilled load that's caught and filled again can still be landed" {
+  var game = beside(:bell)
+  game.play(:work(:tie_bag))
+  game.repeat(:work(:inflate), 4)
+  expect game.wait_for_event() == :moved(:bell, :spilled)
+
+  game.diver = game.load_of(:bell).spot
+  game.repeat(:work(:inflate), 2)
+  game.repeat(:wait, 20)
+  expect game.gold_aboard() == 100
+}
+
+test "a load can't be tethered in open water" {
+  var game = holding(:bell, puffs: 4)
+  while game.load_of(:bell).spot.depth > 10 { game.play(:wait) }
+  expect game.play(:work(:tie_or_cast_off)) fails :no_anchor
+}

@@ -45,6 +45,8 @@ pub type Load {
   claim @air <= capacity(@bags, @spot.depth)
   // It's never farther from its anchor than its line is long.
   claim if @tether is some(line) { line.reaches(@spot) }
+  // It's never left floating at the surface.
+  claim @is_aboard == (@spot.depth == 0)
   claim -full_speed < @drift < full_speed
 
 pub fn Load.new(find: Find) -> Load {
@@ -192,7 +194,7 @@ pub fn Load.float(edit self, edit supply: Air) -> Outcome? {
   claim if not old @is_aboard
       and old @lift() > old @weight()
       and old @destination(:up) is not none {
-    @spot.depth < old @spot.depth or @drift > old @drift
+    @spot.depth < old @spot.depth or @drift > old @drift or result == :spilled
   }
 
   claim if not old @is_aboard
@@ -213,7 +215,7 @@ pub fn Load.float(edit self, edit supply: Air) -> Outcome? {
 }
 
 fn Load.move_to(edit self, next: Spot, edit supply: Air) -> Outcome? {
-  require has_room(next) and @line_reaches(next) and @air <= supply.bagged
+  require not @is_aboard and has_room(next) and @line_reaches(next) and @air <= supply.bagged
 
   if next.depth == 0 { return @surface_at(next, edit supply) }
 
@@ -225,17 +227,19 @@ fn Load.move_to(edit self, next: Spot, edit supply: Air) -> Outcome? {
   if @is_pinned() { :pinned } else { none }
 }
 
-// The bags are emptied either way: by the crew, or by leaping out of the water and falling over.
+// The bags are emptied either way: by the crew, or by leaping out of the water and falling over,
+// which leaves the load back where it was.
 fn Load.surface_at(edit self, next: Spot, edit supply: Air) -> Outcome {
+  require not @is_aboard and next.depth == 0
   require has_room(next) and @line_reaches(next) and @air <= supply.bagged
 
   is_caught = @is_gentle() or @tether is not none
   supply.vent(@air)
   @air = 0
-  @spot = next
   @drift = 0
   if not is_caught { return :spilled }
 
+  @spot = next
   @bags = 0
   @leads = 0
   @tether = none

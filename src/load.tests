@@ -2,6 +2,8 @@
 data Rig { load: Load, supply: Air }
 
 fn rig(find: Find, column: wreck.Column, depth: Depth, bags: Bags, puffs: Int) -> Rig {
+  require depth > 0 and has_room(Spot { column, depth })
+
   var load = Load { find, spot: Spot { column, depth }, bags }, supply = Air.new()
   for _ in 0..puffs { load.inflate(edit supply) }
   Rig { load, supply }
@@ -33,7 +35,7 @@ test "the same air lifts a load from one depth, and lets it sink from a metre lo
 
 test "a rising load gathers speed" {
   var rising = rig(:plate, 1, 20, bags: 2, puffs: 10), beats_at = List.filled(21, 0)
-  while rising.load.spot.depth > 0 {
+  while rising.load.air > 0 {
     beats_at[rising.load.spot.depth] += 1
     _ = rising.load.float(edit rising.supply)
   }

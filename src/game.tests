@@ -293,3 +293,19 @@ test "a load can't be tethered in open water" {
   while game.load_of(:bell).spot.depth > 10 { game.play(:wait) }
   expect game.play(:work(:tie_or_cast_off)) fails :no_anchor
 }
+
+test "of two loads within reach, the diver works on the one in hand, or else the nearer" {
+  var game = holding(:bell, puffs: 3)
+  game.repeat(:move(:left), 5)
+  game.play(:work(:inflate))
+  while game.load_of(:bell).spot.depth > 11 { game.play(:wait) }
+  game.play(:work(:deflate))
+  game.repeat(:move(:left), 4)
+  while game.load_of(:bell).heading() is not none { game.play(:wait) }
+  expect game.load_of(:bell).spot == Spot { column: 7, depth: 12 }
+
+  game.diver = game.load_of(:sea_chest).spot
+  expect game.load_in_reach() == Int(Find.bell)
+  game.play(:grip)
+  expect game.load_in_reach() == Int(Find.sea_chest)
+}

@@ -156,3 +156,10 @@ test "a whole expedition can be played from the keyboard" {
   screen = player.press(keys)
   expect screen.contains("The wreck is bare") and screen.contains("5000 of 5000 gold")
 }
+
+test "a tether is drawn from its knot to the load" {
+  screen = screen_after(to_the_bell + "gbt     yyy..")
+  expect screen.contains("straining  line 4 m")
+    and screen.contains("▓§▓")
+    and screen.count("┊") == 3
+}

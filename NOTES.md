@@ -15,3 +15,18 @@ SPEC.md is a short brief. These are the readings that the program takes.
 5. A tethered load never gets farther away than its line is long.
 6. A find that's aboard stays aboard, and counts once.
 7. Every find can be raised with the air and the kit that I'm given.
+
+## Other rules
+- A beat under water takes a litre of air at that depth's pressure: 2 litres of the tank's at 10 m, and 4 at 30 m. At the surface it takes none. Litres on the screen are as they'd measure at the surface.
+- A key that's refused takes no time and no air. Swimming into a wall takes a beat.
+- With no key, a beat passes every 0.7 s. That stops while less than 80 litres are spare beyond the swim back, and behind the help or the question about quitting.
+- The air to swim back allows for no waiting, and its way may lead through parts of the wreck that are still dark.
+- A load drifts a metre in each beat at a pull of 20 kg or more, and in proportion below that. At that speed it tears out of the diver's hands, unless it's tethered.
+- A load's bags take up the metre above it, even when it has none. Their volume is worked out at the load's own depth.
+- Only air and lead move a load up or down. Swimming up or down lets go of it.
+- Loads don't block the diver or each other. Of two within reach, the diver works on the one in hand, or else the nearer.
+- Air that a rising bag can't hold, that's lost with an untied bag, or that's in a bag at the surface counts as vented. Bags don't leak between dives.
+- A line is tied to the nearest solid tile within 2 m. Its length is measured along and then up or down, through walls too. It can't be hauled in, and never breaks. A tethered load is landed however hard it pulls.
+- Kit on a landed load is the diver's again at once.
+- The expedition also ends when every find is aboard, or when the diver is at the surface with less than a puff stored and no load adrift. Gold that's aboard is kept however it ends.
+- The wreck is the same in every game, and nothing is saved.

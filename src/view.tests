@@ -1,23 +1,7 @@
-// A Session runs the view with no terminal.
 import ./careful_diver
 import ./finds { Find }
 import ./game { Game }
-
-data Player { app: App, session: ui.Session }
-
-fn Player.new(size: (Int, Int) = (80, 24)) -> Player {
-  Player { app: App.new(), session: ui.Session.new(size) }
-}
-
-fn Player.screen(edit self) -> Text {
-  @session.render((edit provider) => with ui.View = edit provider { show(edit @app) }).text()
-}
-
-// Returns the text on the screen after these keys.
-fn Player.press(edit self, keys: Str) -> ignorable Text {
-  @session.send_keys(keys)
-  @screen()
-}
+import ./player { Player }
 
 // Returns the text on the screen after this many beats' time with no key.
 fn Player.look_away(edit self, beats: Int) -> ignorable Text {

@@ -1,0 +1,20 @@
+// A player for tests, who sees only the screen. A Session runs the view with no terminal.
+import extra/term_ui as ui
+import ./app { App }
+import ./view
+
+pub data Player { app: App, session: ui.Session }
+
+pub fn Player.new(size: (Int, Int) = (80, 24)) -> Player {
+  Player { app: App.new(), session: ui.Session.new(size) }
+}
+
+pub fn Player.screen(edit self) -> Text {
+  @session.render((edit provider) => with ui.View = edit provider { view.show(edit @app) }).text()
+}
+
+// Returns the text on the screen after these keys.
+pub fn Player.press(edit self, keys: Str) -> ignorable Text {
+  @session.send_keys(keys)
+  @screen()
+}

@@ -4,6 +4,7 @@ import ./air { Air }
 import ./finds { Find }
 import ./load { Load, Outcome }
 import ./route
+import ./rules
 import ./tether
 import ./wreck { Direction, Spot }
 
@@ -135,6 +136,17 @@ pub fn Game.play(edit self, action: Action) -> ignorable List<Event> {
       and @ending != :blacked_out
       and (@is_surfaced()
         or @spare_air() == old @spare_air() and @air_to_swim_back() < old @air_to_swim_back())
+  }
+
+  // Whatever the diver does, a beat takes just the breath of the depth at which it ends.
+  claim if succeeds {
+    rules.breathes(
+      old @air,
+      rules.puffed(old self, action),
+      @diver.depth,
+      @air,
+      @ending == :blacked_out,
+    )
   }
 
   // Air that has left the tank never comes back.

@@ -142,6 +142,14 @@ test "only a nearly weightless load can be nudged, and not through a crate" {
   expect game.play(:move(:right)) fails :blocked
 }
 
+test "a stroke with a load in hand takes a breath, and a refused one takes none" {
+  var game = holding(:plate, puffs: 8)
+  before = game.air
+  game.repeat(:move(:right), 3)
+  expect game.play(:move(:right)) fails :blocked
+  expect game.air.tank == before.tank - 3 * 27 and game.air.breathed == before.breathed + 3 * 27
+}
+
 test "a pinned load can't be nudged until it's vented" {
   var game = holding(:plate, puffs: 10)
   expect game.wait_for_event() == :moved(:plate, :pinned)

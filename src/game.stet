@@ -158,6 +158,15 @@ pub fn Game.play(edit self, action: Action) -> ignorable List<Event> {
     every at, before in old @loads { follows_its_pull(before, @loads[at]) }
   }
 
+  // Whatever the diver does, every load then drifts for just one beat.
+  claim if succeeds {
+    every at, before in old @loads {
+      ready = rules.handled(old self, action, at, before)
+      rules.rig(@loads[at]) == ready.drifted()
+        and rules.obeys_its_pull(ready, rules.rig(@loads[at]))
+    }
+  }
+
   // What's aboard stays aboard.
   claim @loads.size == old @loads.size
   claim every at, before in old @loads {
@@ -167,6 +176,22 @@ pub fn Game.play(edit self, action: Action) -> ignorable List<Event> {
   if @ending is not none { fail Refusal.game_over }
 
   was_surfaced = @is_surfaced()
+  @act(action)
+  events = @float_loads()
+  if was_surfaced and not @is_surfaced() { @dives += 1 }
+  @breathe()
+  if @ending is none { @ending = @peaceful_ending() }
+  events
+}
+
+fn Game.act(edit self, action: Action) {
+  claim @loads.size == old @loads.size
+  claim if succeeds {
+    every at, before in old @loads {
+      rules.rig(@loads[at]) == rules.handled(old self, action, at, before)
+    }
+  }
+
   match action {
     :move(direction) => @move(direction)
     :work(task) => @work(task)
@@ -174,12 +199,6 @@ pub fn Game.play(edit self, action: Action) -> ignorable List<Event> {
     :head_back => @head_back()
     :wait => {}
   }
-
-  events = @float_loads()
-  if was_surfaced and not @is_surfaced() { @dives += 1 }
-  @breathe()
-  if @ending is none { @ending = @peaceful_ending() }
-  events
 }
 
 fn Game.move(edit self, direction: Direction) {
@@ -248,6 +267,7 @@ fn Game.float_loads(edit self) -> List<Event> {
   claim @air.breathed == old @air.breathed and @air.vented >= old @air.vented
   claim @loads.size == old @loads.size
   claim every at, before in old @loads { follows_its_pull(before, @loads[at]) }
+  claim every at, before in old @loads { rules.rig(@loads[at]) == rules.rig(before).drifted() }
   claim if old @held is none { @diver == old @diver and @held is none }
 
   var events = List<Event>()

@@ -317,3 +317,12 @@ test "of two loads within reach, the diver works on the one in hand, or else the
   game.play(:grip)
   expect game.load_in_reach() == Int(Find.sea_chest)
 }
+
+test "a pull of 1.6 kg lifts a load a metre in 13 beats, whatever the diver is doing" {
+  var game = holding(:plate, puffs: 9)  // The last puff's beat is the first of them.
+  action = each(Action.wait, :grip, :head_back, :move(:down))
+  game.repeat(action, 11)
+  expect game.load_of(:plate).pull() == 16 and game.load_of(:plate).spot.depth == 17
+  game.play(action)
+  expect game.load_of(:plate).spot.depth == 16
+}

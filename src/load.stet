@@ -2,6 +2,7 @@
 // which is what a tenth of a litre of air lifts.
 import ./air { Air, Amount, pressure }
 import ./finds { Find }
+import ./rules
 import ./tether { Tether }
 import ./wreck { Depth, Direction, Spot }
 
@@ -37,7 +38,7 @@ pub type Load {
   pub readonly tether: Tether? = none,
   pub readonly is_aboard: Bool = false,
   // Progress toward the tile above, or if it's negative, the one below.
-  drift: Int = 0,
+  pub readonly drift: Int = 0,
 }
   // Neither the find nor its bags are ever inside the wreck's timbers.
   claim has_room(@spot)
@@ -184,6 +185,10 @@ pub fn Load.nudge(edit self, direction: Direction) {
 // Lets the load rise or sink for a beat, at a speed in proportion to its pull.
 pub fn Load.float(edit self, edit supply: Air) -> Outcome? {
   require @air <= supply.bagged
+
+  claim rules.rig(self) == rules.rig(old self).drifted()
+  claim (result == :landed) == (@is_aboard and not old @is_aboard)
+  claim (result == :spilled) == (not @is_aboard and old @air > 0 and @air == 0)
 
   // It moves at most a metre, straight up or down, and only the way that it's pulled.
   claim @spot.column == old @spot.column and (@spot.depth - old @spot.depth).abs() <= 1

@@ -67,3 +67,20 @@ test "a full bag takes no more, and untying a bag loses what the rest can't hold
   full.load.untie_bag(edit full.supply)
   expect full.load.air == 100 * air.litre and full.supply.vented == 100 * air.litre
 }
+
+// Returns what comes of the bell, if it's a metre down with no line and this much pull.
+fn surfacing_with(pull: Int) -> Outcome? {
+  amount = ((30 * kilogram + pull) * 11).ceil_div(10)
+  var bell = rig(:bell, 16, 1, bags: 1, puffs: 0)
+  bell.supply.bag(amount)
+  bell.load.air = amount
+  expect bell.load.pull() == pull
+  bell.settle()
+}
+
+test surfacing_with {
+  1   => :landed
+  120 => :landed
+  121 => :spilled
+  150 => :spilled
+}

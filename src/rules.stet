@@ -2,8 +2,11 @@
 // mustn't share either with the code that they judge, or one slip would change both. Air is in
 // tenths of a litre, and weight in tenths of a kilogram.
 import ./air { Air }
-import ./game { Action, Game }
+import ./finds { Find }
+import ./game { Action, Game, Task }
 import ./load { Load }
+import ./tether { Tether }
+import ./wreck { Spot }
 
 // A litre at that depth's pressure, and nothing at the surface.
 pub spec fn breath_at(depth: Int) -> Int {
@@ -37,4 +40,138 @@ pub spec fn breathes(before: Air, puff: Int, depth: Int, after: Air, blacks_out:
     and after.tank == left - drawn + topped_up
     and after.bank == before.bank - topped_up
     and blacks_out == (left < breath_at(depth))
+}
+
+// A line's knot, and its length.
+pub spec data Line { column: Int, depth: Int, length: Int }
+
+// A load as plain numbers. It's aboard if its depth is 0. `drift` is how far it has got toward the
+// tile above, in 200ths of a metre.
+pub spec data Rig {
+  find: Find,
+  column: Int,
+  depth: Int,
+  drift: Int,
+  bags: Int,
+  air: Int,
+  leads: Int,
+  line: Line?,
+}
+
+spec fn line_of(tied: Tether?) -> Line? {
+  line = try tied
+  Line { column: line.anchor.column, depth: line.anchor.depth, length: line.length }
+}
+
+pub spec fn rig(load: Load) -> Rig {
+  Rig {
+    find: load.find,
+    column: load.spot.column,
+    depth: load.spot.depth,
+    drift: load.drift,
+    bags: load.bags,
+    air: load.air,
+    leads: load.leads,
+    line: line_of(load.tether),
+  }
+}
+
+// Its air's volume by Boyle's law, less the weight of the find and of 10 kg for each block of lead.
+pub spec fn Rig.pull(self) -> Int {
+  @air * 10 / (10 + max(@depth, 0)) - 10 * Int(@find.kilograms) - 100 * @leads
+}
+
+pub spec fn is_water(column: Int, depth: Int) -> Bool {
+  0 <= column < wreck.width and 0 <= depth < wreck.height and Spot { column, depth }.is_open()
+}
+
+// True if there's room for a find, and for its bags above it.
+pub spec fn fits(column: Int, depth: Int) -> Bool {
+  is_water(column, depth) and (depth == 0 or is_water(column, depth - 1))
+}
+
+pub spec fn Rig.line_reaches(self, column: Int, depth: Int) -> Bool {
+  if @line is some(line) {
+    (column - line.column).abs() + (depth - line.depth).abs() <= line.length
+  } else {
+    true
+  }
+}
+
+// The depth of the tile that it's pulled toward.
+spec fn Rig.next_depth(self) -> Int {
+  if @pull() > 0 { @depth - 1 } else { @depth + 1 }
+}
+
+// True if it has any pull at all, and neither the wreck nor its line holds it back.
+pub spec fn Rig.is_adrift(self) -> Bool {
+  @depth > 0
+    and @pull() != 0
+    and fits(@column, @next_depth())
+    and @line_reaches(@column, @next_depth())
+}
+
+// What a beat does to a load. It drifts a metre at a pull of 20 kg or more, and in proportion below
+// that. One that reaches the surface is landed if it's on a line or pulls no more than 12 kg, and
+// otherwise spills.
+pub spec fn Rig.drifted(self) -> Rig {
+  if not @is_adrift() { return Rig { ..self, drift: 0 } }
+
+  progress = @drift + max(-200, min(@pull(), 200))
+  depth = @next_depth()
+  if -200 < progress < 200 {
+    Rig { ..self, drift: progress }
+  } else if depth > 0 {
+    drift = if progress > 0 { progress - 200 } else { progress + 200 }
+    Rig { ..self, depth, drift, air: min(@air, room_in(@bags, depth)) }
+  } else if @line is not none or @pull() <= 120 {
+    Rig { ..self, depth: 0, drift: 0, bags: 0, air: 0, leads: 0, line: none }
+  } else {
+    Rig { ..self, drift: 0, air: 0 }
+  }
+}
+
+// What each task does to a load, given the air in the tank.
+spec fn worked(load: Load, task: Task, tank: Int) -> Rig {
+  before = rig(load)
+  match task {
+    :tie_bag => Rig { ..before, bags: load.bags + 1 }
+    :untie_bag => Rig {
+      ..before,
+      bags: load.bags - 1,
+      air: min(load.air, room_in(load.bags - 1, before.depth)),
+    }
+    :inflate => Rig { ..before, air: load.air + puff_for(load, tank) }
+    :deflate => Rig { ..before, air: max(load.air - 200, 0) }
+    :add_lead => Rig { ..before, leads: load.leads + 1 }
+    :remove_lead => Rig { ..before, leads: load.leads - 1 }
+    :tie_or_cast_off => Rig {
+      ..before,
+      line: if load.tether is none { line_of(tether.tie_off(load.spot)) } else { none },
+    }
+    :pay_out => Rig {
+      ..before,
+      line: before.line.map(line => Line { ..line, length: line.length + 1 }),
+    }
+  }
+}
+
+// The load at this position, once the diver has acted and before it drifts.
+pub spec fn handled(game: Game, action: Action, at: Int, load: Load) -> Rig {
+  match action {
+    :move(:left) if game.held == at => Rig { ..rig(load), column: load.spot.column - 1 }
+    :move(:right) if game.held == at => Rig { ..rig(load), column: load.spot.column + 1 }
+    :work(task) if game.load_in_reach() == at => worked(load, task, game.air.tank)
+    else => rig(load)
+  }
+}
+
+// What a player counts on, whatever the speeds are: a load never moves against its pull, and any
+// pull at all gets it some way along, unless it's held back or spills.
+pub spec fn obeys_its_pull(before: Rig, after: Rig) -> Bool {
+  gain = 200 * (before.depth - after.depth) + after.drift - before.drift
+  spills = before.depth == 1 and before.pull() > 120 and after.air == 0
+  (after.depth >= before.depth or before.pull() > 0)
+    and (after.depth <= before.depth or before.pull() < 0)
+    and (not before.is_adrift() or if before.pull() > 0 { gain > 0 or spills } else { gain < 0 })
 }

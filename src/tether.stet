@@ -18,6 +18,8 @@ pub fn Tether.reaches(self, spot: Spot) -> Bool { spot.distance(@anchor) <= @len
 // Returns a taut line to the nearest solid tile, or none if they're all too far. Of two that are as
 // near, it takes the deeper, since a line is mostly there to hold a load down.
 pub fn tie_off(from: Spot) -> Tether? {
+  claim never panics
+  claim terminates
   claim if result is some(line) { line.reaches(from) and not line.anchor.is_open() }
 
   for length in 1..=tying_reach {

@@ -69,6 +69,8 @@ pub type Game {
   claim @loads.sum(each_load => each_load.leads) <= load.lead_count
   claim @loads.count(each_load => each_load.tether is not none) <= tether.line_count
   claim if @held is some(at) { at < @loads.size and not @loads[at].is_aboard }
+  // A load in hand is always within arm's reach.
+  claim if @held is some(at) { rules.is_beside(@loads[at].spot, @diver) }
 
 pub fn Game.new() -> Game {
   // There's one of each find.
@@ -93,6 +95,7 @@ pub fn Game.gold_aboard(self) -> Int {
 // else the nearest of those on the diver's tile or the eight around it.
 pub fn Game.load_in_reach(self) -> Size? {
   claim if result is some(at) { at < @loads.size and not @loads[at].is_aboard }
+  claim if result is some(at) { rules.is_beside(@loads[at].spot, @diver) }
 
   if @held is some(at) { return at }
 
@@ -167,6 +170,14 @@ pub fn Game.play(edit self, action: Action) -> ignorable List<Event> {
     }
   }
 
+  // Nothing passes through the wreck on its way.
+  claim rules.swims_clear(old @diver, @diver)
+  claim if succeeds and old @held is none and action is not :grip {
+    rules.swims(old @diver, action, @diver)
+  }
+
+  claim every at, before in old @loads { rules.floats_clear(before.spot, @loads[at].spot) }
+
   // What's aboard stays aboard.
   claim @loads.size == old @loads.size
   claim every at, before in old @loads {
@@ -186,6 +197,7 @@ pub fn Game.play(edit self, action: Action) -> ignorable List<Event> {
 
 fn Game.act(edit self, action: Action) {
   claim @loads.size == old @loads.size
+  claim rules.is_clear_hop(old @diver, @diver)
   claim if succeeds {
     every at, before in old @loads {
       rules.rig(@loads[at]) == rules.handled(old self, action, at, before)
@@ -210,6 +222,12 @@ fn Game.move(edit self, direction: Direction) {
 
 // The diver pushes from behind, and so ends up where the load was.
 fn Game.nudge(edit self, at: Size, direction: Direction) {
+  proved require @held == at and direction.metres == 0
+
+  claim rules.is_clear_hop(old @diver, @diver)
+
+  proof rules.no_gap_is_only_diagonal(@diver, @loads[at].spot)
+
   edit target = @loads[at]
   if target.pull() < -load.gentle { fail Refusal.too_heavy }
   if target.pull() > load.gentle { fail Refusal.too_buoyant }
@@ -268,10 +286,15 @@ fn Game.float_loads(edit self) -> List<Event> {
   claim @loads.size == old @loads.size
   claim every at, before in old @loads { follows_its_pull(before, @loads[at]) }
   claim every at, before in old @loads { rules.rig(@loads[at]) == rules.rig(before).drifted() }
+  claim rules.is_clear_hop(old @diver, @diver)
   claim if old @held is none { @diver == old @diver and @held is none }
 
   var events = List<Event>()
   for at, edit afloat in @loads {
+    invariant @held is none or @held == old @held
+    invariant if old @held is some(held) and held >= at { @diver == old @diver }
+    invariant rules.is_clear_hop(old @diver, @diver)
+
     from = afloat.spot
     tears_free = afloat.is_running_away()
     if afloat.float(edit @air) is some(outcome) { events.push(:moved(afloat.find, outcome)) }
@@ -293,6 +316,13 @@ fn Game.float_loads(edit self) -> List<Event> {
 // Returns where a diver gets to by holding on to a load that drifts a metre: alongside it as before
 // if there's room, and otherwise in its wake.
 fn carried(diver: Spot, from: Spot, to: Spot) -> Spot {
+  proved require diver.is_open() and from.is_open() and rules.is_beside(from, diver)
+  proved require to.column == from.column and (to.depth - from.depth).abs() == 1
+
+  claim rules.is_clear_hop(diver, result) and rules.is_beside(to, result)
+
+  proof rules.no_gap_is_only_diagonal(diver, from)
+
   diver.open_neighbor(if to.depth < from.depth { :up } else { :down }) else from
 }
 

@@ -255,6 +255,15 @@ test "a careful diver raises every find, first to last or last to first, with ai
 
 type Steps = List<(Action, u8)> where it.size <= 40
 
+// True if a swimmer can get there through water, in this many strokes.
+fn can_swim(from: Spot, to: Spot, strokes: Int) -> Bool {
+  from == to
+    or strokes > 0
+      and Direction.all.any(
+        way => from.open_neighbor(way) is some(next) and can_swim(next, to, strokes - 1)
+      )
+}
+
 // Random actions would seldom find a load, so these start with one in hand, and repeat.
 test "nothing jumps, and the air adds up, whatever the diver does" (find: Find, steps: Steps) {
   var game = holding(find, puffs: 3)
@@ -263,6 +272,11 @@ test "nothing jumps, and the air adds up, whatever the diver does" (find: Find, 
       before = game
       _ = game.play(action) catch _ { continue }
       expect game.diver.distance(before.diver) <= 3
+      expect can_swim(
+        before.diver,
+        game.diver,
+        if game.held is none and before.held is none { 1 } else { 3 },
+      )
       expect game.air.stored()
           + game.air.breathed
           + game.loads.sum(tied => tied.air)

@@ -175,3 +175,51 @@ pub spec fn obeys_its_pull(before: Rig, after: Rig) -> Bool {
     and (after.depth <= before.depth or before.pull() < 0)
     and (not before.is_adrift() or if before.pull() > 0 { gain > 0 or spills } else { gain < 0 })
 }
+
+// True if a swimmer can get from one tile to the same one or one of the eight around it, through
+// water alone. A diagonal needs a way around one of its corners.
+pub spec fn is_clear_hop(from: Spot, to: Spot) -> Bool {
+  is_beside(from, to)
+    and is_water(from.column, from.depth)
+    and is_water(to.column, to.depth)
+    and (is_water(from.column, to.depth) or is_water(to.column, from.depth))
+}
+
+pub spec fn is_beside(one: Spot, other: Spot) -> Bool {
+  -1 <= one.column - other.column <= 1 and -1 <= one.depth - other.depth <= 1
+}
+
+// The wreck has no two open tiles that meet only at a corner, so a diver never reaches through it.
+pub proof fn no_gap_is_only_diagonal(from: Spot, to: Spot) {
+  require from.is_open() and to.is_open() and is_beside(from, to)
+
+  claim is_clear_hop(from, to)
+}
+
+// In a beat the diver makes one hop by acting, and one more by holding on to a load that drifts.
+pub spec fn swims_clear(from: Spot, to: Spot) -> Bool {
+  any via: Spot { is_clear_hop(from, via) and is_clear_hop(via, to) }
+}
+
+// Where a diver with empty hands ends a beat. Only a stroke into open water gets anywhere.
+pub spec fn swims(from: Spot, action: Action, to: Spot) -> Bool {
+  (column, depth) = match action {
+    :move(:up) => (from.column, from.depth - 1)
+    :move(:down) => (from.column, from.depth + 1)
+    :move(:left) => (from.column - 1, from.depth)
+    :move(:right) => (from.column + 1, from.depth)
+    :head_back => return (to.column - from.column).abs() + (to.depth - from.depth).abs() <= 1
+    :work(_) | :grip | :wait => return to == from
+  }
+
+  if is_water(column, depth) { to.column == column and to.depth == depth } else { to == from }
+}
+
+// In a beat a load goes up to a metre along, and then up to a metre up or down, with room for it
+// and its bags all the way.
+pub spec fn floats_clear(from: Spot, to: Spot) -> Bool {
+  is_beside(from, to)
+    and fits(from.column, from.depth)
+    and fits(to.column, from.depth)
+    and fits(to.column, to.depth)
+}

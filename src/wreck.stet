@@ -122,6 +122,12 @@ expect Spot { column: 0, depth: 0 }.neighbor(:up) is none
 expect Spot { column: 20, depth: 12 }.open_neighbor(:down) is none
 expect Spot { column: 27, depth: 12 }.open_neighbor(:down) == Spot { column: 27, depth: 13 }
 
+test "hull, deck, mast, crates and sand are solid, and nothing else is" {
+  for spot in all_spots() {
+    expect spot.is_open() == not "#=|x%".has(plan[spot.depth][spot.column])
+  }
+}
+
 // A diver reaches across corners, so a gap like that would lead through a wall.
 test "no two solid tiles meet only at a corner" {
   for spot in all_spots() {

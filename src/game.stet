@@ -96,6 +96,17 @@ pub fn Game.gold_aboard(self) -> Int {
 pub fn Game.load_in_reach(self) -> Size? {
   claim if result is some(at) { at < @loads.size and not @loads[at].is_aboard }
   claim if result is some(at) { rules.is_beside(@loads[at].spot, @diver) }
+  claim if @held is not none {
+    result == @held
+  } else {
+    every other in @loads {
+      if not other.is_aboard and rules.is_beside(other.spot, @diver) {
+        result is some(at)
+          and rules.metres_between(@loads[at].spot, @diver)
+            <= rules.metres_between(other.spot, @diver)
+      }
+    }
+  }
 
   if @held is some(at) { return at }
 
@@ -130,6 +141,7 @@ spec fn follows_its_pull(before: Load, after: Load) -> Bool {
 
 // Plays one beat: the diver acts, the loads drift, and the diver breathes.
 pub fn Game.play(edit self, action: Action) -> ignorable List<Event> {
+  claim succeeds == (old @ending is none and rules.is_allowed(old self, action))
   claim if fails { identical(self, old self) }
 
   // A diver who heads back with enough air stays conscious, and surfaces or gets nearer with just
@@ -196,6 +208,7 @@ pub fn Game.play(edit self, action: Action) -> ignorable List<Event> {
 }
 
 fn Game.act(edit self, action: Action) {
+  claim succeeds == rules.is_allowed(old self, action)
   claim @loads.size == old @loads.size
   claim rules.is_clear_hop(old @diver, @diver)
   claim if succeeds {

@@ -46,6 +46,7 @@ pub type Load {
   claim @air <= capacity(@bags, @spot.depth)
   // It's never farther from its anchor than its line is long.
   claim if @tether is some(line) { line.reaches(@spot) }
+  claim if @tether is some(line) { rules.metres_between(@spot, line.anchor) <= line.length <= 8 }
   // It's never left floating at the surface.
   claim @is_aboard == (@spot.depth == 0)
   claim -full_speed < @drift < full_speed

@@ -223,3 +223,41 @@ pub spec fn floats_clear(from: Spot, to: Spot) -> Bool {
     and fits(to.column, from.depth)
     and fits(to.column, to.depth)
 }
+
+// In metres, along and then up or down.
+pub spec fn metres_between(one: Spot, other: Spot) -> Int {
+  (one.column - other.column).abs() + (one.depth - other.depth).abs()
+}
+
+// A load can be nudged if it's within 12 kg of weightless, and has the room and the line to move.
+spec fn Rig.can_be_nudged_to(self, column: Int) -> Bool {
+  -120 <= @pull() <= 120 and fits(column, @depth) and @line_reaches(column, @depth)
+}
+
+// The diver has four bags, four blocks of lead and two lines of 8 m.
+spec fn can_work(game: Game, task: Task, load: Load) -> Bool {
+  match task {
+    :tie_bag => game.loads.sum(other => other.bags) < 4
+    :untie_bag => load.bags > 0
+    :inflate => load.air < room_in(load.bags, load.spot.depth)
+    :deflate => load.air > 0
+    :add_lead => game.loads.sum(other => other.leads) < 4
+    :remove_lead => load.leads > 0
+    :tie_or_cast_off => load.tether is not none
+      or game.loads.count(other => other.tether is not none) < 2
+        and tether.tie_off(load.spot) is not none
+    :pay_out => load.tether is some(line) and line.length < 8
+  }
+}
+
+// True for just the actions that a game which isn't over has to accept.
+pub spec fn is_allowed(game: Game, action: Action) -> Bool {
+  match (action, game.held) {
+    (:move(:left), some(at)) => rig(game.loads[at]).can_be_nudged_to(game.loads[at].spot.column - 1)
+    (:move(:right), some(at)) =>
+      rig(game.loads[at]).can_be_nudged_to(game.loads[at].spot.column + 1)
+    (:work(task), _) => game.load_in_reach() is some(at) and can_work(game, task, game.loads[at])
+    (:grip, _) => game.load_in_reach() is not none
+    (:move(_) | :head_back | :wait, _) => true
+  }
+}

@@ -1,4 +1,5 @@
 // A line from a load to a solid part of the wreck.
+import ./rules
 import ./wreck { Spot }
 
 pub const line_count = 2
@@ -21,6 +22,15 @@ pub fn tie_off(from: Spot) -> Tether? {
   claim never panics
   claim terminates
   claim if result is some(line) { line.reaches(from) and not line.anchor.is_open() }
+  claim if result is some(line) {
+    line.length == rules.metres_between(from, line.anchor) and line.length <= 2
+  }
+
+  claim every solid: Spot {
+    if not solid.is_open() and 1 <= rules.metres_between(from, solid) <= 2 {
+      result is some(line) and line.length <= rules.metres_between(from, solid)
+    }
+  }
 
   for length in 1..=tying_reach {
     anchor =

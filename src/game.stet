@@ -63,6 +63,9 @@ pub type Game {
 }
   // The diver is never inside the wreck's timbers.
   claim @diver.is_open()
+  // There's one of each find.
+  claim @loads.size == Find.all.size
+    and every at, each_load in @loads { each_load.find == Find.all[at] }
   // The air that's counted as bagged is just what's in the bags.
   claim @air.bagged == @loads.sum(each_load => each_load.air)
   claim @loads.sum(each_load => each_load.bags) <= load.bag_count
@@ -73,9 +76,6 @@ pub type Game {
   claim if @held is some(at) { rules.is_beside(@loads[at].spot, @diver) }
 
 pub fn Game.new() -> Game {
-  // There's one of each find.
-  claim result.loads.map(each_load => each_load.find) == Find.all
-
   Game { diver: start, air: Air.new(), loads: Find.all.map(find => Load.new(find)) }
 }
 
@@ -88,6 +88,9 @@ pub fn Game.spare_lines(self) -> Int {
 }
 
 pub fn Game.gold_aboard(self) -> Int {
+  // Each find that's aboard counts once.
+  claim result == Find.all.sum(find => if @loads[Int(find)].is_aboard { Int(find.gold) } else { 0 })
+
   @loads.sum(each_load => if each_load.is_aboard { Int(each_load.find.gold) } else { 0 })
 }
 
@@ -190,6 +193,19 @@ pub fn Game.play(edit self, action: Action) -> ignorable List<Event> {
 
   claim every at, before in old @loads { rules.floats_clear(before.spot, @loads[at].spot) }
 
+  claim if succeeds {
+    @held
+      == if rules.in_hand(old self, action) is some(at)
+          and rules.handled(old self, action, at, (old @loads)[at]).stays_in_hand() {
+            some(at)
+          } else {
+            none
+          }
+  }
+
+  claim @dives == old @dives + if old @diver.depth == 0 and @diver.depth > 0 { 1 } else { 0 }
+  claim if succeeds and @ending != :blacked_out { @ending == rules.peaceful_ending(self) }
+
   // What's aboard stays aboard.
   claim @loads.size == old @loads.size
   claim every at, before in old @loads {
@@ -211,6 +227,7 @@ fn Game.act(edit self, action: Action) {
   claim succeeds == rules.is_allowed(old self, action)
   claim @loads.size == old @loads.size
   claim rules.is_clear_hop(old @diver, @diver)
+  claim if succeeds { @held == rules.in_hand(old self, action) }
   claim if succeeds {
     every at, before in old @loads {
       rules.rig(@loads[at]) == rules.handled(old self, action, at, before)
@@ -300,12 +317,20 @@ fn Game.float_loads(edit self) -> List<Event> {
   claim every at, before in old @loads { follows_its_pull(before, @loads[at]) }
   claim every at, before in old @loads { rules.rig(@loads[at]) == rules.rig(before).drifted() }
   claim rules.is_clear_hop(old @diver, @diver)
+  claim if old @held is some(at) {
+    @held == if rules.rig((old @loads)[at]).stays_in_hand() { some(at) } else { none }
+  }
+
   claim if old @held is none { @diver == old @diver and @held is none }
 
   var events = List<Event>()
   for at, edit afloat in @loads {
     invariant @held is none or @held == old @held
-    invariant if old @held is some(held) and held >= at { @diver == old @diver }
+    invariant if old @held is some(held) and held >= at { @diver == old @diver and @held == held }
+    invariant if old @held is some(held) and held < at {
+      (@held is not none) == rules.rig((old @loads)[held]).stays_in_hand()
+    }
+
     invariant rules.is_clear_hop(old @diver, @diver)
 
     from = afloat.spot
@@ -349,6 +374,8 @@ fn Game.breathe(edit self) {
 
 // An expedition isn't over while a load may still be on its way up.
 fn Game.peaceful_ending(self) -> Ending? {
+  claim result == rules.peaceful_ending(self)
+
   if @loads.all(each_load => each_load.is_aboard) { return :cleared }
   is_still = @loads.all(each_load => each_load.heading() is none)
   if is_still and @is_surfaced() and @air.stored() < load.puff { :air_spent } else { none }

@@ -106,6 +106,8 @@ pub fn Load.destination(self, direction: Direction) -> Spot? {
 
 // Returns the way that the load is drifting, or none if it's at rest.
 pub fn Load.heading(self) -> Direction? {
+  claim (result is not none) == rules.rig(self).is_adrift()
+
   if @is_aboard or @pull() == 0 { return none }
   direction: Direction = if @pull() > 0 { :up } else { :down }
   if @destination(direction) is none { none } else { direction }

@@ -3,7 +3,7 @@
 // tenths of a litre, and weight in tenths of a kilogram.
 import ./air { Air }
 import ./finds { Find }
-import ./game { Action, Game, Task }
+import ./game { Action, Ending, Game, Task }
 import ./load { Load }
 import ./tether { Tether }
 import ./wreck { Spot }
@@ -259,5 +259,31 @@ pub spec fn is_allowed(game: Game, action: Action) -> Bool {
     (:work(task), _) => game.load_in_reach() is some(at) and can_work(game, task, game.loads[at])
     (:grip, _) => game.load_in_reach() is not none
     (:move(_) | :head_back | :wait, _) => true
+  }
+}
+
+// The position of the load that's in hand once the diver has acted.
+pub spec fn in_hand(game: Game, action: Action) -> Size? {
+  match action {
+    :grip => if game.held is none { game.load_in_reach() } else { none }
+    :move(:up | :down) | :head_back => none
+    :move(:left | :right) | :work(_) | :wait => game.held
+  }
+}
+
+// A load leaves the diver's hands when it's landed, or drifts with no line at a pull of 20 kg.
+pub spec fn Rig.stays_in_hand(self) -> Bool {
+  @drifted().depth > 0 and not (@is_adrift() and @line is none and @pull().abs() >= 200)
+}
+
+// How an expedition stands after a beat, if the diver is still conscious.
+pub spec fn peaceful_ending(game: Game) -> Ending? {
+  if every load in game.loads { load.is_aboard } { return :cleared }
+
+  is_still = every load in game.loads { not rig(load).is_adrift() }
+  if is_still and game.diver.depth == 0 and game.air.tank + game.air.bank < 200 {
+    :air_spent
+  } else {
+    none
   }
 }

@@ -352,15 +352,17 @@ fn Game.float_loads(edit self) -> List<Event> {
 }
 
 // Returns where a diver gets to by holding on to a load that drifts a metre: alongside it as before
-// if there's room, and otherwise in its wake.
+// if there's room, and otherwise in its wake. At the surface, the diver just hands it up.
 fn carried(diver: Spot, from: Spot, to: Spot) -> Spot {
   proved require diver.is_open() and from.is_open() and rules.is_beside(from, diver)
   proved require to.column == from.column and (to.depth - from.depth).abs() == 1
 
   claim rules.is_clear_hop(diver, result) and rules.is_beside(to, result)
+  claim if diver.depth == 0 and to.depth < from.depth { result == diver }
 
   proof rules.no_gap_is_only_diagonal(diver, from)
 
+  if diver.depth == 0 and to.depth == 0 { return diver }
   diver.open_neighbor(if to.depth < from.depth { :up } else { :down }) else from
 }
 

@@ -340,3 +340,26 @@ test "a pull of 1.6 kg lifts a load a metre in 13 beats, whatever the diver is d
   game.play(action)
   expect game.load_of(:plate).spot.depth == 16
 }
+
+// A game in which the diver is at the surface, holding the bell just below, with this much air
+// left.
+fn above_the_bell(stored: Int) -> Game {
+  var game = beside(:bell)
+  game.play(:move(:up))
+  for task in [Task.tie_bag, :add_lead] { game.play(:work(task)) }
+  game.play(:grip)
+  game.repeat(:work(:inflate), 5)
+  while not game.is_surfaced() { game.play(:wait) }
+  while game.air.stored() > stored {
+    game.air.top_up()
+    _ = game.air.breathe(1)
+  }
+
+  game
+}
+
+test "a diver who's at the surface stays there as the load in hand is landed" {
+  var game = above_the_bell(stored: each(air.supply, 0))
+  expect game.wait_for_event() == :moved(:bell, :landed)
+  expect game.is_surfaced() and game.dives == 0 and game.ending != :blacked_out
+}

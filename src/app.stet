@@ -3,6 +3,7 @@
 import ./bubbles { Bubble }
 import ./game { Action, Event, Game, Refusal }
 import ./lamp { Sight }
+import ./route
 import ./wreck { Spot }
 
 pub type Dialog = help | confirm_quit
@@ -43,7 +44,14 @@ pub fn App.play(edit self, action: Action) {
 }
 
 // Lets a beat pass by itself.
-pub fn App.idle(edit self) { @advance(:wait) }
+pub fn App.idle(edit self) {
+  proved require @is_clock_running()
+
+  // It never drowns the diver, or uses air that's needed to swim back.
+  claim @game.ending != :blacked_out and @game.air.tank >= route.way_back(@game.diver).air
+
+  @advance(:wait)
+}
 
 fn App.advance(edit self, action: Action) {
   before = @game

@@ -134,7 +134,11 @@ pub fn Game.air_to_swim_back(self) -> Int { route.way_back(@diver).air }
 // What's in the tank beyond that. It's negative once the diver can't make it.
 pub fn Game.spare_air(self) -> Int { @air.tank - @air_to_swim_back() }
 
-pub fn Game.is_low_on_air(self) -> Bool { not @is_surfaced() and @spare_air() < low_air }
+// A diver at the surface is safe, unless a load in hand is sinking.
+pub fn Game.is_low_on_air(self) -> Bool {
+  is_pulled_under = @held is some(at) and @loads[at].heading() == :down
+  (not @is_surfaced() or is_pulled_under) and @spare_air() < low_air
+}
 
 spec fn follows_its_pull(before: Load, after: Load) -> Bool {
   after.spot.column == before.spot.column
@@ -154,6 +158,11 @@ pub fn Game.play(edit self, action: Action) -> ignorable List<Event> {
       and @ending != :blacked_out
       and (@is_surfaced()
         or @spare_air() == old @spare_air() and @air_to_swim_back() < old @air_to_swim_back())
+  }
+
+  // A diver who hasn't been warned can wait a beat, and still swim back.
+  claim if action is :wait and old @ending is none and not old @is_low_on_air() {
+    @ending != :blacked_out and @spare_air() >= 0
   }
 
   // Whatever the diver does, a beat takes just the breath of the depth at which it ends.
@@ -216,7 +225,9 @@ pub fn Game.play(edit self, action: Action) -> ignorable List<Event> {
 
   was_surfaced = @is_surfaced()
   @act(action)
+  spec from = @diver
   events = @float_loads()
+  proof route.a_hop_costs_little(from, @diver)
   if was_surfaced and not @is_surfaced() { @dives += 1 }
   @breathe()
   if @ending is none { @ending = @peaceful_ending() }
@@ -227,6 +238,7 @@ fn Game.act(edit self, action: Action) {
   claim succeeds == rules.is_allowed(old self, action)
   claim @loads.size == old @loads.size
   claim rules.is_clear_hop(old @diver, @diver)
+  claim if succeeds and old @held is none { rules.swims(old @diver, action, @diver) }
   claim if succeeds { @held == rules.in_hand(old self, action) }
   claim if succeeds {
     every at, before in old @loads {
@@ -319,6 +331,10 @@ fn Game.float_loads(edit self) -> List<Event> {
   claim rules.is_clear_hop(old @diver, @diver)
   claim if old @held is some(at) {
     @held == if rules.rig((old @loads)[at]).stays_in_hand() { some(at) } else { none }
+  }
+
+  claim if old @is_surfaced() and old @held is some(at) and (old @loads)[at].heading() != :down {
+    @is_surfaced()
   }
 
   claim if old @held is none { @diver == old @diver and @held is none }

@@ -363,3 +363,27 @@ test "a diver who's at the surface stays there as the load in hand is landed" {
   expect game.wait_for_event() == :moved(:bell, :landed)
   expect game.is_surfaced() and game.dives == 0 and game.ending != :blacked_out
 }
+
+test "air is low from the first beat with less than 80 litres to spare" {
+  var game = Game.new()
+  game.repeat(:move(:down), 10)
+  while game.spare_air() % 20 != 0 { _ = game.air.breathe(1) }
+  while game.spare_air() > 800 { game.play(:wait) }
+  expect game.spare_air() == 800 and not game.is_low_on_air()
+  game.play(:wait)
+  expect game.is_low_on_air()
+}
+
+test "air is low at the surface only if a load in hand is about to pull the diver under" {
+  var game = above_the_bell(stored: 0)
+  expect not game.is_low_on_air()
+  game.play(:work(:deflate))
+  expect game.load_of(:bell).heading() == :down and game.is_low_on_air()
+
+  var stubborn = copy game
+  while stubborn.ending is none { stubborn.play(:wait) }
+  expect stubborn.ending == :blacked_out
+
+  game.play(:head_back)
+  expect game.is_surfaced() and not game.is_low_on_air()
+}

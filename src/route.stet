@@ -1,6 +1,7 @@
 // The cheapest way back to the surface from anywhere. Loads never block a swimmer, so the ways are
 // worked out once, when the program is built.
 import ./air { Amount, breath }
+import ./rules
 import ./wreck { Direction, Spot }
 
 // The first stroke of a way back, and the air that the whole way takes.
@@ -32,7 +33,11 @@ fn chart_ways() -> List<Way> {
   found
 }
 
-pub fn way_back(from: Spot) -> Way { ways[from.index()] }
+pub fn way_back(from: Spot) -> Way {
+  claim if from.depth == 0 { result.air == 0 }
+
+  ways[from.index()]
+}
 
 // Returns where the first stroke of the way back leads.
 pub fn next_spot(from: Spot) -> Spot {
@@ -44,6 +49,13 @@ pub fn next_spot(from: Spot) -> Spot {
   claim way_back(from).air == breath(result.depth) + way_back(result).air
 
   from.neighbor(way_back(from).direction) else panic("a way back leaves the world")
+}
+
+// A diver who's carried a tile never needs much more air to swim back.
+pub proof fn a_hop_costs_little(from: Spot, to: Spot) {
+  require rules.is_clear_hop(from, to)
+
+  claim way_back(to).air <= way_back(from).air + 100
 }
 
 test "in open water, the way back is straight up" {

@@ -1,5 +1,7 @@
 // A game as it's being played: the expedition, its clock, and what the player has seen and been
 // told.
+must not panic
+
 import ./bubbles { Bubble }
 import ./game { Action, Event, Game, Refusal }
 import ./lamp { Sight }
@@ -13,7 +15,8 @@ pub type App {
   pub readonly sight: Sight,
   pub readonly bubbles: List<Bubble> = [],
   pub readonly faces_left: Bool = false,
-  pub readonly beats: Size = 0,
+  // This only times animations and names timers, so it may wrap around.
+  pub readonly beats: u32 = 0,
   pub readonly is_clock_on: Bool = true,
   pub dialog: Dialog? = none,
   // Why the last key did nothing.
@@ -54,13 +57,15 @@ pub fn App.idle(edit self) {
 }
 
 fn App.advance(edit self, action: Action) {
+  claim terminates
+
   before = @game
   events = @game.play(action) catch refusal {
     @refusal = refusal
     return
   }
 
-  @beats += 1
+  @beats = @beats +% 1
   @bubbles = bubbles.after_beat(@bubbles, before, @game, @beats)
   @face(before.diver)
   @sight.shine_from(@game.diver)

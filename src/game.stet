@@ -72,6 +72,8 @@ pub type Game {
   claim @loads.sum(each_load => each_load.leads) <= load.lead_count
   claim @loads.count(each_load => each_load.tether is not none) <= tether.line_count
   claim if @held is some(at) { at < @loads.size and not @loads[at].is_aboard }
+  // Each dive but a last, fatal one takes some air, so their count can't overflow.
+  claim @dives <= @air.breathed + if @ending == :blacked_out { 1 } else { 0 }
   // A load in hand is always within arm's reach.
   claim if @held is some(at) { rules.is_beside(@loads[at].spot, @diver) }
 
@@ -228,8 +230,8 @@ pub fn Game.play(edit self, action: Action) -> ignorable List<Event> {
   spec from = @diver
   events = @float_loads()
   proof route.a_hop_costs_little(from, @diver)
-  if was_surfaced and not @is_surfaced() { @dives += 1 }
   @breathe()
+  if was_surfaced and not @is_surfaced() { @dives += 1 }
   if @ending is none { @ending = @peaceful_ending() }
   events
 }

@@ -1,4 +1,6 @@
 // The lines of figures above and below the scene.
+must not panic
+
 import extra/tui { Color, Run, Style }
 import ./air { in_litres }
 import ./app { App }

@@ -4,15 +4,16 @@ import ./wreck { Direction, Spot }
 // How many metres the light spreads through open water.
 const reach = 6
 
-// Each list has an item for every tile.
 pub type Sight { lit: List<Bool>, seen: List<Bool> }
+  // Each list has an item for every tile.
+  claim @lit.size == wreck.width * wreck.height and @seen.size == @lit.size
 
 const in_daylight: List<Bool> = wreck.all_spots().map(spot => {
   spot.tile().is_outside or not spot.is_open() and around(spot).any(next => next.tile().is_outside)
 })
 
 pub fn Sight.new(diver: Spot) -> Sight {
-  var sight = Sight { lit: [], seen: in_daylight }
+  var sight = Sight { lit: List.filled(in_daylight.size, false), seen: in_daylight }
   sight.shine_from(diver)
   sight
 }

@@ -147,6 +147,8 @@ pub fn Load.remove_lead(edit self) {
 }
 
 pub fn Load.tie_off(edit self) {
+  proved require tether.tie_off(@spot) is not none
+
   @tether = tether.tie_off(@spot) else panic("there's nothing to tie the load to")
 }
 
@@ -154,6 +156,8 @@ pub fn Load.cast_off(edit self) { @tether = none }
 
 // Lengthens the line by a metre.
 pub fn Load.pay_out(edit self) {
+  proved require @tether is some(tied) and tied.length < tether.max_length
+
   edit line = @tether else panic("the load has no line")
   line.length += 1
 }
@@ -179,6 +183,7 @@ pub fn Load.deflate(edit self, edit supply: Air) {
 // Moves the load a metre to one side.
 pub fn Load.nudge(edit self, direction: Direction) {
   require direction.metres == 0 and @is_gentle()
+  proved require @destination(direction) is not none
 
   claim @spot.depth == old @spot.depth
 

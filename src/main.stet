@@ -1,6 +1,8 @@
 // gold
 //
 // Gold on a Bag of Air: a salvage diver floats heavy finds out of a wreck.
+must only panic explicitly
+
 import cli
 import io
 import screen_io { ScreenIo }

@@ -1,4 +1,6 @@
 // What the player is told in words.
+must not panic
+
 import extra/tui { Color }
 import ./app { App }
 import ./finds

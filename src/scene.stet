@@ -1,5 +1,7 @@
 // Draws the sea, the wreck and all that's in them. Everything can be told by its shape alone, for
 // terminals without color.
+must not panic
+
 import extra/tui { Color, Frame, Style }
 import ./air
 import ./app { App }
@@ -24,8 +26,11 @@ const darkness = Style { color: :rgb(24, 26, 34), background: :rgb(8, 10, 16) }
 const rope = Color.rgb(255, 240, 190)
 const silver = Color.rgb(215, 225, 235)
 
+// A column or a row of the frame, or one that's off its edge.
+type Cell = Int where -Size.largest() <= it <= Size.largest()
+
 // `left` and `top` give the cell of the frame at which the surface's leftmost tile is drawn.
-data Camera { left: Int, top: Int, sight: read Sight }
+data Camera { left: Cell, top: Cell, sight: read Sight }
 
 // Returns the column and row of the spot's leftmost cell.
 fn Camera.cell_of(self, spot: Spot) -> (Int, Int) {
@@ -66,7 +71,7 @@ pub fn draw(edit frame: Frame, app: App) {
 
 // Returns where the world begins, along one side of a window that follows `focus`. A world that
 // fits is centered.
-fn offset(window: Int, world: Int, focus: Int) -> Int {
+fn offset(window: Size, world: Size, focus: Size) -> Int {
   if window >= world { (window - world) / 2 } else { (window / 2 - focus).clamp(window - world, 0) }
 }
 

@@ -1,3 +1,4 @@
+import ./air
 import ./careful_diver
 import ./finds { Find }
 import ./game { Game }
@@ -146,4 +147,35 @@ test "a tether is drawn from its knot to the load" {
   expect screen.contains("straining  line 4 m")
     and screen.contains("▓§▓")
     and screen.count("┊") == 3
+}
+
+type Step = press(key: u8, times: u8) | type_byte(u8) | look_away(u8) | resize(u8, u8)
+type Steps = List<Step> where it.size <= 24
+
+const known_keys = "wasdbn vlktygh.p?qr\r\x1b"
+
+// The proof that nothing panics stops at term_ui, so this goes through it.
+test "no keys, waits or resizes crash the game or hide the air to swim back" (steps: Steps) {
+  set_time_limit(120s)
+  var player = Player.new(), size = (80, 24)
+  player.press(to_the_bell + "bg")
+  for step in steps {
+    match step {
+      :press(key, times) => {
+        at = key % known_keys.size
+        player.press(known_keys[at..at + 1].repeat(1 + times % 8))
+      }
+      :type_byte(byte) => player.press("{Char(byte)}")
+      :look_away(beats) => player.look_away(beats % 4)
+      :resize(columns, rows) => {
+        size = (columns % 140, rows % 45)
+        player.session.resize(size)
+      }
+    }
+
+    if player.session.has_quit() { return }
+    screen = player.screen()
+    figure = air.in_litres(player.app.game.air_to_swim_back()).pad_start(5)
+    if size.0 >= 20 and size.1 >= 1 { expect screen.starts_with("Swim back {figure} L") }
+  }
 }

@@ -66,7 +66,7 @@ const plan: List<Text> = [
   `%%%%%%%%%%%%%%%%%%%%%%%%%%%%%%%%%%%%%%%%%%%%`,
 ]
 
-table tile_for(mark: u8) -> Tile {
+table tile_for(mark: u8) -> Tile? {
   ' '  => :sea
   '"'  => :weed
   '.'  => :cabin
@@ -76,10 +76,12 @@ table tile_for(mark: u8) -> Tile {
   '|'  => :mast
   'x'  => :crate
   '%'  => :sand
-  else => panic("the plan has an unknown mark")
+  else => none
 }
 
-const tiles: List<Tile> = plan.flat_map(row => row.bytes.map(mark => tile_for(mark)))
+const tiles: List<Tile> = plan.flat_map(
+  row => row.bytes.map(mark => tile_for(mark) else panic("the plan has an unknown mark"))
+)
 
 // The spot's position in a list that has an item for each tile.
 pub fn Spot.index(self) -> Size { @depth * width + @column }

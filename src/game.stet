@@ -217,6 +217,9 @@ pub fn Game.play(edit self, action: Action) -> ignorable List<Event> {
   claim @dives == old @dives + if old @diver.depth == 0 and @diver.depth > 0 { 1 } else { 0 }
   claim if succeeds and @ending != :blacked_out { @ending == rules.peaceful_ending(self) }
 
+  // The player is told of a landing just when there is one.
+  claim if succeeds { rules.reports_landings(result, old @loads, @loads) }
+
   // What's aboard stays aboard.
   claim @loads.size == old @loads.size
   claim every at, before in old @loads {
@@ -339,6 +342,7 @@ fn Game.float_loads(edit self) -> List<Event> {
     @is_surfaced()
   }
 
+  claim rules.reports_landings(result, old @loads, @loads)
   claim if old @held is none { @diver == old @diver and @held is none }
 
   var events = List<Event>()
@@ -350,6 +354,10 @@ fn Game.float_loads(edit self) -> List<Event> {
     }
 
     invariant rules.is_clear_hop(old @diver, @diver)
+    invariant every other, before in old @loads {
+      events.has(:moved(before.find, :landed))
+        == (other < at and @loads[other].is_aboard and not before.is_aboard)
+    }
 
     from = afloat.spot
     tears_free = afloat.is_running_away()

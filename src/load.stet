@@ -196,6 +196,11 @@ pub fn Load.float(edit self, edit supply: Air) -> Outcome? {
 
   claim rules.rig(self) == rules.rig(old self).drifted()
   claim (result == :landed) == (@is_aboard and not old @is_aboard)
+  claim (result == :pinned)
+    == (@spot.depth != old @spot.depth
+      and @spot.depth > 0
+      and rules.rig(self).pull() > 120
+      and not rules.fits(@spot.column, @spot.depth - 1))
   claim (result == :spilled) == (not @is_aboard and old @air > 0 and @air == 0)
 
   // It moves at most a metre, straight up or down, and only the way that it's pulled.

@@ -3,7 +3,7 @@
 // tenths of a litre, and weight in tenths of a kilogram.
 import ./air { Air }
 import ./finds { Find }
-import ./game { Action, Ending, Game, Task }
+import ./game { Action, Ending, Event, Game, Task }
 import ./load { Load }
 import ./tether { Tether }
 import ./wreck { Spot }
@@ -285,5 +285,11 @@ pub spec fn peaceful_ending(game: Game) -> Ending? {
     :air_spent
   } else {
     none
+  }
+}
+
+pub spec fn reports_landings(events: [Event], before: [Load], after: [Load]) -> Bool {
+  after.size == before.size and every at, load in before {
+    events.has(:moved(load.find, :landed)) == (after[at].is_aboard and not load.is_aboard)
   }
 }

@@ -76,6 +76,7 @@ test "everywhere, the screen shows the cheapest way back and just the air that i
 
 // Plays an action, and compares each figure on the screen with the game.
 fn Player.play_and_check(edit self, action: Action) {
+  gold_before = @app.game.gold_aboard()
   @app.play(action)
   screen = @screen()
   game = @app.game
@@ -92,6 +93,7 @@ fn Player.play_and_check(edit self, action: Action) {
   expect words_after(screen, "Gold ") == ["{gold}"]
   if game.ending is not none { return }
 
+  if gold > gold_before { expect screen.contains("aboard: {gold - gold_before} gold!") }
   expect words_after(screen, "on/off ×")[0] == "{4 - game.loads.sum(tied => tied.bags)}"
   expect words_after(screen, "lead ×")[0] == "{4 - game.loads.sum(tied => tied.leads)}"
   expect words_after(screen, "tether ×")[0] == "{game.loads.count(tied => tied.tether is none) - 6}"
@@ -140,4 +142,31 @@ test "the tank's bar shows what the swim back takes, what's spare and what's gon
     .contains("64.8 L ↑  Tank  931.4 L ▒▒█████████████·  ")
   expect player.press(".".repeat(120)).contains("475.4 L ▒▒██████········  ")
   expect player.press(".".repeat(115)).contains("38.4 L ▒···············  ")
+}
+
+const to_the_plate = "d".repeat(8) + "s".repeat(15) + "a".repeat(8) + "s"
+
+// Returns the silver plate's pull and the words for it, after some puffs and then these keys.
+fn plate_after(puffs: Int, keys: Str) -> Text {
+  var player = Player.new()
+  words_after(player.press(to_the_plate + "bbg" + " ".repeat(puffs) + keys), " kg  ").join(" ")
+}
+
+test plate_after {
+  7, ""           => "-13.2 heavy"
+  8, ""           => "-5.8 light"
+  9, ""           => "+1.6 rising"
+  11, ""          => "+19.6 rising fast!"
+  8, "t   "       => "+16.4 straining line 1 m"
+  11, "....."     => "+23.0 pinned"
+  11, ".....vv"   => "+7.0 light"
+  11, ".....vvv"  => "-1.0 sinking"
+  11, ".....vvll" => "-13.0 sinking fast!"
+}
+
+test "the tank turns red when air is low" {
+  var player = Player.new()
+  expect not tank_line(player.app.game).any(run => run.style.color == :red)
+  player.press("s".repeat(420))
+  expect tank_line(player.app.game).any(run => run.style.color == :red)
 }

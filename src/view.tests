@@ -179,3 +179,69 @@ test "no keys, waits or resizes crash the game or hide the air to swim back" (st
     if size.0 >= 20 and size.1 >= 1 { expect screen.starts_with("Swim back {figure} L") }
   }
 }
+
+test "an arrow or Enter does what its letter does" {
+  (keys, action) = each(
+    ([Key.up, :char('w')], Action.move(:up)),
+    ([Key.down, :char('s')], Action.move(:down)),
+    ([Key.left, :char('a')], Action.move(:left)),
+    ([Key.right, :char('d')], Action.move(:right)),
+    ([Key.enter, :char('g')], Action.grip),
+  )
+
+  for key in keys { expect action_for(key) == action }
+}
+
+test action_for {
+  :char('b') => :work(:tie_bag)
+  :char('n') => :work(:untie_bag)
+  :char(' ') => :work(:inflate)
+  :char('v') => :work(:deflate)
+  :char('l') => :work(:add_lead)
+  :char('k') => :work(:remove_lead)
+  :char('t') => :work(:tie_or_cast_off)
+  :char('y') => :work(:pay_out)
+  :char('h') => :head_back
+  :char('.') => :wait
+  :char('r') => none
+}
+
+test "the game waits behind the question about quitting" {
+  var player = Player.new()
+  player.press("sqs")
+  expect player.look_away(3).contains("breathed 1.1")
+  player.press("n")
+  expect player.look_away(1).contains("breathed 2.2")
+}
+
+test "the reason for a refusal goes at the next key" {
+  expect not screen_after(to_the_bell + " b").contains("It has no bag.")
+}
+
+test "the diver is told that it's too late only once it is" {
+  // At 10 m the way back takes 13.5 litres, and a beat takes 2. The strokes at 1 m even them out.
+  var player = Player.new()
+  screen = player.press("s" + ".".repeat(10) + "s".repeat(9) + ".".repeat(480))
+  expect screen.contains("Swim back  13.5 L ↑  Tank   13.5 L") and screen.contains("Low air!")
+  expect player.press(".").contains("There isn't enough air left to swim back.")
+}
+
+test "when the air is spent, the screen says so, and q quits" {
+  var player = Player.new()
+  player.press(to_the_bell + "bgl     " + ".".repeat(26))
+  screen = player.press("sw".repeat(7300))
+  expect screen.contains("The last of the air is gone.") and screen.starts_with("Swim back   0.0 L")
+  expect screen.contains("You raised 1 of 8 finds") and screen.contains("100 of 5000 gold")
+  player.press("q")
+  expect player.session.has_quit()
+}
+
+test "a load that tears free is reported, unless it spills in the same beat" {
+  expect screen_after(to_the_bell + "bg      ...")
+    .contains("You lose your grip on the ship's bell!")
+
+  var player = Player.new()
+  player.press("a" + "s".repeat(11) + "bgl     ")
+  while not player.app.game.is_surfaced() { player.press(".") }
+  expect player.press("k").contains("The bags spill")
+}

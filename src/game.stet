@@ -134,7 +134,12 @@ pub fn Game.is_surfaced(self) -> Bool { @diver.depth == 0 }
 pub fn Game.air_to_swim_back(self) -> Int { route.way_back(@diver).air }
 
 // What's in the tank beyond that. It's negative once the diver can't make it.
-pub fn Game.spare_air(self) -> Int { @air.tank - @air_to_swim_back() }
+pub fn Game.spare_air(self) -> Int {
+  // Other claims are worded by this, so it needs its own.
+  claim result == @air.tank - route.way_back(@diver).air
+
+  @air.tank - @air_to_swim_back()
+}
 
 // A diver at the surface is safe, unless a load in hand is sinking.
 pub fn Game.is_low_on_air(self) -> Bool {
@@ -198,22 +203,12 @@ pub fn Game.play(edit self, action: Action) -> ignorable List<Event> {
 
   // Nothing passes through the wreck on its way.
   claim rules.swims_clear(old @diver, @diver)
+  claim every at, before in old @loads { rules.floats_clear(before.spot, @loads[at].spot) }
   claim if succeeds and old @held is none and action is not :grip {
     rules.swims(old @diver, action, @diver)
   }
 
-  claim every at, before in old @loads { rules.floats_clear(before.spot, @loads[at].spot) }
-
-  claim if succeeds {
-    @held
-      == if rules.in_hand(old self, action) is some(at)
-          and rules.handled(old self, action, at, (old @loads)[at]).stays_in_hand() {
-            some(at)
-          } else {
-            none
-          }
-  }
-
+  claim if succeeds { @held == rules.still_in_hand(old self, action) }
   claim @dives == old @dives + if old @diver.depth == 0 and @diver.depth > 0 { 1 } else { 0 }
   claim if succeeds and @ending != :blacked_out { @ending == rules.peaceful_ending(self) }
 
@@ -353,7 +348,6 @@ fn Game.float_loads(edit self) -> List<Event> {
       (@held is not none) == rules.rig((old @loads)[held]).stays_in_hand()
     }
 
-    invariant rules.is_clear_hop(old @diver, @diver)
     invariant every other, before in old @loads {
       events.has(:moved(before.find, :landed))
         == (other < at and @loads[other].is_aboard and not before.is_aboard)

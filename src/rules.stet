@@ -1,6 +1,7 @@
 // The rules of the game, for claims to use. They spell out their own numbers and arithmetic, and
-// mustn't share either with the code that they judge, or one slip would change both. Air is in
-// tenths of a litre, and weight in tenths of a kilogram.
+// mustn't share either with the code that they judge, or one slip would change both. They take
+// from it only the map, the table of finds, and `load_in_reach` and `tie_off`, which have claims of
+// their own. Air is in tenths of a litre, and weight in tenths of a kilogram.
 import ./air { Air }
 import ./finds { Find }
 import ./game { Action, Ending, Event, Game, Task }
@@ -274,6 +275,12 @@ pub spec fn in_hand(game: Game, action: Action) -> Size? {
 // A load leaves the diver's hands when it's landed, or drifts with no line at a pull of 20 kg.
 pub spec fn Rig.stays_in_hand(self) -> Bool {
   @drifted().depth > 0 and not (@is_adrift() and @line is none and @pull().abs() >= 200)
+}
+
+// The position of the load that's in hand when the beat is over.
+pub spec fn still_in_hand(game: Game, action: Action) -> Size? {
+  at = try in_hand(game, action)
+  if handled(game, action, at, game.loads[at]).stays_in_hand() { at } else { none }
 }
 
 // How an expedition stands after a beat, if the diver is still conscious.

@@ -15,6 +15,8 @@ SPEC.md is a short brief. These are the readings that the program takes.
 5. A tethered load never gets farther away than its line is long.
 6. A find that's aboard stays aboard, and counts once.
 7. Every find can be raised with the air and the kit that I'm given.
+8. A beat that passes by itself never uses the air that I need to swim back.
+9. No key crashes the game.
 
 ## Other rules
 - A beat under water takes a litre of air at that depth's pressure: 2 litres of the tank's at 10 m, and 4 at 30 m. At the surface it takes none. Litres on the screen are as they'd measure at the surface.
@@ -26,6 +28,7 @@ SPEC.md is a short brief. These are the readings that the program takes.
 - A diver who holds a drifting load goes with it, but one who's at the surface stays there as it's landed.
 - Only air and lead move a load up or down. Swimming up or down lets go of it.
 - Loads don't block the diver or each other. Of two within reach, the diver works on the one in hand, or else the nearer.
+- Whether a load lands or spills goes by its pull at 1 m, the last depth before the surface.
 - Air that a rising bag can't hold, that's lost with an untied bag, or that's in a bag at the surface counts as vented. Bags don't leak between dives.
 - A line is tied to the nearest solid tile within 2 m. Its length is measured along and then up or down, through walls too. It can't be hauled in, and never breaks. A tethered load is landed however hard it pulls.
 - Kit on a landed load is the diver's again at once.

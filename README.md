@@ -31,22 +31,49 @@ while the boat's air lasts, and a load stays as you rigged it, so a heavy find c
 dives. If your tank runs dry under water, the expedition is over.
 
 ## What's proved
-These hold for every beat that finishes. That none crashes is only tested.
-- Stored, breathed, bagged and vented air always add up to the 8,000 litres that you began with, and
-  the bagged air is just what's in the bags. Stored air never grows.
-- A bag's volume follows Boyle's law, and the same air never lifts less higher up. A drifting load
-  rises only if its lift is more than its weight, and sinks only if it's less. Any difference at all
-  gets it moving, unless the wreck or its line holds it back.
-- If your tank holds the air to swim back, each `h` keeps you conscious, and either surfaces you or
-  brings you nearer with just as much to spare.
-- You, the finds and their bags are never inside a solid part of the wreck.
-- A tethered load is never farther from its knot than its line is long.
-- You never have more bags, lead or lines in use than you own. There's one of each find, and one
-  that's aboard stays aboard.
+These hold for every beat, whatever you press. src/rules.stet states the game's rules with numbers
+of its own, and the claims on `Game.play` hold the code to them.
+- **Air.** Stored, breathed, bagged and vented air always add up to the 8,000 litres that you began
+  with, and the bagged air is just what's in the bags. Stored air never grows. Every beat under
+  water takes just the breath of the depth where it ends, with or without a load in hand. You black
+  out only if the tank holds less than that, and it's topped up only at the surface.
+- **Floating.** A bag's volume follows Boyle's law, and the same air never lifts less higher up. A
+  load rises only if its lift is more than its weight, and sinks only if it's less. Any difference
+  at all moves it along in every beat, at a speed in proportion up to 20 kg, unless the wreck or its
+  line holds it back or it spills.
+- **Landing.** A load that drifts up to the surface is landed if it's on a line or pulls 12 kg or
+  less, and otherwise spills.
+- **Getting back.** If your tank holds the air to swim back, each `h` keeps you conscious, and
+  either surfaces you or brings you nearer with just as much to spare. A beat that passes by itself
+  always leaves you that air.
+- **The wreck.** You, the finds and their bags are never inside a solid part of it, and never pass
+  through one: every move has a way through open water. With empty hands you swim a metre at most.
+- **Lines and kit.** A tethered load is never farther from its knot than its line is long, which is
+  8 m at most. You never have more bags, lead or lines in use than you own.
+- **Actions.** An action is refused just when the rules say so, and then the expedition doesn't
+  change. Otherwise it does just its job, to the load in hand or else the nearest. A load is nudged
+  only within 12 kg of weightless, and tears free only with no line, at 20 kg or more.
+- **Gold.** There's one of each find, and one that's aboard stays aboard and counts once. The
+  expedition ends just when you black out, the wreck is bare or the air is spent.
+- **No crashes.** No action can crash or hang a beat. Nothing can crash the drawing of the scene,
+  the gauges or the messages, at any size of terminal.
+
+The proofs stop at the screen and the keyboard. They say nothing about what's drawn or which key
+asks for which action, and they take the map and the finds' weights and values as given. The proof
+against crashes leaves out running out of memory, the terminal's libraries, and src/view.stet and
+src/main.stet, which call those. In those two files only their own indexes and sums are proved safe.
 
 ## What's only tested
 - Every find can be raised: a scripted diver clears the wreck by the same keys, with air to spare.
-- The way back is the cheapest, and nothing jumps over a wall.
-- The rules for nudging, pinning, spilling and landing, and the count of gold.
-- All of the screen, including that the air to swim back is always on it, and the clock, including
-  that it stops before an idle diver runs out of air.
+- The screen's air to swim back and its arrow are right, and that way is the cheapest. This is tried
+  at every spot in the water.
+- That figure stays on a terminal of 20 columns or more, and nothing crashes in the terminal's
+  library, through random keys, waits and resizes.
+- The other figures are right after each beat of two long games.
+- The keys, the words, the scene and the lamp. So are which reason a refusal gives, and just where a
+  load in hand carries you.
+- The clock: how often a beat passes by itself, and that it runs until less than 80 litres are spare.
+
+## What's checked at run time
+The terminal's libraries keep their own checks. If one fails while the view handles a key, the game
+goes back to how it was before that key.

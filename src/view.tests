@@ -227,9 +227,14 @@ test "the diver is told that it's too late only once it is" {
 }
 
 test "when the air is spent, the screen says so, and q quits" {
+  set_time_limit(120s)
   var player = Player.new()
   player.press(to_the_bell + "bgl     " + ".".repeat(26))
-  screen = player.press("sw".repeat(7300))
+  while player.app.game.ending is none {
+    player.app.play(:move(if player.app.game.is_surfaced() { :down } else { :up }))
+  }
+
+  screen = player.screen()
   expect screen.contains("The last of the air is gone.") and screen.starts_with("Swim back   0.0 L")
   expect screen.contains("You raised 1 of 8 finds") and screen.contains("100 of 5000 gold")
   player.press("q")

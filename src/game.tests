@@ -15,6 +15,13 @@ fn Game.wait_for_event(edit self) -> Event {
   }
 }
 
+fn Game.spend_air_down_to(edit self, stored: Int) {
+  while @air.stored() > stored {
+    @air.top_up()
+    _ = @air.breathe(1)
+  }
+}
+
 test "the diver swims down until the deck is in the way" {
   var game = Game.new()
   game.repeat(:move(:down), 20)
@@ -214,13 +221,19 @@ test "a line holds a load down however hard it pulls, and lets it up a metre at 
   expect game.spare_lines() == 2 and game.wait_for_event() == :moved(:bell, :spilled)
 }
 
-test "a line from the mast lands a load that would have spilled" {
+// A game in which the diver holds the bell at 7 m, where it strains at a line from the mast.
+fn tied_to_the_mast() -> Game {
   var game = holding(:bell, puffs: 3)
   game.repeat(:move(:right), 4)
   game.play(:work(:inflate))
   while game.load_of(:bell).spot.depth > 7 { game.play(:wait) }
   game.play(:work(:tie_or_cast_off))
   game.repeat(:work(:inflate), 3)
+  game
+}
+
+test "a line from the mast lands a load that would have spilled" {
+  var game = tied_to_the_mast()
   game.repeat(:work(:pay_out), 6)
   expect game.play(:work(:pay_out)) == [:moved(:bell, :landed)] and game.spare_lines() == 2
 }
@@ -350,11 +363,7 @@ fn above_the_bell(stored: Int) -> Game {
   game.play(:grip)
   game.repeat(:work(:inflate), 5)
   while not game.is_surfaced() { game.play(:wait) }
-  while game.air.stored() > stored {
-    game.air.top_up()
-    _ = game.air.breathe(1)
-  }
-
+  game.spend_air_down_to(stored)
   game
 }
 
@@ -386,4 +395,15 @@ test "air is low at the surface only if a load in hand is about to pull the dive
 
   game.play(:head_back)
   expect game.is_surfaced() and not game.is_low_on_air()
+}
+
+test "a diver who surfaces on the last air can still pay out the last metre" {
+  var game = tied_to_the_mast()
+  game.repeat(:work(:pay_out), 6)
+  game.spend_air_down_to(each(0, 19 * air.litre))
+  game.play(:head_back)
+  expect game.is_surfaced() and game.ending is none
+
+  game.play(:work(:pay_out))
+  expect game.gold_aboard() == 100 and game.ending == :air_spent
 }

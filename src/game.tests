@@ -407,3 +407,44 @@ test "a diver who surfaces on the last air can still pay out the last metre" {
   game.play(:work(:pay_out))
   expect game.gold_aboard() == 100 and game.ending == :air_spent
 }
+
+// True if a diver at the surface can land the bell by diving to it, doing one task a few times and
+// heading back. It plays on whether or not the expedition has ended.
+fn can_rescue_the_bell(game: Game) -> Bool {
+  bell = game.load_of(:bell).spot
+  var beside_it = Game { ..game, diver: Spot { ..bell, depth: 0 }, held: none }
+  for _ in 1..bell.depth { beside_it.play_on(:move(:down)) }
+  Task.all.any(task => {
+    var working = copy beside_it
+    for _ in 0..tether.max_length {
+      working.play_on(:work(task))
+      var leaving = copy working
+      for _ in 0..40 { leaving.play_on(:head_back) }
+      if leaving.load_of(:bell).is_aboard { return true }
+    }
+
+    false
+  })
+}
+
+// Plays an action unless it's refused, as if only a blackout could end the expedition.
+fn Game.play_on(edit self, action: Action) {
+  if @ending == :air_spent { @ending = none }
+  _ = @play(action) catch _ { return }
+}
+
+type Rigging = List<Task> where it.size <= 8
+type LastAir = Int where 0 <= it < load.puff
+
+test "the air isn't called spent while a find can be landed" (rigging: Rigging, left: LastAir) {
+  var game = tied_to_the_mast()
+  game.repeat(:work(:pay_out), each(0, 3, 6))
+  for task in rigging { game.play_on(:work(task)) }
+  while not game.is_surfaced() or game.load_of(:bell).heading() is not none {
+    game.play(:head_back)
+  }
+
+  game.spend_air_down_to(left)
+  game.play(:wait)
+  if game.ending == :air_spent and game.gold_aboard() == 0 { expect not can_rescue_the_bell(game) }
+}

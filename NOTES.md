@@ -17,6 +17,7 @@ SPEC.md is a short brief. These are the readings that the program takes.
 7. Every find can be raised with the air and the kit that I'm given.
 8. A beat that passes by itself never uses the air that I need to swim back.
 9. No key crashes the game.
+10. I'm never told that the air is spent while I could still land a find.
 
 ## Other rules
 - A beat under water takes a litre of air at that depth's pressure: 2 litres of the tank's at 10 m, and 4 at 30 m. At the surface it takes none. Litres on the screen are as they'd measure at the surface.
@@ -32,5 +33,5 @@ SPEC.md is a short brief. These are the readings that the program takes.
 - Air that a rising bag can't hold, that's lost with an untied bag, or that's in a bag at the surface counts as vented. Bags don't leak between dives.
 - A line is tied to the nearest solid tile within 2 m. Its length is measured along and then up or down, through walls too. It can't be hauled in, and never breaks. A tethered load is landed however hard it pulls.
 - Kit on a landed load is the diver's again at once.
-- The expedition also ends when every find is aboard, or when the diver is at the surface with less than a puff stored and no load adrift. Gold that's aboard is kept however it ends.
+- The expedition also ends when every find is aboard, or when the diver is at the surface with less than a puff stored and nothing left to land: no load is adrift, and none with air in its bags is within a one-way swim on that air. Gold that's aboard is kept however it ends.
 - The wreck is the same in every game, and nothing is saved.

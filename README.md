@@ -65,6 +65,8 @@ src/main.stet, which call those. In those two files only their own indexes and s
 
 ## What's only tested
 - Every find can be raised: a scripted diver clears the wreck by the same keys, with air to spare.
+- The air isn't called spent while a find could still be landed. This is tried on the bell, rigged
+  in many ways.
 - The screen's air to swim back and its arrow are right, and that way is the cheapest. This is tried
   at every spot in the water.
 - That figure stays on a terminal of 20 columns or more, and nothing crashes in the terminal's

@@ -394,11 +394,18 @@ fn Game.breathe(edit self) {
   }
 }
 
-// An expedition isn't over while a load may still be on its way up.
+// True if a load may yet be landed, though less than a puff is left. So little air floats no find
+// by itself, but a load that has some already may need only its line paid out or its lead taken
+// off.
+fn Game.may_still_rise(self, target: Load) -> Bool {
+  is_in_range = route.way_back(target.spot).air <= @air.stored()
+  target.heading() is not none or target.air > 0 and is_in_range
+}
+
 fn Game.peaceful_ending(self) -> Ending? {
   claim result == rules.peaceful_ending(self)
 
   if @loads.all(each_load => each_load.is_aboard) { return :cleared }
-  is_still = @loads.all(each_load => each_load.heading() is none)
-  if is_still and @is_surfaced() and @air.stored() < load.puff { :air_spent } else { none }
+  if not @is_surfaced() or @air.stored() >= load.puff { return none }
+  if @loads.any(each_load => @may_still_rise(each_load)) { none } else { :air_spent }
 }

@@ -448,3 +448,17 @@ test "the air isn't called spent while a find can be landed" (rigging: Rigging, 
   game.play(:wait)
   if game.ending == :air_spent and game.gold_aboard() == 0 { expect not can_rescue_the_bell(game) }
 }
+
+test "the last air ends the expedition once a filled bag is too deep to swim to" {
+  var game = holding(:bell, puffs: 3)
+  while not game.is_surfaced() { game.play(:head_back) }
+
+  // It takes 17.6 litres to get to 11 m, just above the bell.
+  game.spend_air_down_to(176 + 10)
+  game.play(:wait)
+  expect game.ending is none
+
+  game.play(:move(:down))
+  game.play(:move(:up))
+  expect game.ending == :air_spent
+}

@@ -1,11 +1,12 @@
 // The rules of the game, for claims to use. They spell out their own numbers and arithmetic, and
 // mustn't share either with the code that they judge, or one slip would change both. They take
-// from it only the map, the table of finds, and `load_in_reach` and `tie_off`, which have claims of
-// their own. Air is in tenths of a litre, and weight in tenths of a kilogram.
+// from it only the map, the table of finds, and `load_in_reach`, `tie_off` and `way_back`, which
+// have claims of their own. Air is in tenths of a litre, and weight in tenths of a kilogram.
 import ./air { Air }
 import ./finds { Find }
 import ./game { Action, Ending, Event, Game, Task }
 import ./load { Load }
+import ./route
 import ./tether { Tether }
 import ./wreck { Spot }
 
@@ -287,12 +288,12 @@ pub spec fn still_in_hand(game: Game, action: Action) -> Size? {
 pub spec fn peaceful_ending(game: Game) -> Ending? {
   if every load in game.loads { load.is_aboard } { return :cleared }
 
-  is_still = every load in game.loads { not rig(load).is_adrift() }
-  if is_still and game.diver.depth == 0 and game.air.tank + game.air.bank < 200 {
-    :air_spent
-  } else {
-    none
+  stored = game.air.tank + game.air.bank
+  is_hopeless = every load in game.loads {
+    not rig(load).is_adrift() and (load.air == 0 or route.way_back(load.spot).air > stored)
   }
+
+  if is_hopeless and game.diver.depth == 0 and stored < 200 { :air_spent } else { none }
 }
 
 pub spec fn reports_landings(events: [Event], before: [Load], after: [Load]) -> Bool {

@@ -250,3 +250,15 @@ test "a load that tears free is reported, unless it spills in the same beat" {
   while not player.app.game.is_surfaced() { player.press(".") }
   expect player.press("k").contains("The bags spill")
 }
+
+test "an old refusal doesn't hide a landing, a spill or the warning of low air" {
+  (keys, beats, words) = each(
+    (to_the_bell + "bgl     y", 26, "aboard: 100 gold!"),
+    (to_the_bell + "b" + " ".repeat(8), 13, "The bags spill"),
+    ("a".repeat(17) + "s".repeat(27) + "g", 300, "Low air!"),
+  )
+
+  var player = Player.new()
+  player.press(keys)
+  expect player.app.refusal is not none and player.look_away(beats).contains(words)
+}

@@ -1,7 +1,7 @@
 import ./air
 import ./careful_diver
 import ./finds { Find }
-import ./game { Game }
+import ./game { Event, Game }
 import ./player { Player }
 
 // Returns the text on the screen after this many beats' time with no key.
@@ -261,4 +261,52 @@ test "an old refusal doesn't hide a landing, a spill or the warning of low air" 
   var player = Player.new()
   player.press(keys)
   expect player.app.refusal is not none and player.look_away(beats).contains(words)
+}
+
+// The words that tell the player of an event.
+fn words_for(event: Event) -> Text {
+  match event {
+    :moved(find, :landed) => "haul the {find.title} aboard"
+    :moved(find, :spilled) => "down goes the {find.title}"
+    :moved(find, :pinned) => "pins the {find.title}"
+    :slipped(find) => "your grip on the {find.title}"
+  }
+}
+
+const to_the_plate = "d".repeat(8) + "s".repeat(15) + "a".repeat(8) + "s"
+
+// After each of these, a few beats bring a landing, a spill, a pinned load or low air.
+const brinks: List<Text> = [
+  to_the_bell + "bgl     " + ".".repeat(16),
+  to_the_bell + "bg     ",
+  to_the_plate + "bbg" + " ".repeat(11),
+  "s".repeat(10) + ".".repeat(440),
+]
+
+type Moves = List<(u8, u8)> where it.size <= 5
+
+const playing_keys = "wasdbn vlktygh."
+
+test "whatever was pressed before, the screen tells what a beat brought" (moves: Moves) {
+  set_time_limit(120s)
+  var player = Player.new()
+  for key in brinks[each(0..brinks.size)].chars {
+    player.app.play(action_for(:char(key)) else panic("{key} does nothing"))
+  }
+
+  for (key, beats) in moves {
+    at = key % playing_keys.size
+    player.press(playing_keys[at..at + 1])
+    for _ in 0..=beats % 12 {
+      if not player.app.is_clock_running() { break }
+      var game = copy player.app.game
+      events = game.play(:wait)
+      screen = player.look_away(1)
+      if game.is_low_on_air() {
+        expect screen.contains("Low air!")
+      } else if events.last() is some(event) {
+        expect screen.contains(words_for(event))
+      }
+    }
+  }
 }

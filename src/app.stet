@@ -19,7 +19,7 @@ pub type App {
   pub readonly beats: u32 = 0,
   pub readonly is_clock_on: Bool = true,
   pub dialog: Dialog? = none,
-  // Why the last key did nothing.
+  // Why the last key did nothing, until a beat brings something more pressing to say.
   pub readonly refusal: Refusal? = none,
   // The latest event, until it has been on the screen for long enough.
   pub news: Event? = none,
@@ -70,6 +70,7 @@ fn App.advance(edit self, action: Action) {
   @face(before.diver)
   @sight.shine_from(@game.diver)
   if events.last() is some(event) { @news = event }
+  if not events.is_empty() or @game.is_low_on_air() { @refusal = none }
 }
 
 // The diver looks at a load that's in hand, and otherwise the way that the last stroke went.

@@ -310,3 +310,17 @@ test "whatever was pressed before, the screen tells what a beat brought" (moves:
     }
   }
 }
+
+test "a landing is reported though another load is pinned in the same beat" {
+  to_the_chest = "w" + "a".repeat(11)
+  var player = Player.new()
+  player.press(to_the_bell + to_the_chest + "btb" + " ".repeat(8))
+  player.press("d".repeat(11) + "sbl     " + to_the_chest + ".".repeat(12) + "t")
+  while player.app.game.gold_aboard() == 0 {
+    expect not player.app.game.loads[Int(Find.sea_chest)].is_pinned()
+    player.press(".")
+  }
+
+  expect player.app.game.loads[Int(Find.sea_chest)].is_pinned()
+  expect player.screen().contains("aboard: 100 gold!")
+}

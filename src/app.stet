@@ -59,6 +59,11 @@ pub fn App.idle(edit self) {
 fn App.advance(edit self, action: Action) {
   claim terminates
 
+  // Whatever else happens in the beat that lands a find, a landing is the news.
+  claim every at, tied in old @game.loads {
+    if @game.loads[at].is_aboard and not tied.is_aboard { @news is some(:moved(_, :landed)) }
+  }
+
   before = @game
   events = @game.play(action) catch refusal {
     @refusal = refusal

@@ -23,7 +23,7 @@ SPEC.md is a short brief. These are the readings that the program takes.
 - A beat under water takes a litre of air at that depth's pressure: 2 litres of the tank's at 10 m, and 4 at 30 m. At the surface it takes none. Litres on the screen are as they'd measure at the surface.
 - A key that's refused takes no time and no air. Swimming into a wall takes a beat.
 - With no key, a beat passes every 0.7 s. That stops while less than 80 litres are spare beyond the swim back, unless the diver is at the surface with no sinking load in hand. It also stops behind the help or the question about quitting.
-- There's one line for messages. The reason for a refusal stays until the next key, or until a beat brings news or low air. The warning of low air comes before news, which stays for 5 s.
+- There's one line for messages. The reason for a refusal stays until the next key, or until a beat brings news or low air. The warning of low air comes before news, which stays for 5 s. Of two things that happen in one beat, only one is reported, and a landing comes first.
 - The air to swim back allows for no waiting, and its way may lead through parts of the wreck that are still dark.
 - A load drifts a metre in each beat at a pull of 20 kg or more, and in proportion below that. At that speed it tears out of the diver's hands, unless it's tethered.
 - A load's bags take up the metre above it, even when it has none. Their volume is worked out at the load's own depth.

@@ -74,8 +74,13 @@ fn App.advance(edit self, action: Action) {
   @bubbles = bubbles.after_beat(@bubbles, before, @game, @beats)
   @face(before.diver)
   @sight.shine_from(@game.diver)
-  if events.last() is some(event) { @news = event }
+  if headline(events) is some(event) { @news = event }
   if not events.is_empty() or @game.is_low_on_air() { @refusal = none }
+}
+
+// There's room to report only one of a beat's events.
+fn headline(events: [Event]) -> Event? {
+  events.last_where(event => event is :moved(_, :landed)) else events.last()
 }
 
 // The diver looks at a load that's in hand, and otherwise the way that the last stroke went.

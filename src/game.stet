@@ -212,7 +212,7 @@ pub fn Game.play(edit self, action: Action) -> ignorable List<Event> {
   claim @dives == old @dives + if old @diver.depth == 0 and @diver.depth > 0 { 1 } else { 0 }
   claim if succeeds and @ending != :blacked_out { @ending == rules.peaceful_ending(self) }
 
-  // The player is told of a landing just when there is one.
+  // The events include a landing just when there is one.
   claim if succeeds { rules.reports_landings(result, old @loads, @loads) }
 
   // What's aboard stays aboard.

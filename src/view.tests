@@ -324,3 +324,14 @@ test "a landing is reported though another load is pinned in the same beat" {
   expect player.app.game.loads[Int(Find.sea_chest)].is_pinned()
   expect player.screen().contains("aboard: 100 gold!")
 }
+
+// Sinks the pinned plate with lead, and lets it hit the ceiling again.
+const dip = "lll..kkk"
+
+test "news that comes a second time gets its full time again" {
+  var player = Player.new()
+  expect player.press(to_the_plate + "pbbg" + " ".repeat(11) + "..").contains("Thud!")
+  player.look_away(7)
+  expect player.press(dip).contains("+23.0 pinned") and player.screen().contains("Thud!")
+  expect player.look_away(7).contains("Thud!")
+}

@@ -335,3 +335,21 @@ test "news that comes a second time gets its full time again" {
   expect player.press(dip).contains("+23.0 pinned") and player.screen().contains("Thud!")
   expect player.look_away(7).contains("Thud!")
 }
+
+type Pauses = List<(Bool, u8)> where it.size <= 6
+
+// The plate is either pinned again, or left while another beat passes.
+test "news stays for 5 s from when it happens, whatever came before" (pauses: Pauses) {
+  set_time_limit(120s)
+  var player = Player.new(), age = 0ms
+  player.press(to_the_plate + "pbbg" + " ".repeat(11) + "..")
+  for (is_pinned_again, tenths) in pauses {
+    player.press(if is_pinned_again { dip } else { "." })
+    if is_pinned_again { age = 0ms }
+
+    pause = 100ms * (Int(tenths) % 60)
+    player.session.advance(pause)
+    age += pause
+    expect player.screen().contains("Thud!") == (age < 5s)
+  }
+}

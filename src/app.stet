@@ -10,6 +10,9 @@ import ./wreck { Spot }
 
 pub type Dialog = help | confirm_quit
 
+// An event, and the beat in which it happened.
+pub data News { event: Event, beat: u32 }
+
 pub type App {
   pub readonly game: Game,
   pub readonly sight: Sight,
@@ -22,7 +25,7 @@ pub type App {
   // Why the last key did nothing, until a beat brings something more pressing to say.
   pub readonly refusal: Refusal? = none,
   // The latest event, until it has been on the screen for long enough.
-  pub news: Event? = none,
+  pub news: News? = none,
 }
 
 pub fn App.new() -> App {
@@ -61,7 +64,7 @@ fn App.advance(edit self, action: Action) {
 
   // Whatever else happens in the beat that lands a find, a landing is the news.
   claim every at, tied in old @game.loads {
-    if @game.loads[at].is_aboard and not tied.is_aboard { @news is some(:moved(_, :landed)) }
+    if @game.loads[at].is_aboard and not tied.is_aboard { @news?.event is some(:moved(_, :landed)) }
   }
 
   before = @game
@@ -74,7 +77,7 @@ fn App.advance(edit self, action: Action) {
   @bubbles = bubbles.after_beat(@bubbles, before, @game, @beats)
   @face(before.diver)
   @sight.shine_from(@game.diver)
-  if headline(events) is some(event) { @news = event }
+  if headline(events) is some(event) { @news = News { event, beat: @beats } }
   if not events.is_empty() or @game.is_low_on_air() { @refusal = none }
 }
 

@@ -20,7 +20,7 @@ pub fn notice(app: App) -> (Text, Color) {
     return ("Low air! Hold h to head back. Time now moves only when you do.", :red)
   }
 
-  if app.news is some(event) { return describe(event) }
+  if app.news is some(news) { return describe(news.event) }
   (hint(app.game), :cyan)
 }
 

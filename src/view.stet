@@ -99,5 +99,5 @@ fn show_ending(edit app: App, ending: Ending) {
 // A timer with a new name starts again, so each beat and each piece of news gets its full time.
 fn handle_timers(edit app: App) {
   if app.is_clock_running() and ui.after("beat {app.beats}", idle_beat) { app.idle() }
-  if app.news is some(event) and ui.after("{event}", news_time) { app.news = none }
+  if app.news is some(news) and ui.after("news {news.beat}", news_time) { app.news = none }
 }

@@ -47,7 +47,8 @@ of its own, and the claims on `Game.play` hold the code to them.
   either surfaces you or brings you nearer with just as much to spare. A beat that passes by itself
   always leaves you that air.
 - **The wreck.** You, the finds and their bags are never inside a solid part of it, and never pass
-  through one: every move has a way through open water. With empty hands you swim a metre at most.
+  through one: every move has a way through open water. With empty hands, or as you let go, you
+  swim a metre at most. While you hold a load, you move only if it does.
 - **Lines and kit.** A tethered load is never farther from its knot than its line is long, which is
   8 m at most. You never have more bags, lead or lines in use than you own.
 - **Actions.** An action is refused just when the rules say so, and then the expedition doesn't

@@ -204,8 +204,13 @@ pub fn Game.play(edit self, action: Action) -> ignorable List<Event> {
   // Nothing passes through the wreck on its way.
   claim rules.swims_clear(old @diver, @diver)
   claim every at, before in old @loads { rules.floats_clear(before.spot, @loads[at].spot) }
-  claim if succeeds and old @held is none and action is not :grip {
-    rules.swims(old @diver, action, @diver)
+
+  // A diver who has empty hands, or lets go, just swims. One who holds on moves only with the load.
+  claim if succeeds {
+    match rules.in_hand(old self, action) {
+      none => rules.swims(old @diver, action, @diver)
+      some(at) => @diver == old @diver or @loads[at].spot != (old @loads)[at].spot
+    }
   }
 
   claim if succeeds { @held == rules.still_in_hand(old self, action) }
@@ -238,7 +243,13 @@ fn Game.act(edit self, action: Action) {
   claim succeeds == rules.is_allowed(old self, action)
   claim @loads.size == old @loads.size
   claim rules.is_clear_hop(old @diver, @diver)
-  claim if succeeds and old @held is none { rules.swims(old @diver, action, @diver) }
+  claim if succeeds and @held is none { rules.swims(old @diver, action, @diver) }
+  claim if succeeds
+      and @held is some(at)
+      and @loads[at].spot.column == (old @loads)[at].spot.column {
+    @diver == old @diver
+  }
+
   claim if succeeds { @held == rules.in_hand(old self, action) }
   claim if succeeds {
     every at, before in old @loads {
@@ -339,6 +350,9 @@ fn Game.float_loads(edit self) -> List<Event> {
 
   claim rules.reports_landings(result, old @loads, @loads)
   claim if old @held is none { @diver == old @diver and @held is none }
+  claim if old @held is some(at) and @loads[at].spot == (old @loads)[at].spot {
+    @diver == old @diver
+  }
 
   var events = List<Event>()
   for at, edit afloat in @loads {
@@ -346,6 +360,7 @@ fn Game.float_loads(edit self) -> List<Event> {
     invariant if old @held is some(held) and held >= at { @diver == old @diver and @held == held }
     invariant if old @held is some(held) and held < at {
       (@held is not none) == rules.rig((old @loads)[held]).stays_in_hand()
+        and (@diver == old @diver or @loads[held].spot != (old @loads)[held].spot)
     }
 
     invariant every other, before in old @loads {

@@ -363,6 +363,7 @@ fn Game.float_loads(edit self) -> List<Event> {
         and (@diver == old @diver or @loads[held].spot != (old @loads)[held].spot)
     }
 
+    // The events so far have the landings of just the loads that have had their turn.
     invariant every other, before in old @loads {
       events.has(:moved(before.find, :landed))
         == (other < at and @loads[other].is_aboard and not before.is_aboard)

@@ -6,6 +6,7 @@ SPEC.md is a short brief. These are the readings that the program takes.
 - **What is "one air supply" over repeated dives?** The diver's one tank feeds both lungs and bags. The boat tops it up from a fixed bank, so the whole expedition shares one stock of air.
 - **Where is "back"?** Anywhere on the surface, since the boat follows the diver.
 - **Does every load spill at the surface?** Only a fast one. One that comes up gently is hauled aboard.
+- **May a diver leave the surface with an empty tank?** Yes, with no warning, and that's a blackout. Nudging a load from the surface counts as leaving it, since the diver takes the load's place. Either key could be refused instead.
 
 ## Rules that must always hold
 1. Every puff of air is stored, breathed, bagged or vented. None appears, and none goes missing.

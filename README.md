@@ -73,6 +73,7 @@ src/main.stet, which call those. In those two files only their own indexes and s
 - That figure stays on a terminal of 20 columns or more, and nothing crashes in the terminal's
   library, through random keys, waits and resizes.
 - The other figures are right after each beat of two long games.
+- The message line tells of each beat's news and of low air, and keeps news for 5 s.
 - The keys, the words, the scene and the lamp. So are which reason a refusal gives, and just where a
   load in hand carries you.
 - The clock: how often a beat passes by itself, and that it runs until less than 80 litres are spare.

@@ -353,3 +353,47 @@ test "news stays for 5 s from when it happens, whatever came before" (pauses: Pa
     expect player.screen().contains("Thud!") == (age < 5s)
   }
 }
+
+// A paused game, in which a beat passes only at a key.
+fn paused_after(keys: Str) -> Player {
+  var player = Player.new()
+  player.press("p" + keys)
+  player
+}
+
+// The next beat of each of these brings a load to the surface.
+const late_landing = to_the_bell + "bl" + ".".repeat(350) + "     " + ".".repeat(25)
+const late_spill = to_the_bell + "b" + ".".repeat(350) + "     " + ".".repeat(11)
+
+const double_landing = "aaaa{"s".repeat(10)}{"a".repeat(8)}sgb    ddd {".".repeat(49)}"
+  + "dddddgdddbl{".".repeat(10)}     {".".repeat(25)}"
+
+test "a landing is reported along with the warning of low air" {
+  screen = screen_after("p{late_landing}.")
+  expect screen.contains("Tank   37.6 L") and screen.contains("Gold 100")
+  expect screen.contains("Low air!") and screen.contains("ship's bell aboard: 100 gold!")
+}
+
+test "a spill is reported along with the warning of low air" {
+  screen = screen_after("p{late_spill}.")
+  expect screen.contains("Tank   70.6 L") and screen.contains("Gold 0")
+  expect screen.contains("Low air!")
+  expect screen.contains("The bags spill, and down goes the ship's bell.")
+}
+
+test "two finds that land in one beat are both reported" {
+  var player = paused_after(double_landing)
+  expect player.screen().contains("Gold 0")
+  screen = player.press(".")
+  expect screen.contains("Gold 300")
+  expect screen.contains("ship's bell aboard: 100 gold!")
+  expect screen.contains("captain's chest aboard: 200 gold!")
+}
+
+const last_gasp_landing = to_the_bell + "bl" + ".".repeat(368) + "     " + ".".repeat(25)
+
+test "a landing is reported in the beat that ends the expedition" {
+  screen = screen_after("p{last_gasp_landing}.")
+  expect screen.contains("Your tank ran dry.") and screen.contains("Gold 100")
+  expect screen.contains("ship's bell aboard: 100 gold!")
+}

@@ -6,6 +6,7 @@ import ./bubbles { Bubble }
 import ./game { Action, Event, Game, Refusal }
 import ./lamp { Sight }
 import ./route
+import ./rules
 import ./wreck { Spot }
 
 pub type Dialog = help | confirm_quit
@@ -59,12 +60,20 @@ pub fn App.idle(edit self) {
   @advance(:wait)
 }
 
+spec fn App.tells(self, event: Event) -> Bool { @refusal is none and @news?.event == event }
+
 fn App.advance(edit self, action: Action) {
   claim terminates
 
-  // Whatever else happens in the beat that lands a find, a landing is the news.
+  // Every find that's landed or spilled is in the news, and no old refusal stands in its way.
   claim every at, tied in old @game.loads {
-    if @game.loads[at].is_aboard and not tied.is_aboard { @news?.event is some(:moved(_, :landed)) }
+    if @game.loads[at].is_aboard and not tied.is_aboard { @tells(:moved(tied.find, :landed)) }
+  }
+
+  claim if @beats != old @beats {
+    every at, tied in old @game.loads {
+      if rules.handled(old @game, action, at, tied).spills() { @tells(:moved(tied.find, :spilled)) }
+    }
   }
 
   before = @game

@@ -217,8 +217,14 @@ pub fn Game.play(edit self, action: Action) -> ignorable List<Event> {
   claim @dives == old @dives + if old @diver.depth == 0 and @diver.depth > 0 { 1 } else { 0 }
   claim if succeeds and @ending != :blacked_out { @ending == rules.peaceful_ending(self) }
 
-  // The events include a landing just when there is one.
+  // The events include a landing or a spill just when there is one.
   claim if succeeds { rules.reports_landings(result, old @loads, @loads) }
+  claim if succeeds {
+    every at, before in old @loads {
+      result.has(:moved(before.find, :spilled))
+        == rules.handled(old self, action, at, before).spills()
+    }
+  }
 
   // What's aboard stays aboard.
   claim @loads.size == old @loads.size
@@ -349,6 +355,10 @@ fn Game.float_loads(edit self) -> List<Event> {
   }
 
   claim rules.reports_landings(result, old @loads, @loads)
+  claim every before in old @loads {
+    result.has(:moved(before.find, :spilled)) == rules.rig(before).spills()
+  }
+
   claim if old @held is none { @diver == old @diver and @held is none }
   claim if old @held is some(at) and @loads[at].spot == (old @loads)[at].spot {
     @diver == old @diver
@@ -363,10 +373,14 @@ fn Game.float_loads(edit self) -> List<Event> {
         and (@diver == old @diver or @loads[held].spot != (old @loads)[held].spot)
     }
 
-    // The events so far have the landings of just the loads that have had their turn.
+    // The events so far have the landings and spills of just the loads that have had their turn.
     invariant every other, before in old @loads {
       events.has(:moved(before.find, :landed))
         == (other < at and @loads[other].is_aboard and not before.is_aboard)
+    }
+
+    invariant every other, before in old @loads {
+      events.has(:moved(before.find, :spilled)) == (other < at and rules.rig(before).spills())
     }
 
     from = afloat.spot

@@ -133,6 +133,9 @@ pub spec fn Rig.drifted(self) -> Rig {
   }
 }
 
+// True if it loses all of its air in this beat, and isn't landed.
+pub spec fn Rig.spills(self) -> Bool { @air > 0 and @drifted().air == 0 and @drifted().depth > 0 }
+
 // What each task does to a load, given the air in the tank.
 spec fn worked(load: Load, task: Task, tank: Int) -> Rig {
   before = rig(load)

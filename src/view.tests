@@ -14,6 +14,13 @@ fn Player.look_away(edit self, beats: Int) -> ignorable Text {
   @screen()
 }
 
+// Plays these keys without drawing the screen for each, which is much quicker.
+fn Player.skip_through(edit self, keys: Str) {
+  for key in keys.chars {
+    @app.play(action_for(:char(key)) else panic("{key} does nothing"))
+  }
+}
+
 fn screen_after(keys: Str) -> Text {
   var player = Player.new()
   player.press(keys)
@@ -290,10 +297,7 @@ const playing_keys = "wasdbn vlktygh."
 test "whatever was pressed before, the screen tells what a beat brought" (moves: Moves) {
   set_time_limit(120s)
   var player = Player.new()
-  for key in brinks[each(0..brinks.size)].chars {
-    player.app.play(action_for(:char(key)) else panic("{key} does nothing"))
-  }
-
+  player.skip_through(brinks[each(0..brinks.size)])
   for (key, beats) in moves {
     at = key % playing_keys.size
     player.press(playing_keys[at..at + 1])
@@ -302,11 +306,8 @@ test "whatever was pressed before, the screen tells what a beat brought" (moves:
       var game = copy player.app.game
       events = game.play(:wait)
       screen = player.look_away(1)
-      if game.is_low_on_air() {
-        expect screen.contains("Low air!")
-      } else if events.last() is some(event) {
-        expect screen.contains(words_for(event))
-      }
+      if game.is_low_on_air() { expect screen.contains("Low air!") }
+      if events.last() is some(event) { expect screen.contains(words_for(event)) }
     }
   }
 }
@@ -361,28 +362,31 @@ fn paused_after(keys: Str) -> Player {
   player
 }
 
-// The next beat of each of these brings a load to the surface.
-const late_landing = to_the_bell + "bl" + ".".repeat(350) + "     " + ".".repeat(25)
-const late_spill = to_the_bell + "b" + ".".repeat(350) + "     " + ".".repeat(11)
+// Each of these waits under water for a while, and stops a beat before its loads surface.
+fn bell_landing(waits: Int) -> Text { "{to_the_bell}bl{".".repeat(waits)}     {".".repeat(25)}" }
 
-const double_landing = "aaaa{"s".repeat(10)}{"a".repeat(8)}sgb    ddd {".".repeat(49)}"
-  + "dddddgdddbl{".".repeat(10)}     {".".repeat(25)}"
+fn bell_spill(waits: Int) -> Text { "{to_the_bell}b{".".repeat(waits)}     {".".repeat(11)}" }
+
+fn double_landing(waits: Int) -> Text {
+  to_the_chest = "aaaa{"s".repeat(10)}{".".repeat(waits)}{"a".repeat(8)}s"
+  "{to_the_chest}gb    ddd {".".repeat(49)}dddddgdddbl{".".repeat(10)}     {".".repeat(25)}"
+}
 
 test "a landing is reported along with the warning of low air" {
-  screen = screen_after("p{late_landing}.")
+  screen = screen_after("p{bell_landing(350)}.")
   expect screen.contains("Tank   37.6 L") and screen.contains("Gold 100")
   expect screen.contains("Low air!") and screen.contains("ship's bell aboard: 100 gold!")
 }
 
 test "a spill is reported along with the warning of low air" {
-  screen = screen_after("p{late_spill}.")
+  screen = screen_after("p{bell_spill(350)}.")
   expect screen.contains("Tank   70.6 L") and screen.contains("Gold 0")
   expect screen.contains("Low air!")
   expect screen.contains("The bags spill, and down goes the ship's bell.")
 }
 
 test "two finds that land in one beat are both reported" {
-  var player = paused_after(double_landing)
+  var player = paused_after(double_landing(0))
   expect player.screen().contains("Gold 0")
   screen = player.press(".")
   expect screen.contains("Gold 300")
@@ -390,10 +394,35 @@ test "two finds that land in one beat are both reported" {
   expect screen.contains("captain's chest aboard: 200 gold!")
 }
 
-const last_gasp_landing = to_the_bell + "bl" + ".".repeat(368) + "     " + ".".repeat(25)
-
 test "a landing is reported in the beat that ends the expedition" {
-  screen = screen_after("p{last_gasp_landing}.")
+  screen = screen_after("p{bell_landing(368)}.")
   expect screen.contains("Your tank ran dry.") and screen.contains("Gold 100")
   expect screen.contains("ship's bell aboard: 100 gold!")
+}
+
+type BeatsInHand = Int where 0 <= it <= 80
+
+// With no beats in hand, the diver blacks out just as the loads surface.
+test "all that surfaces is told in full, however little air is left" (beats_in_hand: BeatsInHand) {
+  set_time_limit(120s)
+  (keys, news) = each(
+    (bell_landing(368 - beats_in_hand), "The crew haul the ship's bell aboard: 100 gold!"),
+    (bell_spill(383 - beats_in_hand), "Too fast! The bags spill, and down goes the ship's bell."),
+    (double_landing(265 - beats_in_hand), "The crew haul the ship's bell aboard: 100 gold!"),
+    (double_landing(265 - beats_in_hand), "The crew haul the captain's chest aboard: 200 gold!"),
+  )
+
+  var player = Player.new()
+  player.skip_through(keys)
+  screen = player.press(".")
+  game = player.app.game
+  expect screen.lines().has(news) and not screen.contains("…")
+  expect screen.starts_with("Swim back") and screen.contains("Gold {game.gold_aboard()}")
+  expect (game.ending is not none) == (beats_in_hand == 0)
+  if game.ending is not none { return }
+
+  expect screen.contains("y pay out") and screen.contains("q quit")
+  expect screen.contains("There isn't enough air left to swim back.") == (game.spare_air() < 0)
+  expect screen.contains("Low air! Hold h to head back. Time now moves only when you do.")
+    == (0 <= game.spare_air() < 80 * air.litre)
 }

@@ -19,12 +19,14 @@ SPEC.md is a short brief. These are the readings that the program takes.
 8. A beat that passes by itself never uses the air that I need to swim back.
 9. No key crashes the game.
 10. I'm never told that the air is spent while I could still land a find.
+11. Every find that's landed or spilled is named on the screen in that beat, however little air I have.
 
 ## Other rules
 - A beat under water takes a litre of air at that depth's pressure: 2 litres of the tank's at 10 m, and 4 at 30 m. At the surface it takes none. Litres on the screen are as they'd measure at the surface.
 - A key that's refused takes no time and no air. Swimming into a wall takes a beat.
 - With no key, a beat passes every 0.7 s. That stops while less than 80 litres are spare beyond the swim back, unless the diver is at the surface with no sinking load in hand. It also stops behind the help or the question about quitting.
-- There's one line for messages. The reason for a refusal stays until the next key, or until a beat brings news or low air. The warning of low air comes before news, which stays for 5 s. Of two things that happen in one beat, only one is reported, and a landing comes first.
+- Each thing that happens in a beat gets a line of news, even in the beat that ends the expedition. News stays for 5 s, unless later news or a refusal replaces it. The reason for a refusal stays until the next key, or until a beat brings news or low air.
+- While air is low, or too short to swim back, that warning has a line of its own above any news or refusal. The scene gives up a row for each line after the first, and at 80 by 24 every line can be read in full.
 - The air to swim back allows for no waiting, and its way may lead through parts of the wreck that are still dark.
 - A load drifts a metre in each beat at a pull of 20 kg or more, and in proportion below that. At that speed it tears out of the diver's hands, unless it's tethered.
 - A load's bags take up the metre above it, even when it has none. Their volume is worked out at the load's own depth.

@@ -11,8 +11,8 @@ import ./wreck { Spot }
 
 pub type Dialog = help | confirm_quit
 
-// An event, and the beat in which it happened.
-pub data News { event: Event, beat: u32 }
+// All that happened in one beat.
+pub data News { events: List<Event>, beat: u32 }
 
 pub type App {
   pub readonly game: Game,
@@ -25,7 +25,7 @@ pub type App {
   pub dialog: Dialog? = none,
   // Why the last key did nothing, until a beat brings something more pressing to say.
   pub readonly refusal: Refusal? = none,
-  // The latest event, until it has been on the screen for long enough.
+  // The latest events, until they have been on the screen for long enough.
   pub news: News? = none,
 }
 
@@ -60,7 +60,9 @@ pub fn App.idle(edit self) {
   @advance(:wait)
 }
 
-spec fn App.tells(self, event: Event) -> Bool { @refusal is none and @news?.event == event }
+spec fn App.tells(self, event: Event) -> Bool {
+  @refusal is none and @news is some(news) and news.events.has(event)
+}
 
 fn App.advance(edit self, action: Action) {
   claim terminates
@@ -86,13 +88,8 @@ fn App.advance(edit self, action: Action) {
   @bubbles = bubbles.after_beat(@bubbles, before, @game, @beats)
   @face(before.diver)
   @sight.shine_from(@game.diver)
-  if headline(events) is some(event) { @news = News { event, beat: @beats } }
   if not events.is_empty() or @game.is_low_on_air() { @refusal = none }
-}
-
-// There's room to report only one of a beat's events.
-fn headline(events: [Event]) -> Event? {
-  events.last_where(event => event is :moved(_, :landed)) else events.last()
+  if not events.is_empty() { @news = News { events, beat: @beats } }
 }
 
 // The diver looks at a load that's in hand, and otherwise the way that the last stroke went.

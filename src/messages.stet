@@ -12,16 +12,33 @@ import ./tether
 const bag_lift = load.bag_size / air.litre
 const gentle_kilograms = load.gentle / load.kilogram
 
-// Returns the most pressing thing to say, and its color.
-pub fn notice(app: App) -> (Text, Color) {
-  if app.refusal is some(refusal) { return (refusal.message, :yellow) }
-  if app.game.spare_air() < 0 { return ("There isn't enough air left to swim back.", :red) }
-  if app.game.is_low_on_air() {
-    return ("Low air! Hold h to head back. Time now moves only when you do.", :red)
+// One line of words, and its color.
+pub type Notice = (Text, Color)
+
+// Returns any warning about air, and below it the reason for a refusal or else the news. With none
+// of those, there's a hint.
+pub fn notices(app: App) -> List<Notice> {
+  var lines = List<Notice>()
+  if air_warning(app.game) is some(warning) { lines.push((warning, :red)) }
+  if app.refusal is some(refusal) {
+    lines.push((refusal.message, :yellow))
+  } else {
+    lines.append(news(app))
   }
 
-  if app.news is some(news) { return describe(news.event) }
-  (hint(app.game), :cyan)
+  if lines.is_empty() { lines.push((hint(app.game), :cyan)) }
+  lines
+}
+
+pub fn news(app: App) -> List<Notice> {
+  latest = app.news else return []
+  latest.events.map(event => describe(event))
+}
+
+fn air_warning(game: Game) -> Text? {
+  if game.spare_air() < 0 { return "There isn't enough air left to swim back." }
+  if not game.is_low_on_air() { return none }
+  "Low air! Hold h to head back. Time now moves only when you do."
 }
 
 // Walks the player through the first lift.
@@ -77,7 +94,7 @@ pub fn summary(game: Game) -> Text {
   "You raised {raised} of {game.loads.size} finds in {dives}: {gold}."
 }
 
-fn describe(event: Event) -> (Text, Color) {
+fn describe(event: Event) -> Notice {
   match event {
     :moved(find, :landed) => ("The crew haul the {find.title} aboard: {find.gold} gold!", :green)
     :moved(find, :spilled) => ("Too fast! The bags spill, and down goes the {find.title}.", :red)

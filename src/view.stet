@@ -4,7 +4,7 @@ import extra/tui { Key, Style }
 import ./app { App }
 import ./game { Action, Ending }
 import ./gauges
-import ./messages
+import ./messages { Notice }
 import ./scene
 
 // How long after the last beat the next one passes by itself.
@@ -48,10 +48,13 @@ pub fn show(edit app: App) {
   handle_timers(edit app)
 }
 
+fn show_notices(notices: [Notice]) {
+  for (words, color) in notices { ui.label(words, style: Style { color }) }
+}
+
 fn show_controls(edit app: App) {
-  (notice, color) = messages.notice(app)
   ui.styled_text(gauges.load_line(app.game), wraps: false)
-  ui.label(notice, style: Style { color })
+  show_notices(messages.notices(app))
   for line in gauges.key_lines(app) { ui.styled_text(line, wraps: false) }
 
   ui.intercept_keys(event => {
@@ -88,6 +91,7 @@ fn show_quit_question(edit app: App) {
 
 // This appears by itself, so it takes no key that the player may still be holding down.
 fn show_ending(edit app: App, ending: Ending) {
+  show_notices(messages.news(app))
   ui.panel("The expedition is over", () => {
     ui.text("{messages.epilogue(ending)}\n{messages.summary(app.game)}")
     if ui.is_pressed(:char('r'), help: "dive again") { app = App.new() }

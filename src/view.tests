@@ -1,7 +1,9 @@
 import ./air
+import ./app { News }
 import ./careful_diver
 import ./finds { Find }
 import ./game { Event, Game }
+import ./load { Outcome }
 import ./player { Player }
 
 // Returns the text on the screen after this many beats' time with no key.
@@ -248,7 +250,7 @@ test "when the air is spent, the screen says so, and q quits" {
   expect player.session.has_quit()
 }
 
-test "a load that tears free is reported, unless it spills in the same beat" {
+test "a load that tears free is reported, and so is a spill in the same beat" {
   expect screen_after(to_the_bell + "bg      ...")
     .contains("You lose your grip on the ship's bell!")
 
@@ -307,7 +309,7 @@ test "whatever was pressed before, the screen tells what a beat brought" (moves:
       events = game.play(:wait)
       screen = player.look_away(1)
       if game.is_low_on_air() { expect screen.contains("Low air!") }
-      if events.last() is some(event) { expect screen.contains(words_for(event)) }
+      for event in events { expect screen.contains(words_for(event)) }
     }
   }
 }
@@ -425,4 +427,35 @@ test "all that surfaces is told in full, however little air is left" (beats_in_h
   expect screen.contains("There isn't enough air left to swim back.") == (game.spare_air() < 0)
   expect screen.contains("Low air! Hold h to head back. Time now moves only when you do.")
     == (0 <= game.spare_air() < 80 * air.litre)
+}
+
+// Four bags can bring up four loads at once, and one of those may tear free as it does.
+test "the most news that a beat can bring fits on the screen, with the warning and the keys" {
+  var events: List<Event> = [:slipped(:sea_chest)], player = Player.new()
+  outcome = each(Outcome.all)
+  for find in each(Find.all[..4], Find.all[4..]) { events.push(:moved(find, outcome)) }
+  player.skip_through(bell_spill(350))
+  player.app.news = News { events, beat: 0 }
+  screen = player.screen()
+  expect events.all(event => screen.contains(words_for(event))) and not screen.contains("…")
+  expect ["Swim back", "Gold", "☻", "Low air!", "y pay out", "q quit"].all(
+    words => screen.contains(words)
+  )
+}
+
+test "a refusal replaces the news, and the warning of low air stays" {
+  var player = paused_after(to_the_plate + ".".repeat(226) + "bbg" + " ".repeat(11) + "..")
+  expect player.screen().contains("Thud!")
+  screen = player.press("y")
+  expect screen.contains("It has no line") and screen.contains("Low air!")
+  expect not screen.contains("Thud!")
+}
+
+test "later news replaces the news, and the warning of low air stays" {
+  var player = paused_after(to_the_bell + ".".repeat(350) + "bg      ...")
+  expect player.screen().contains("You lose your grip")
+  while player.app.game.loads[Int(Find.bell)].air > 0 { player.press(".") }
+  screen = player.screen()
+  expect screen.contains("The bags spill") and screen.contains("Low air!")
+  expect not screen.contains("You lose your grip")
 }

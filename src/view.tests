@@ -459,3 +459,45 @@ test "later news replaces the news, and the warning of low air stays" {
   expect screen.contains("The bags spill") and screen.contains("Low air!")
   expect not screen.contains("You lose your grip")
 }
+
+// This leaves the diver at the surface, with the bell 1 m down on a taut line from the mast.
+const above_the_bell = to_the_bell + "bgl     dddd" + ".".repeat(10) + "tyyyyy.....wk"
+
+// The same, with every last puff vented.
+const out_of_air = above_the_bell + "v ".repeat(392)
+
+fn with_no_air() -> Player {
+  var player = paused_after("")
+  player.skip_through(out_of_air)
+  player
+}
+
+test "a dive on an empty tank is refused" {
+  var player = with_no_air()
+  expect player.screen().contains("Air stored 0.0") and player.screen().contains("+2.1 light")
+  before = player.app
+  screen = player.press("s")
+  expect screen.contains("no air to dive on") and screen.contains("Depth 0 m  Dive 1")
+  expect player.app.game == before.game and player.app.beats == before.beats
+}
+
+test "a nudge from the surface on an empty tank is refused, and the find can still be landed" {
+  var player = with_no_air()
+  player.press("g")
+  before = player.app.game
+  expect player.press("d").contains("no air to dive on")
+  expect player.app.game == before and before.held == Int(Find.bell)
+
+  screen = player.press("y" + ".".repeat(9))
+  expect screen.contains("The last of the air is gone.") and screen.contains("100 of 5000 gold")
+  expect screen.contains("ship's bell aboard: 100 gold!")
+}
+
+test "a sinking load can't pull a diver with an empty tank under, and can be let go" {
+  var player = with_no_air()
+  expect player.press("gl").contains("-7.9 sinking")
+  expect not player.press(".").contains("no air to dive on")
+  expect player.press(".").contains("no air to dive on")
+  expect player.press(each("g", "h", "w")).contains("Depth 0 m") and player.app.game.held is none
+  expect player.app.game.loads[Int(Find.bell)].spot.depth == 2
+}

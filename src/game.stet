@@ -158,6 +158,9 @@ pub fn Game.play(edit self, action: Action) -> ignorable List<Event> {
   claim succeeds == (old @ending is none and rules.is_allowed(old self, action))
   claim if fails { identical(self, old self) }
 
+  // A beat that begins at the surface never blacks the diver out.
+  claim if old @diver.depth == 0 and old @ending is none { @ending != :blacked_out }
+
   // A diver who heads back with enough air stays conscious, and surfaces or gets nearer with just
   // as much to spare.
   claim if action is :head_back and old @ending is none and old @spare_air() >= 0 {

@@ -6,7 +6,6 @@ SPEC.md is a short brief. These are the readings that the program takes.
 - **What is "one air supply" over repeated dives?** The diver's one tank feeds both lungs and bags. The boat tops it up from a fixed bank, so the whole expedition shares one stock of air.
 - **Where is "back"?** Anywhere on the surface, since the boat follows the diver.
 - **Does every load spill at the surface?** Only a fast one. One that comes up gently is hauled aboard.
-- **May a diver leave the surface with an empty tank?** Yes, with no warning, and that's a blackout. Nudging a load from the surface counts as leaving it, since the diver takes the load's place. Either key could be refused instead.
 
 ## Rules that must always hold
 1. Every puff of air is stored, breathed, bagged or vented. None appears, and none goes missing.
@@ -20,10 +19,12 @@ SPEC.md is a short brief. These are the readings that the program takes.
 9. No key crashes the game.
 10. I'm never told that the air is spent while I could still land a find.
 11. Every find that's landed or spilled is named on the screen in that beat, however little air I have.
+12. A beat that I begin at the surface never blacks me out.
 
 ## Other rules
 - A beat under water takes a litre of air at that depth's pressure: 2 litres of the tank's at 10 m, and 4 at 30 m. At the surface it takes none. Litres on the screen are as they'd measure at the surface.
 - A key that's refused takes no time and no air. Swimming into a wall takes a beat.
+- At the surface, a key is refused if the diver would black out in that same beat, whether by swimming down, nudging or being pulled under. Letting go and `h` never are, but `s` counts as swimming down even with a load in hand. The air for that one beat is enough to go under.
 - With no key, a beat passes every 0.7 s. That stops while less than 80 litres are spare beyond the swim back, unless the diver is at the surface with no sinking load in hand. It also stops behind the help or the question about quitting.
 - Each thing that happens in a beat gets a line of news, even in the beat that ends the expedition. News stays for 5 s, unless later news or a refusal replaces it. The reason for a refusal stays until the next key, or until a beat brings news or low air.
 - While air is low, or too short to swim back, that warning has a line of its own above any news or refusal. The scene gives up a row for each line after the first, and at 80 by 24 every line can be read in full.

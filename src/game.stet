@@ -45,6 +45,7 @@ pub table Refusal | message: Str {
   too_heavy       | "It's too heavy to nudge. Add air, take off lead, or let go."
   too_buoyant     | "It's pulling too hard to nudge. Vent, add lead, or let go."
   blocked         | "Something is in the way. Float it over, or sink it under."
+  no_air_to_dive  | "That would take you under, and there's no air to dive on."
 }
 
 pub type Event = moved(Find, Outcome) | slipped(Find)
@@ -72,8 +73,8 @@ pub type Game {
   claim @loads.sum(each_load => each_load.leads) <= load.lead_count
   claim @loads.count(each_load => each_load.tether is not none) <= tether.line_count
   claim if @held is some(at) { at < @loads.size and not @loads[at].is_aboard }
-  // Each dive but a last, fatal one takes some air, so their count can't overflow.
-  claim @dives <= @air.breathed + if @ending == :blacked_out { 1 } else { 0 }
+  // Each dive takes some air, so their count can't overflow.
+  claim @dives <= @air.breathed
   // A load in hand is always within arm's reach.
   claim if @held is some(at) { rules.is_beside(@loads[at].spot, @diver) }
 
@@ -161,6 +162,12 @@ pub fn Game.play(edit self, action: Action) -> ignorable List<Event> {
   // A beat that begins at the surface never blacks the diver out.
   claim if old @diver.depth == 0 and old @ending is none { @ending != :blacked_out }
 
+  // Heading back and letting go are never refused.
+  claim if old @ending is none
+      and (action is :head_back | :move(:up) or action is :grip and old @held is not none) {
+    succeeds
+  }
+
   // A diver who heads back with enough air stays conscious, and surfaces or gets nearer with just
   // as much to spare.
   claim if action is :head_back and old @ending is none and old @spare_air() >= 0 {
@@ -172,7 +179,7 @@ pub fn Game.play(edit self, action: Action) -> ignorable List<Event> {
 
   // A diver who hasn't been warned can wait a beat, and still swim back.
   claim if action is :wait and old @ending is none and not old @is_low_on_air() {
-    @ending != :blacked_out and @spare_air() >= 0
+    succeeds and @ending != :blacked_out and @spare_air() >= 0
   }
 
   // Whatever the diver does, a beat takes just the breath of the depth at which it ends.
@@ -237,26 +244,37 @@ pub fn Game.play(edit self, action: Action) -> ignorable List<Event> {
 
   if @ending is not none { fail Refusal.game_over }
 
-  was_surfaced = @is_surfaced()
+  at_first = self
   @act(action)
   spec from = @diver
   events = @float_loads()
   proof route.a_hop_costs_little(from, @diver)
   @breathe()
-  if was_surfaced and not @is_surfaced() { @dives += 1 }
+  if at_first.is_surfaced() and not @is_surfaced() {
+    // A load may take the diver under, or bring them back up, so only the whole beat shows this.
+    if @ending == :blacked_out {
+      self = at_first
+      fail Refusal.no_air_to_dive
+    }
+
+    @dives += 1
+  }
+
   if @ending is none { @ending = @peaceful_ending() }
   events
 }
 
 fn Game.act(edit self, action: Action) {
-  claim succeeds == rules.is_allowed(old self, action)
+  claim succeeds == rules.is_possible(old self, action)
   claim @loads.size == old @loads.size
   claim rules.is_clear_hop(old @diver, @diver)
   claim if succeeds and @held is none { rules.swims(old @diver, action, @diver) }
-  claim if succeeds
-      and @held is some(at)
-      and @loads[at].spot.column == (old @loads)[at].spot.column {
-    @diver == old @diver
+  claim if succeeds and @held is some(at) {
+    @diver == if action is :move(_) { (old @loads)[at].spot } else { old @diver }
+  }
+
+  claim if succeeds and old @diver.depth == 0 and @held is none {
+    @diver.depth == if action is :move(:down) { 1 } else { 0 }
   }
 
   claim if succeeds { @held == rules.in_hand(old self, action) }
@@ -357,6 +375,10 @@ fn Game.float_loads(edit self) -> List<Event> {
     @is_surfaced()
   }
 
+  claim if old @diver.depth <= 1 and old @held is some(at) {
+    @diver.depth == rules.rig((old @loads)[at]).carries_from(old @diver.depth)
+  }
+
   claim rules.reports_landings(result, old @loads, @loads)
   claim every before in old @loads {
     result.has(:moved(before.find, :spilled)) == rules.rig(before).spills()
@@ -374,6 +396,10 @@ fn Game.float_loads(edit self) -> List<Event> {
     invariant if old @held is some(held) and held < at {
       (@held is not none) == rules.rig((old @loads)[held]).stays_in_hand()
         and (@diver == old @diver or @loads[held].spot != (old @loads)[held].spot)
+    }
+
+    invariant if old @diver.depth <= 1 and old @held is some(held) and held < at {
+      @diver.depth == rules.rig((old @loads)[held]).carries_from(old @diver.depth)
     }
 
     // The events so far have the landings and spills of just the loads that have had their turn.
@@ -412,6 +438,7 @@ fn carried(diver: Spot, from: Spot, to: Spot) -> Spot {
 
   claim rules.is_clear_hop(diver, result) and rules.is_beside(to, result)
   claim if diver.depth == 0 and to.depth < from.depth { result == diver }
+  claim if diver.depth <= 1 { result.depth == max(diver.depth + to.depth - from.depth, 0) }
 
   proof rules.no_gap_is_only_diagonal(diver, from)
 

@@ -390,8 +390,8 @@ test "air is low at the surface only if a load in hand is about to pull the dive
   expect game.load_of(:bell).heading() == :down and game.is_low_on_air()
 
   var stubborn = copy game
-  while stubborn.ending is none { stubborn.play(:wait) }
-  expect stubborn.ending == :blacked_out
+  expect stubborn.repeat(:wait, 100) fails :no_air_to_dive
+  expect stubborn.is_surfaced() and stubborn.ending is none
 
   game.play(:head_back)
   expect game.is_surfaced() and not game.is_low_on_air()
@@ -461,4 +461,36 @@ test "the last air ends the expedition once a filled bag is too deep to swim to"
   game.play(:move(:down))
   game.play(:move(:up))
   expect game.ending == :air_spent
+}
+
+// Breaths of 1.1 and 1.2 litres bring the stored air down to exactly this much.
+fn Game.leave_just(edit self, stored: Int) {
+  @spend_air_down_to(300)
+  while (@air.stored() - stored) % 11 != 0 { _ = @air.breathe(2) }
+  @spend_air_down_to(stored)
+}
+
+test "one breath is enough to leave the surface, and a tenth of a litre less isn't" {
+  var game = tied_to_the_mast()
+  game.repeat(:work(:pay_out), 6)
+  game.play(:head_back)
+  game.leave_just(each(10, 11))
+  if game.air.tank == 10 {
+    expect game.play(:move(:down)) fails :no_air_to_dive
+  } else {
+    game.play(:move(:down))
+    expect game.diver.depth == 1 and game.ending is none
+    game.play(:wait)
+    expect game.ending == :blacked_out
+  }
+}
+
+test "a nudge on an empty tank is allowed if the load brings the diver straight back up" {
+  var game = above_the_bell(stored: 0)
+  while game.load_of(:bell).drift + game.load_of(:bell).pull() < load.full_speed {
+    expect game.play(:move(:left)) fails :no_air_to_dive
+    game.play(:wait)
+  }
+
+  expect game.play(:move(:left)) == [:moved(:bell, :landed)] and game.is_surfaced()
 }

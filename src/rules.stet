@@ -255,8 +255,8 @@ spec fn can_work(game: Game, task: Task, load: Load) -> Bool {
   }
 }
 
-// True for just the actions that a game which isn't over has to accept.
-pub spec fn is_allowed(game: Game, action: Action) -> Bool {
+// True if the diver has the kit, the reach and the room for an action.
+pub spec fn is_possible(game: Game, action: Action) -> Bool {
   match (action, game.held) {
     (:move(:left), some(at)) => rig(game.loads[at]).can_be_nudged_to(game.loads[at].spot.column - 1)
     (:move(:right), some(at)) =>
@@ -276,9 +276,30 @@ pub spec fn in_hand(game: Game, action: Action) -> Size? {
   }
 }
 
-// A load leaves the diver's hands when it's landed, or drifts with no line at a pull of 20 kg.
-pub spec fn Rig.stays_in_hand(self) -> Bool {
-  @drifted().depth > 0 and not (@is_adrift() and @line is none and @pull().abs() >= 200)
+// A load tears out of the diver's hands if it drifts with no line at a pull of 20 kg.
+spec fn Rig.tears_free(self) -> Bool { @is_adrift() and @line is none and @pull().abs() >= 200 }
+
+pub spec fn Rig.stays_in_hand(self) -> Bool { @drifted().depth > 0 and not @tears_free() }
+
+// The depth to which it takes a diver who holds it in open water.
+pub spec fn Rig.carries_from(self, depth: Int) -> Int {
+  if @tears_free() { depth } else { max(depth + @drifted().depth - @depth, 0) }
+}
+
+// The depth at which a diver ends a beat that begins at the surface. A nudge takes the diver down
+// to the load's own depth.
+spec fn depth_from_the_surface(game: Game, action: Action) -> Int {
+  at = in_hand(game, action) else return if action is :move(:down) { 1 } else { 0 }
+  load = handled(game, action, at, game.loads[at])
+  load.carries_from(if action is :move(_) { load.depth } else { 0 })
+}
+
+// True for just the actions that a game which isn't over has to accept. At the surface, that takes
+// the air for wherever the beat ends.
+pub spec fn is_allowed(game: Game, action: Action) -> Bool {
+  is_possible(game, action)
+    and (game.diver.depth > 0
+      or game.air.tank - puffed(game, action) >= breath_at(depth_from_the_surface(game, action)))
 }
 
 // The position of the load that's in hand when the beat is over.

@@ -501,3 +501,14 @@ test "a sinking load can't pull a diver with an empty tank under, and can be let
   expect player.press(each("g", "h", "w")).contains("Depth 0 m") and player.app.game.held is none
   expect player.app.game.loads[Int(Find.bell)].spot.depth == 2
 }
+
+test "with Caps Lock on, the letters still swim, rig, pause and quit" {
+  var player = Player.new()
+  screen = player.press("PA" + "S".repeat(12) + "BGL     ")
+  expect screen.contains("Depth 12 m") and screen.contains("Tank  862.6 L")
+  expect screen.contains("+5.4 rising") and screen.contains("PAUSED")
+  expect player.press("Q").contains("Sail for home?")
+  expect not player.press("N").contains("Sail for home?") and not player.session.has_quit()
+  player.press("QY")
+  expect player.session.has_quit()
+}

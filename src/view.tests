@@ -512,3 +512,24 @@ test "with Caps Lock on, the letters still swim, rig, pause and quit" {
   player.press("QY")
   expect player.session.has_quit()
 }
+
+// The terminal is short, so that the help has to scroll.
+test "on every screen, each capital does just what its small letter does" {
+  set_time_limit(120s)
+  var player = Player.new((80, 12))
+  (actions, keys) = each(
+    (to_the_bell + "bbgl t", ""),
+    ("s", "?"),
+    ("s", "?\x1b[B\x1b[B"),
+    ("s", "q"),
+    ("s".repeat(500), ""),
+  )
+
+  player.skip_through(actions)
+  player.press(keys)
+  for letter in "abcdefghijklmnopqrstuvwxyz".chars {
+    var small = copy player, capital = copy player
+    expect capital.press("{letter}".upper_ascii()) == small.press("{letter}")
+    expect capital.app == small.app and capital.session.has_quit() == small.session.has_quit()
+  }
+}

@@ -23,6 +23,7 @@ SPEC.md is a short brief. These are the readings that the program takes.
 
 ## Other rules
 - A beat under water takes a litre of air at that depth's pressure: 2 litres of the tank's at 10 m, and 4 at 30 m. At the surface it takes none. Litres on the screen are as they'd measure at the surface.
+- A capital letter does just what its small letter does, on every screen.
 - A key that's refused takes no time and no air. Swimming into a wall takes a beat.
 - At the surface, a key is refused if the diver would black out in that same beat, whether by swimming down, nudging or being pulled under. Letting go and `h` never are, but `s` counts as swimming down even with a load in hand. The air for that one beat is enough to go under.
 - With no key, a beat passes every 0.7 s. That stops while less than 80 litres are spare beyond the swim back, unless the diver is at the surface with no sinking load in hand. It also stops behind the help or the question about quitting.

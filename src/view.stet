@@ -30,6 +30,16 @@ table action_for(key: Key) -> Action? {
   else                 => none
 }
 
+// With Caps Lock on, each letter arrives as its capital.
+fn without_caps(key: Key) -> Key {
+  if key is :char(letter) { :char(letter.lower_ascii()) } else { key }
+}
+
+// True when this small letter is pressed, or its capital.
+fn is_letter_pressed(letter: Char, help: Str = "") -> Bool {
+  ui.is_pressed(:char(letter), help: help) or ui.is_pressed(:char(letter.upper_ascii()))
+}
+
 // This runs again after every key or timer, so it changes the state only inside a handler. Dialogs
 // are panels, since one that floats could cover the air to swim back.
 pub fn show(edit app: App) {
@@ -59,19 +69,19 @@ fn show_controls(edit app: App) {
 
   ui.intercept_keys(event => {
     :key(key, :plain) = event else return false
-    app.play(action_for(key) else return false)
+    app.play(action_for(without_caps(key)) else return false)
     true
   })
 
-  if ui.is_pressed(:char('p')) { app.toggle_clock() }
+  if is_letter_pressed('p') { app.toggle_clock() }
   if ui.is_pressed(:char('?')) { app.dialog = :help }
-  if ui.is_pressed(:char('q')) { app.dialog = :confirm_quit }
+  if is_letter_pressed('q') { app.dialog = :confirm_quit }
 }
 
 fn show_help(edit app: App) {
   ui.panel("Gold on a Bag of Air (Esc closes)", height: :fill, () => {
     ui.scroll("text", () => for line in messages.help.lines() { ui.label(line) })
-    if [Key.escape, :enter, :char('?'), :char('q')].any(key => ui.is_pressed(key)) {
+    if [Key.escape, :enter, :char('?')].any(key => ui.is_pressed(key)) or is_letter_pressed('q') {
       app.dialog = none
     }
   })
@@ -80,10 +90,8 @@ fn show_help(edit app: App) {
 fn show_quit_question(edit app: App) {
   ui.panel("Sail for home?", () => {
     ui.text(messages.summary(app.game))
-    if ui.is_pressed(:char('y'), help: "quit") { ui.quit() }
-    if ui.is_pressed(:char('n'), help: "keep diving") or ui.is_pressed(:escape) {
-      app.dialog = none
-    }
+    if is_letter_pressed('y', help: "quit") { ui.quit() }
+    if is_letter_pressed('n', help: "keep diving") or ui.is_pressed(:escape) { app.dialog = none }
 
     ui.key_help()
   })
@@ -94,8 +102,8 @@ fn show_ending(edit app: App, ending: Ending) {
   show_notices(messages.news(app))
   ui.panel("The expedition is over", () => {
     ui.text("{messages.epilogue(ending)}\n{messages.summary(app.game)}")
-    if ui.is_pressed(:char('r'), help: "dive again") { app = App.new() }
-    if ui.is_pressed(:char('q'), help: "quit") { ui.quit() }
+    if is_letter_pressed('r', help: "dive again") { app = App.new() }
+    if is_letter_pressed('q', help: "quit") { ui.quit() }
     ui.key_help()
   })
 }

@@ -533,3 +533,23 @@ test "on every screen, each capital does just what its small letter does" {
     expect capital.app == small.app and capital.session.has_quit() == small.session.has_quit()
   }
 }
+
+test "the hint for a load that strains at its line is to pay out, and not to nudge" {
+  screen = screen_after("p{to_the_bell}bgt      ")
+  expect screen.contains("+20.0 straining  line 1 m")
+  expect not screen.contains("nudge it") and screen.contains("Pay out a metre with y.")
+}
+
+test "the hint isn't to dive when there's no air" {
+  var player = with_no_air()
+  expect not player.screen().contains("Dive!")
+}
+
+const bell_to_chest = "w" + "a".repeat(11)
+
+test "the hint isn't to add a bag or lead when none is spare" {
+  (on_the_bell, on_the_chest, advice) =
+    each(("bbbb", "", "Press b"), ("bbb", "bl", "with b"), ("llll", "bb", "Add lead"))
+  screen = screen_after(to_the_bell + on_the_bell + bell_to_chest + on_the_chest)
+  expect screen.contains("captain's chest") and not screen.contains(advice)
+}

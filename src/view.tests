@@ -553,3 +553,65 @@ test "the hint isn't to add a bag or lead when none is spare" {
   screen = screen_after(to_the_bell + on_the_bell + bell_to_chest + on_the_chest)
   expect screen.contains("captain's chest") and not screen.contains(advice)
 }
+
+// The keys that a word in a hint asks for, of which one has to work.
+table keys_advised_by(word: Str) -> Str {
+  "b" or "n" or "v" or "l" or "k" or "t" or "y" or "g" or "h" => word
+  "space" => " "
+  "Dive"  => "s"
+  "Swim"  => "w"
+  "nudge" => "ad"
+  else    => ""
+}
+
+// Tries whatever the hint advises, each on its own copy of the game.
+fn Player.check_hint(edit self) {
+  @app.news = none
+  hint = copy @screen().lines()[21]
+  if @app.refusal is not none or not @app.is_playing() { return }
+
+  for word in hint.words() {
+    keys = keys_advised_by(word.trim_chars(ascii_set(".,!")))
+    if keys.is_empty() { continue }
+
+    var follower = copy self
+    if keys == "ad" {
+      if follower.app.game.held is none { follower.skip_through("g") }
+      expect follower.app.game.held is not none
+    }
+
+    expect keys.char_list().any(key => {
+      var trying = copy follower
+      trying.skip_through("{key}")
+      trying.app.refusal is none
+    })
+  }
+}
+
+// Each of these is near the end of the kit, the line, the room or the air.
+const tight_spots: List<Text> = [
+  to_the_bell + "bbb" + bell_to_chest,
+  to_the_bell + "lll" + bell_to_chest + "b",
+  to_the_bell + "bgt      yyyyyy",
+  to_the_bell + "bgt   ",
+  to_the_plate + "bbl" + " ".repeat(10),
+  to_the_bell + "bl     " + "h.".repeat(11),
+  above_the_bell,
+  out_of_air,
+]
+
+type Presses = List<(u8, u8)> where it.size <= 8
+
+test "whatever was pressed before, the hint's keys aren't refused" (presses: Presses) {
+  set_time_limit(120s)
+  var player = Player.new()
+  player.skip_through(tight_spots[each(0..tight_spots.size)])
+  player.check_hint()
+  for (key, times) in presses {
+    at = key % playing_keys.size
+    for _ in 0..=times % 4 {
+      player.skip_through(playing_keys[at..at + 1])
+      player.check_hint()
+    }
+  }
+}

@@ -87,6 +87,11 @@ pub fn Load.is_gentle(self) -> Bool { @pull().abs() <= gentle }
 
 pub fn Load.is_pinned(self) -> Bool { @pull() > gentle and @is_blocked(:up) }
 
+// True if it would rise but for its line.
+pub fn Load.is_held_down(self) -> Bool {
+  @pull() > 0 and not @is_blocked(:up) and @destination(:up) is none
+}
+
 // True if the wreck is in the way, whatever the line allows.
 pub fn Load.is_blocked(self, direction: Direction) -> Bool {
   not (@spot.neighbor(direction) is some(next) and has_room(next))

@@ -5,11 +5,10 @@ import extra/tui { Color }
 import ./app { App }
 import ./finds
 import ./game { Ending, Event, Game }
+import ./hints { bag_lift }
 import ./load
-import ./air
 import ./tether
 
-const bag_lift = load.bag_size / air.litre
 const gentle_kilograms = load.gentle / load.kilogram
 
 // One line of words, and its color.
@@ -26,7 +25,7 @@ pub fn notices(app: App) -> List<Notice> {
     lines.append(news(app))
   }
 
-  if lines.is_empty() { lines.push((hint(app.game), :cyan)) }
+  if lines.is_empty() { lines.push((hints.hint(app.game)?.words else "", :cyan)) }
   lines
 }
 
@@ -39,28 +38,6 @@ fn air_warning(game: Game) -> Text? {
   if game.spare_air() < 0 { return "There isn't enough air left to swim back." }
   if not game.is_low_on_air() { return none }
   "Low air! Hold h to head back. Time now moves only when you do."
-}
-
-// Walks the player through the first lift.
-fn hint(game: Game) -> Text {
-  if game.gold_aboard() > 0 { return "" }
-  if game.is_surfaced() {
-    return "Dive! The ship's bell lies on the deck below. Press ? for help."
-  }
-
-  at = game.load_in_reach() else return "Swim up beside a find to work on it."
-  target = game.loads[at]
-  if target.bags == 0 {
-    "Press b to tie on a bag, and g to hold on."
-  } else if target.bags * load.bag_size <= target.weight() {
-    "A bag lifts {bag_lift} kg at most, so tie on another with b."
-  } else if target.bags * load.bag_size - target.weight() > load.gentle and target.tether is none {
-    "Swollen, its bags would lift too hard. Add lead with l, or be ready to vent."
-  } else if target.pull() <= 0 {
-    "Add puffs with space until it's just lighter than water."
-  } else {
-    "It floats! While you hold it, left and right nudge it along."
-  }
 }
 
 pub const help = """

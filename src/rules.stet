@@ -308,6 +308,16 @@ pub spec fn still_in_hand(game: Game, action: Action) -> Size? {
   if handled(game, action, at, game.loads[at]).stays_in_hand() { at } else { none }
 }
 
+// True if the load within reach is in hand, or would be after a beat to grip it, and could then be
+// nudged at least one way.
+pub spec fn can_nudge_once_held(game: Game) -> Bool {
+  at = game.load_in_reach() else return false
+  now = rig(game.loads[at])
+  held = if game.held is none { now.drifted() } else { now }
+  (game.held is not none or now.stays_in_hand())
+    and (held.can_be_nudged_to(held.column - 1) or held.can_be_nudged_to(held.column + 1))
+}
+
 // How an expedition stands after a beat, if the diver is still conscious.
 pub spec fn peaceful_ending(game: Game) -> Ending? {
   if every load in game.loads { load.is_aboard } { return :cleared }

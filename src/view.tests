@@ -615,3 +615,29 @@ test "whatever was pressed before, the hint's keys aren't refused" (presses: Pre
     }
   }
 }
+
+// Returns the words on the line for hints.
+fn hint_after(keys: Str) -> Text {
+  var player = Player.new()
+  player.skip_through(keys)
+  player.app.news = none
+  player.screen().lines()[21]
+}
+
+test "the hint moves on to what can still be done" {
+  (keys, words) = each(
+    (to_the_bell + "bbbb" + bell_to_chest, "no bag to spare"),
+    (to_the_bell + "llll" + bell_to_chest + "bb", "Add puffs"),
+    (to_the_bell + "llll" + bell_to_chest + "bb     ", "vent with v"),
+    (to_the_bell + "bgt    ", "Pay out a metre"),
+    (to_the_bell + "bgt    y", "nudge it along"),
+    (above_the_bell, "Pay out a metre"),
+  )
+
+  expect hint_after(keys).contains(words)
+}
+
+test "there's no hint for a load that can neither be nudged nor let up" {
+  expect hint_after(to_the_bell + "bgt      yyyyyyy").is_blank()
+  expect hint_after(to_the_plate + "bbg" + " ".repeat(11) + ".....t").is_blank()
+}

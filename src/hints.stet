@@ -1,0 +1,85 @@
+// The advice that walks a player through the first lift.
+must not panic
+
+import ./air
+import ./game { Action, Game }
+import ./load { Load }
+import ./rules
+import ./wreck { Direction }
+
+pub const bag_lift = load.bag_size / air.litre
+
+pub table Hint | words: Text {
+  dive         | "Dive! The ship's bell lies on the deck below. Press ? for help."
+  find_a_load  | "Swim up beside a find to work on it."
+  first_bag    | "Press b to tie on a bag, and g to hold on."
+  another_bag  | "A bag lifts {bag_lift} kg at most, so tie on another with b."
+  out_of_bags  | "It needs more lift, but you have no bag to spare."
+  add_lead     | "Swollen, its bags would lift too hard. Add lead with l, or be ready to vent."
+  add_puffs    | "Add puffs with space until it's just lighter than water."
+  vent         | "Swollen, its bags would lift too hard. Be ready to vent with v."
+  pay_out      | "Its line is holding it down. Pay out a metre with y."
+  nudge        | "It floats! While you hold it, left and right nudge it along."
+}
+
+// True if the rules allow all that a hint advises doing now.
+spec fn can_follow(game: Game, advice: Hint) -> Bool {
+  match advice {
+    :dive => rules.is_allowed(game, :move(:down))
+    :find_a_load => every way: Direction { rules.is_allowed(game, :move(way)) }
+    :first_bag => rules.is_allowed(game, :work(:tie_bag)) and rules.is_allowed(game, :grip)
+    :another_bag => rules.is_allowed(game, :work(:tie_bag))
+    :add_lead => rules.is_allowed(game, :work(:add_lead))
+    :add_puffs => rules.is_allowed(game, :work(:inflate))
+    :vent => rules.is_allowed(game, :work(:deflate))
+    :pay_out => rules.is_allowed(game, :work(:pay_out))
+    :nudge => rules.can_nudge_once_held(game)
+    :out_of_bags => true
+  }
+}
+
+pub fn hint(game: Game) -> Hint? {
+  // A hint never advises a key that would be refused.
+  claim if result is some(advice) { can_follow(game, advice) }
+
+  if game.gold_aboard() > 0 { return none }
+  in_reach = game.load_in_reach()
+  if in_reach is some(at) and game.loads[at].is_held_down() and accepts(game, :work(:pay_out)) {
+    return :pay_out
+  }
+
+  if game.is_surfaced() {
+    return if accepts(game, :move(:down)) { :dive } else { none }
+  }
+
+  at = in_reach else return :find_a_load
+  rigging_hint(game, game.loads[at])
+}
+
+fn rigging_hint(game: Game, target: Load) -> Hint? {
+  pull_when_full = target.bags * load.bag_size - target.weight()
+  if pull_when_full <= 0 {
+    if game.spare_bags() == 0 { return :out_of_bags }
+    return if target.bags == 0 { :first_bag } else { :another_bag }
+  }
+
+  would_spill = pull_when_full > load.gentle and target.tether is none
+  if would_spill and game.spare_leads() > 0 { return :add_lead }
+  if target.pull() <= 0 { return :add_puffs }
+  if would_spill { return :vent }
+  if can_nudge(game) { :nudge } else { none }
+}
+
+// Taking hold is a beat of its own, in which the load may speed up, tear free or be landed.
+fn can_nudge(game: Game) -> Bool {
+  holding = if game.held is none { after(game, :grip) else return false } else { game }
+  holding.held is not none and (accepts(holding, :move(:left)) or accepts(holding, :move(:right)))
+}
+
+fn accepts(game: Game, action: Action) -> Bool { after(game, action) is not none }
+
+// Returns how the game would stand after an action, or none if that would be refused.
+fn after(take game: Game, action: Action) -> Game? {
+  game.play(action) catch _ { return none }
+  game
+}

@@ -1,4 +1,4 @@
-// The advice that walks a player through the first lift.
+// The advice that walks a player through the first lift, and explains the last of the air.
 must not panic
 
 import ./air
@@ -10,6 +10,7 @@ import ./wreck { Direction }
 pub const bag_lift = load.bag_size / air.litre
 
 pub table Hint | words: Text {
+  last_air     | "The air is all but gone. A find may still come up, or q sails for home."
   dive         | "Dive! The ship's bell lies on the deck below. Press ? for help."
   find_a_load  | "Swim up beside a find to work on it."
   first_bag    | "Press b to tie on a bag, and g to hold on."
@@ -34,7 +35,7 @@ spec fn can_follow(game: Game, advice: Hint) -> Bool {
     :vent => rules.is_allowed(game, :work(:deflate))
     :pay_out => rules.is_allowed(game, :work(:pay_out))
     :nudge => rules.can_nudge_once_held(game)
-    :out_of_bags => true
+    :last_air | :out_of_bags => true
   }
 }
 
@@ -42,6 +43,10 @@ pub fn hint(game: Game) -> Hint? {
   // A hint never advises a key that would be refused.
   claim if result is some(advice) { can_follow(game, advice) }
 
+  // A diver who surfaces with less than a puff stored is told so, whatever is aboard.
+  claim (result == :last_air) == (game.diver.depth == 0 and game.air.tank + game.air.bank < 200)
+
+  if game.is_surfaced() and game.air.stored() < load.puff { return :last_air }
   if game.gold_aboard() > 0 { return none }
   in_reach = game.load_in_reach()
   if in_reach is some(at) and game.loads[at].is_held_down() and accepts(game, :work(:pay_out)) {

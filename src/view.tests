@@ -641,3 +641,25 @@ test "there's no hint for a load that can neither be nudged nor let up" {
   expect hint_after(to_the_bell + "bgt      yyyyyyy").is_blank()
   expect hint_after(to_the_plate + "bbg" + " ".repeat(11) + ".....t").is_blank()
 }
+
+const last_air = "The air is all but gone. A find may still come up, or q sails for home."
+
+test "at the surface with less than a puff, the screen says why the expedition goes on" {
+  var player = with_no_air()
+  expect player.screen().lines().has(last_air)
+  expect hint_after(above_the_bell + "v ".repeat(391)) == last_air
+  expect hint_after(above_the_bell + "v ".repeat(390)) != last_air
+}
+
+test "the air is called all but gone with gold aboard too" {
+  var planned = Game.new(), actions = List<Action>(), player = paused_after("")
+  careful_diver.raise(edit planned, :sea_chest, edit actions)
+  for action in actions { player.app.play(action) }
+  player.skip_through("d".repeat(18 - planned.diver.column) + above_the_bell)
+  expect player.app.game.gold_aboard() == 200 and player.app.game.is_surfaced()
+  while player.app.game.air.stored() >= 20 * air.litre { player.skip_through("v ") }
+
+  // No time has passed, so the chest's landing is still news.
+  expect player.screen().contains("aboard: 200 gold!")
+  expect player.look_away(8).lines().has(last_air) and player.app.game.ending is none
+}

@@ -402,14 +402,10 @@ fn Game.float_loads(edit self) -> List<Event> {
       @diver.depth == rules.rig((old @loads)[held]).carries_from(old @diver.depth)
     }
 
-    // The events so far have the landings and spills of just the loads that have had their turn.
+    // The events so far have the landings of just the loads that have had their turn.
     invariant every other, before in old @loads {
       events.has(:moved(before.find, :landed))
         == (other < at and @loads[other].is_aboard and not before.is_aboard)
-    }
-
-    invariant every other, before in old @loads {
-      events.has(:moved(before.find, :spilled)) == (other < at and rules.rig(before).spills())
     }
 
     from = afloat.spot

@@ -72,7 +72,7 @@ fn App.advance(edit self, action: Action) {
     if @game.loads[at].is_aboard and not tied.is_aboard { @tells(:moved(tied.find, :landed)) }
   }
 
-  claim if @beats != old @beats {
+  claim if old @game.ending is none and rules.is_allowed(old @game, action) {
     every at, tied in old @game.loads {
       if rules.handled(old @game, action, at, tied).spills() { @tells(:moved(tied.find, :spilled)) }
     }

@@ -22,13 +22,16 @@ It wants a UTF-8 terminal of 80 by 24 or more. At 132 by 41 you see the whole wr
 | `p` | Pause, so that time moves only when you do |
 | `?`, `q` | Help, and quit |
 
+Capital letters work too.
+
 **A first lift.** Press `a` once and `s` twelve times, to reach the ship's bell. Press `b` for a
 bag, `g` to hold on, `l` for a block of lead and Space five times, and ride it up. Without the
 lead, it spills.
 
 A load can be nudged, or landed, when it's within 12 kg of weightless. Surfacing refills your tank
 while the boat's air lasts, and a load stays as you rigged it, so a heavy find can take several
-dives. If your tank runs dry under water, the expedition is over.
+dives. If your tank runs dry under water, the expedition is over. At the surface, a key that would
+take you under with too little air for that beat is refused.
 
 ## What's proved
 These hold for every beat, whatever you press. src/rules.stet states the game's rules with numbers
@@ -46,6 +49,9 @@ of its own, and the claims on `Game.play` hold the code to them.
 - **Getting back.** If your tank holds the air to swim back, each `h` keeps you conscious, and
   either surfaces you or brings you nearer with just as much to spare. A beat that passes by itself
   always leaves you that air.
+- **The surface.** A beat that you begin at the surface never blacks you out. A key is refused for
+  lack of air only there, and just when the tank can't supply the breath where that beat would end.
+  `h` and letting go with `g` or `w` are never refused while the expedition lasts.
 - **The wreck.** You, the finds and their bags are never inside a solid part of it, and never pass
   through one: every move has a way through open water. With empty hands, or as you let go, you
   swim a metre at most. While you hold a load, you move only if it does.
@@ -56,6 +62,13 @@ of its own, and the claims on `Game.play` hold the code to them.
   only within 12 kg of weightless, and tears free only with no line, at 20 kg or more.
 - **Gold.** There's one of each find, and one that's aboard stays aboard and counts once. The
   expedition ends just when you black out, the wreck is bare or the air is spent.
+- **News.** Every find that's landed or spilled is in its beat's news, with no old refusal in its
+  way. Putting the news on the screen is only tested.
+- **Hints.** The rules allow whatever the chosen hint advises doing now, and nudging is advised only
+  if the load, once held, could be nudged one way. The hints to dive, pay out and nudge get there by
+  trying the action on a copy of the game. The one about the last air is chosen just when you're at
+  the surface with less than a puff stored. Their words, and that the other hints appear when they
+  should, are only tested.
 - **No crashes.** No action can crash or hang a beat. Nothing can crash the drawing of the scene,
   the gauges or the messages, at any size of terminal.
 
@@ -73,9 +86,12 @@ src/main.stet, which call those. In those two files only their own indexes and s
 - That figure stays on a terminal of 20 columns or more, and nothing crashes in the terminal's
   library, through random keys, waits and resizes.
 - The other figures are right after each beat of two long games.
-- The message line tells of each beat's news and of low air, and keeps news for 5 s.
+- The screen tells of all of each beat's news, in full at 80 by 24, along with any warning about
+  air or the end of the expedition. It keeps news for 5 s.
+- Each key that a hint names is accepted, through random keys from eight tight spots.
+- Each capital does what its small letter does, on every screen.
 - The keys, the words, the scene and the lamp. So are which reason a refusal gives, and just where a
-  load in hand carries you.
+  load in hand carries you under water.
 - The clock: how often a beat passes by itself, and that it runs until less than 80 litres are spare.
 
 ## What's checked at run time

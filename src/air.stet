@@ -4,9 +4,10 @@ import ./wreck { Depth }
 
 pub const litre = 10
 pub const tank_size = 1000 * litre
-pub const supply = 8 * tank_size
+pub const starting_supply = 8000 * litre
+pub const max_supply = 16_000 * litre
 
-pub type Amount = Int where 0 <= it <= supply
+pub type Amount = Int where 0 <= it <= max_supply
 
 // In tenths of an atmosphere. Every ten metres of water add one atmosphere.
 pub fn pressure(depth: Depth) -> Int { 10 + depth }
@@ -19,17 +20,22 @@ pub fn breath(depth: Depth) -> Amount {
 
 // Stored air is in the diver's `tank` or the boat's `bank`.
 pub type Air {
-  pub readonly tank: Amount = tank_size,
-  pub readonly bank: Amount = supply - tank_size,
+  // What the boat sailed with.
+  pub readonly supply: Amount,
+  pub readonly tank: Amount,
+  pub readonly bank: Amount,
   pub readonly breathed: Amount = 0,
   pub readonly bagged: Amount = 0,
   pub readonly vented: Amount = 0,
 }
   // No air appears, and none goes missing.
-  claim @tank + @bank + @breathed + @bagged + @vented == supply
+  claim @tank + @bank + @breathed + @bagged + @vented == @supply
   claim @tank <= tank_size
 
-pub fn Air.new() -> Air { Air {} }
+pub fn Air.new(supply: Amount = starting_supply) -> Air {
+  tank = min(tank_size, supply)
+  Air { supply, tank, bank: supply - tank }
+}
 
 pub fn Air.stored(self) -> Amount { @tank + @bank }
 

@@ -1,7 +1,8 @@
 // The state of an expedition, and what each of the player's actions does to it. This module knows
 // nothing about the screen.
-import ./air { Air }
+import ./air { Air, Amount }
 import ./finds { Find }
+import ./kit { Kit }
 import ./load { Load, Outcome }
 import ./route
 import ./rules
@@ -36,8 +37,10 @@ pub table Refusal | message: Str {
   bags_full       | "Its bags are full. Tie on another to lift more."
   bags_empty      | "There's no air to let out."
   no_spare_lead   | "All of your lead is in use."
+  no_lead_owned   | "You have no lead."
   no_lead_tied    | "It has no lead to take off."
   no_spare_line   | "Both of your lines are in use."
+  short_of_lines  | "You have no line to spare."
   no_anchor       | "There's nothing near enough to tie it to."
   no_line_tied    | "It has no line to pay out."
   line_all_out    | "That's the whole line."
@@ -55,6 +58,8 @@ pub type Ending = blacked_out | cleared | air_spent
 pub type Game {
   pub readonly diver: Spot,
   pub readonly air: Air,
+  // All that the diver sailed with, whether it's spare or in use.
+  pub readonly kit: Kit,
   pub readonly loads: List<Load>,
   // The position in `loads` of the one that the diver is holding on to.
   pub readonly held: Size? = none,
@@ -69,25 +74,30 @@ pub type Game {
     and every at, each_load in @loads { each_load.find == Find.all[at] }
   // The air that's counted as bagged is just what's in the bags.
   claim @air.bagged == @loads.sum(each_load => each_load.air)
-  claim @loads.sum(each_load => each_load.bags) <= load.bag_count
-  claim @loads.sum(each_load => each_load.leads) <= load.lead_count
-  claim @loads.count(each_load => each_load.tether is not none) <= tether.line_count
+  claim @loads.sum(each_load => each_load.bags) <= @kit.bags
+  claim @loads.sum(each_load => each_load.leads) <= @kit.leads
+  claim @loads.count(each_load => each_load.tether is not none) <= @kit.lines
   claim if @held is some(at) { at < @loads.size and not @loads[at].is_aboard }
   // Each dive takes some air, so their count can't overflow.
   claim @dives <= @air.breathed
   // A load in hand is always within arm's reach.
   claim if @held is some(at) { rules.is_beside(@loads[at].spot, @diver) }
 
-pub fn Game.new() -> Game {
-  Game { diver: start, air: Air.new(), loads: Find.all.map(find => Load.new(find)) }
+pub fn Game.new(owned: Kit = kit.starting, supply: Amount = air.starting_supply) -> Game {
+  Game {
+    diver: start,
+    air: Air.new(supply),
+    kit: owned,
+    loads: Find.all.map(find => Load.new(find)),
+  }
 }
 
-pub fn Game.spare_bags(self) -> Int { load.bag_count - @loads.sum(each_load => each_load.bags) }
+pub fn Game.spare_bags(self) -> Int { @kit.bags - @loads.sum(each_load => each_load.bags) }
 
-pub fn Game.spare_leads(self) -> Int { load.lead_count - @loads.sum(each_load => each_load.leads) }
+pub fn Game.spare_leads(self) -> Int { @kit.leads - @loads.sum(each_load => each_load.leads) }
 
 pub fn Game.spare_lines(self) -> Int {
-  tether.line_count - @loads.count(each_load => each_load.tether is not none)
+  @kit.lines - @loads.count(each_load => each_load.tether is not none)
 }
 
 pub fn Game.gold_aboard(self) -> Int {
@@ -192,6 +202,9 @@ pub fn Game.play(edit self, action: Action) -> ignorable List<Event> {
       @ending == :blacked_out,
     )
   }
+
+  // The kit and the supply stay those that the diver sailed with.
+  claim @kit == old @kit and @air.supply == old @air.supply
 
   // Air that has left the tank never comes back.
   claim @air.stored() <= old @air.stored()
@@ -333,9 +346,14 @@ fn Game.refusal(self, task: Task, target: Load) -> Refusal? {
     :untie_bag | :inflate if target.bags == 0 => :no_bag_tied
     :inflate if target.is_full() => :bags_full
     :deflate if target.air == 0 => :bags_empty
+    :add_lead if @kit.leads == 0 => :no_lead_owned
     :add_lead if @spare_leads() == 0 => :no_spare_lead
     :remove_lead if target.leads == 0 => :no_lead_tied
-    :tie_or_cast_off if target.tether is none and @spare_lines() == 0 => :no_spare_line
+    :tie_or_cast_off if target.tether is none and @spare_lines() == 0 => if @kit.lines == 2 {
+      :no_spare_line
+    } else {
+      :short_of_lines
+    }
     :tie_or_cast_off if target.tether is none and tether.tie_off(target.spot) is none => :no_anchor
     :pay_out if target.tether is none => :no_line_tied
     :pay_out if target.tether?.length == tether.max_length => :line_all_out

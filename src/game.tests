@@ -45,7 +45,7 @@ test "breathing costs more at depth, and surfacing tops the tank up from the boa
 
   game.repeat(:move(:up), 2)
   expect game.air.tank == air.tank_size and game.air.breathed == 34
-  expect game.air.stored() == air.supply - 34
+  expect game.air.stored() == air.starting_supply - 34
 
   game.play(:move(:down))
   expect game.dives == 2
@@ -118,7 +118,7 @@ test "a load that's vented on the way up is landed, counts once and gives its ba
   }
 
   game.repeat(:wait, 20)
-  expect game.gold_aboard() == 100 and game.spare_bags() == load.bag_count
+  expect game.gold_aboard() == 100 and game.spare_bags() == 4
 }
 
 test "a load that's left to run away spills" {
@@ -263,7 +263,7 @@ test "a careful diver raises every find, first to last or last to first, with ai
   order = if each(true, false) { copy Find.all[..] } else { Find.all.reversed() }
   for find in order { careful_diver.raise(edit game, find, edit actions) }
   expect game.ending == :cleared and game.gold_aboard() == finds.total_gold
-  expect game.air.stored() >= air.supply / 4
+  expect game.air.stored() >= air.starting_supply / 4
 }
 
 type Steps = List<(Action, u8)> where it.size <= 40
@@ -294,7 +294,7 @@ test "nothing jumps, and the air adds up, whatever the diver does" (find: Find, 
           + game.air.breathed
           + game.loads.sum(tied => tied.air)
           + game.air.vented
-        == air.supply
+        == air.starting_supply
       expect game.air.stored() <= before.air.stored() and game.air.vented >= before.air.vented
       expect game.loads.all(now => now.spot.touches(before.load_of(now.find).spot))
       if game.held is some(at) { expect game.loads[at].spot.touches(game.diver) }
@@ -368,7 +368,7 @@ fn above_the_bell(stored: Int) -> Game {
 }
 
 test "a diver who's at the surface stays there as the load in hand is landed" {
-  var game = above_the_bell(stored: each(air.supply, 0))
+  var game = above_the_bell(stored: each(air.starting_supply, 0))
   expect game.wait_for_event() == :moved(:bell, :landed)
   expect game.is_surfaced() and game.dives == 0 and game.ending != :blacked_out
 }
@@ -493,4 +493,31 @@ test "a nudge on an empty tank is allowed if the load brings the diver straight 
   }
 
   expect game.play(:move(:left)) == [:moved(:bell, :landed)] and game.is_surfaced()
+}
+
+// A game with this kit and the most air, and the diver on the same tile as the bell.
+fn beside_the_bell_with(owned: Kit) -> Game {
+  Game { ..Game.new(owned, air.max_supply), diver: Load.new(:bell).spot }
+}
+
+test "the diver can use all of the kit that's owned, and no more" (owned: Kit) {
+  var game = beside_the_bell_with(owned)
+  game.repeat(:work(:tie_bag), owned.bags)
+  game.repeat(:work(:add_lead), owned.leads)
+  expect game.play(:work(:tie_bag)) fails :no_spare_bag
+  expect game.play(:work(:add_lead)) fails _
+  expect game.spare_bags() == 0 and game.spare_leads() == 0 and game.spare_lines() == owned.lines
+}
+
+test "a refusal doesn't speak of lead or lines that the diver hasn't got" {
+  var game = beside_the_bell_with(Kit { bags: 1, leads: 0, lines: each(0, 1) })
+  expect game.play(:work(:add_lead)) fails :no_lead_owned
+  game.repeat(:work(:tie_or_cast_off), game.kit.lines)
+  game.diver = game.load_of(:plate).spot
+  expect game.play(:work(:tie_or_cast_off)) fails :short_of_lines
+}
+
+test "the tank is filled from the air that the boat sails with" {
+  game = Game.new(supply: 2000 * air.litre)
+  expect game.air.tank == 1000 * air.litre and game.air.stored() == 2000 * air.litre
 }

@@ -21,7 +21,7 @@ fn tenths(figure: Str) -> Int {
 fn tenths_after(screen: Str, label: Str) -> Int { tenths(words_after(screen, label)[0]) }
 
 test "every amount of air reads back exactly" {
-  for amount in 0..=air.supply { expect tenths(in_litres(amount)) == amount }
+  for amount in 0..=air.max_supply { expect tenths(in_litres(amount)) == amount }
 }
 
 // Returns the screen at each spot that a diver can swim to.

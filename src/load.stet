@@ -2,17 +2,16 @@
 // which is what a tenth of a litre of air lifts.
 import ./air { Air, Amount, pressure }
 import ./finds { Find }
+import ./kit { Bags, Leads }
 import ./rules
 import ./tether { Tether }
 import ./wreck { Depth, Direction, Spot }
 
 pub const kilogram = 10
 
-pub const bag_count = 4
 pub const bag_size = 50 * air.litre
 pub const puff = 20 * air.litre
 
-pub const lead_count = 4
 pub const lead_weight = 10 * kilogram
 
 // A load that's within this of weightless moves gently.
@@ -20,9 +19,6 @@ pub const gentle = 12 * kilogram
 
 // The pull at which a load reaches its top speed, of a metre in each beat.
 pub const full_speed = 20 * kilogram
-
-pub type Bags = Int where 0 <= it <= bag_count
-pub type Leads = Int where 0 <= it <= lead_count
 
 // What can come of a load's moving.
 pub type Outcome = landed | spilled | pinned
@@ -124,7 +120,7 @@ pub fn Load.is_running_away(self) -> Bool {
 }
 
 pub fn Load.tie_bag(edit self) {
-  require @bags < bag_count
+  require @bags < kit.max_bags
 
   @bags += 1
 }
@@ -140,7 +136,7 @@ pub fn Load.untie_bag(edit self, edit supply: Air) {
 }
 
 pub fn Load.add_lead(edit self) {
-  require @leads < lead_count
+  require @leads < kit.max_leads
 
   @leads += 1
 }

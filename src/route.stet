@@ -13,7 +13,7 @@ const ways: List<Way> = chart_ways()
 fn chart_ways() -> List<Way> {
   spots = wreck.all_spots()
   var found =
-    spots.map(spot => Way { direction: :up, air: if spot.depth == 0 { 0 } else { air.supply } })
+    spots.map(spot => Way { direction: :up, air: if spot.depth == 0 { 0 } else { air.max_supply } })
 
   var is_settled = false
   while not is_settled {

@@ -239,17 +239,17 @@ spec fn Rig.can_be_nudged_to(self, column: Int) -> Bool {
   -120 <= @pull() <= 120 and fits(column, @depth) and @line_reaches(column, @depth)
 }
 
-// The diver has four bags, four blocks of lead and two lines of 8 m.
+// The diver can use just the kit that's owned, and a line is 8 m long.
 spec fn can_work(game: Game, task: Task, load: Load) -> Bool {
   match task {
-    :tie_bag => game.loads.sum(other => other.bags) < 4
+    :tie_bag => game.loads.sum(other => other.bags) < game.kit.bags
     :untie_bag => load.bags > 0
     :inflate => load.air < room_in(load.bags, load.spot.depth)
     :deflate => load.air > 0
-    :add_lead => game.loads.sum(other => other.leads) < 4
+    :add_lead => game.loads.sum(other => other.leads) < game.kit.leads
     :remove_lead => load.leads > 0
     :tie_or_cast_off => load.tether is not none
-      or game.loads.count(other => other.tether is not none) < 2
+      or game.loads.count(other => other.tether is not none) < game.kit.lines
         and tether.tie_off(load.spot) is not none
     :pay_out => load.tether is some(line) and line.length < 8
   }

@@ -15,8 +15,8 @@ import ./wreck { Column, Depth, Spot, Tile }
 const tile_cells = 3
 const sky_rows = 3
 
-// The pile of lead at the side of a load, from one block up.
-const lead_shapes = ["▂", "▄", "▆", "█"]
+// The pile of lead at the side of a load, from one block up. Four fill the cell.
+const lead_shapes = ["▂", "▄", "▆", "█", "█", "█"]
 
 const waves = ["~  ", " ~~", "   ", "~ ~", " ~ "]
 

@@ -2,8 +2,6 @@
 import ./rules
 import ./wreck { Spot }
 
-pub const line_count = 2
-
 // In metres. Only the wreck's highest points are this near the surface.
 pub const max_length = 8
 

@@ -31,7 +31,7 @@ pub type App {
 
 pub fn App.new() -> App {
   game = Game.new()
-  App { game, sight: Sight.new(game.diver) }
+  App { game, sight: Sight.new(game.ship, game.diver) }
 }
 
 pub fn App.is_playing(self) -> Bool { @dialog is none and @game.ending is none }
@@ -55,7 +55,8 @@ pub fn App.idle(edit self) {
   proved require @is_clock_running()
 
   // It never drowns the diver, or uses air that's needed to swim back.
-  claim @game.ending != :blacked_out and @game.air.tank >= route.way_back(@game.diver).air
+  claim @game.ending != :blacked_out
+    and @game.air.tank >= route.way_back(@game.ship, @game.diver).air
 
   @advance(:wait)
 }
@@ -87,7 +88,7 @@ fn App.advance(edit self, action: Action) {
   @beats = @beats +% 1
   @bubbles = bubbles.after_beat(@bubbles, before, @game, @beats)
   @face(before.diver)
-  @sight.shine_from(@game.diver)
+  @sight.shine_from(@game.ship, @game.diver)
   if not events.is_empty() or @game.is_low_on_air() { @refusal = none }
   if not events.is_empty() { @news = News { events, beat: @beats } }
 }

@@ -20,7 +20,10 @@ pub fn after_beat(bubbles: [Bubble], before: Game, after: Game, beat: Size) -> L
   }
 
   // They burst at a ceiling, or at the surface.
-  all.filter_map(bubble => Bubble { ..bubble, spot: try bubble.spot.open_neighbor(:up) })
+  all.filter_map(bubble => Bubble {
+    ..bubble,
+    spot: try bubble.spot.open_neighbor(after.ship, :up),
+  })
 }
 
 test "a bubble rises until it meets the deck" {

@@ -3,7 +3,7 @@ import ./air
 import ./finds { Find }
 import ./game { Action, Game }
 import ./load { Load }
-import ./wreck { Direction, Spot }
+import ./wreck { Direction, Ship, Spot }
 
 const reserve = 30 * air.litre
 
@@ -30,8 +30,8 @@ fn downhill(steps: Map<Spot, Int>, from: Spot) -> Direction {
     else panic("there's no way on")
 }
 
-fn has_open_sky(spot: Spot) -> Bool {
-  spot.depth == 0 or spot.open_neighbor(:up) is some(above) and has_open_sky(above)
+fn has_open_sky(ship: Ship, spot: Spot) -> Bool {
+  spot.depth == 0 or spot.open_neighbor(ship, :up) is some(above) and has_open_sky(ship, above)
 }
 
 fn more_lift(target: Load) -> Action {
@@ -67,20 +67,20 @@ fn prepare_ascent(target: Load) -> Action? {
 
 // Plays until the find is aboard or the game ends, and adds what it did to `actions`.
 pub fn raise(edit game: Game, find: Find, edit actions: List<Action>) {
-  exits = wreck.all_spots().filter(spot => has_open_sky(spot))
-  to_open_water = distances(exits, spot => load.has_room(spot))
+  exits = wreck.all_spots().filter(spot => has_open_sky(game.ship, spot))
+  to_open_water = distances(exits, spot => load.has_room(game.ship, spot))
   var to_load = Map<Spot, Int>(), needs_air = false
-  while game.ending is none and not game.loads[Int(find)].is_aboard {
-    target = game.loads[Int(find)]
+  while game.ending is none and not game.loads[find.place()].is_aboard {
+    target = game.loads[find.place()]
     is_outside = to_open_water[target.spot] == 0
     is_on_its_way = is_outside and prepare_ascent(target) is none
     needs_air = not game.is_surfaced() and (needs_air or game.spare_air() < reserve)
 
     action: Action = if is_on_its_way or needs_air {
       :head_back
-    } else if game.load_in_reach() != Int(find) {
+    } else if game.load_in_reach() != find.place() {
       if to_load.get(target.spot) != 0 {
-        to_load = distances([target.spot], spot => spot.is_open())
+        to_load = distances([target.spot], spot => spot.is_open(game.ship))
       }
 
       :move(downhill(to_load, game.diver))

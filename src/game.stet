@@ -7,7 +7,7 @@ import ./load { Load, Outcome }
 import ./route
 import ./rules
 import ./tether
-import ./wreck { Direction, Spot }
+import ./wreck { Direction, Ship, Spot }
 
 const start = Spot { column: 18, depth: 0 }
 
@@ -56,6 +56,7 @@ pub type Event = moved(Find, Outcome) | slipped(Find)
 pub type Ending = blacked_out | cleared | air_spent
 
 pub type Game {
+  pub readonly ship: Ship,
   pub readonly diver: Spot,
   pub readonly air: Air,
   // All that the diver sailed with, whether it's spare or in use.
@@ -68,10 +69,11 @@ pub type Game {
   pub readonly ending: Ending? = none,
 }
   // The diver is never inside the wreck's timbers.
-  claim @diver.is_open()
-  // There's one of each find.
-  claim @loads.size == Find.all.size
-    and every at, each_load in @loads { each_load.find == Find.all[at] }
+  claim @diver.is_open(@ship)
+  // There's one of each of this wreck's finds.
+  claim @loads.size == finds.per_wreck and every at, each_load in @loads {
+    each_load.find.ship() == @ship and each_load.find.place() == at
+  }
   // The air that's counted as bagged is just what's in the bags.
   claim @air.bagged == @loads.sum(each_load => each_load.air)
   claim @loads.sum(each_load => each_load.bags) <= @kit.bags
@@ -83,12 +85,17 @@ pub type Game {
   // A load in hand is always within arm's reach.
   claim if @held is some(at) { rules.is_beside(@loads[at].spot, @diver) }
 
-pub fn Game.new(owned: Kit = kit.starting, supply: Amount = air.starting_supply) -> Game {
+pub fn Game.new(
+  ship: Ship = :marigold,
+  owned: Kit = kit.starting,
+  supply: Amount = air.starting_supply,
+) -> Game {
   Game {
+    ship,
     diver: start,
     air: Air.new(supply),
     kit: owned,
-    loads: Find.all.map(find => Load.new(find)),
+    loads: finds.in_wreck(ship).map(find => Load.new(find)),
   }
 }
 
@@ -102,7 +109,8 @@ pub fn Game.spare_lines(self) -> Int {
 
 pub fn Game.gold_aboard(self) -> Int {
   // Each find that's aboard counts once.
-  claim result == Find.all.sum(find => if @loads[Int(find)].is_aboard { Int(find.gold) } else { 0 })
+  claim result == finds.in_wreck(@ship)
+    .sum(find => if @loads[find.place()].is_aboard { Int(find.gold) } else { 0 })
 
   @loads.sum(each_load => if each_load.is_aboard { Int(each_load.find.gold) } else { 0 })
 }
@@ -142,12 +150,12 @@ pub fn Game.load_in_reach(self) -> Size? {
 
 pub fn Game.is_surfaced(self) -> Bool { @diver.depth == 0 }
 
-pub fn Game.air_to_swim_back(self) -> Int { route.way_back(@diver).air }
+pub fn Game.air_to_swim_back(self) -> Int { route.way_back(@ship, @diver).air }
 
 // What's in the tank beyond that. It's negative once the diver can't make it.
 pub fn Game.spare_air(self) -> Int {
   // Other claims are worded by this, so it needs its own.
-  claim result == @air.tank - route.way_back(@diver).air
+  claim result == @air.tank - route.way_back(@ship, @diver).air
 
   @air.tank - @air_to_swim_back()
 }
@@ -203,8 +211,8 @@ pub fn Game.play(edit self, action: Action) -> ignorable List<Event> {
     )
   }
 
-  // The kit and the supply stay those that the diver sailed with.
-  claim @kit == old @kit and @air.supply == old @air.supply
+  // The wreck, the kit and the supply stay those that the diver sailed with.
+  claim @ship == old @ship and @kit == old @kit and @air.supply == old @air.supply
 
   // Air that has left the tank never comes back.
   claim @air.stored() <= old @air.stored()
@@ -225,13 +233,13 @@ pub fn Game.play(edit self, action: Action) -> ignorable List<Event> {
   }
 
   // Nothing passes through the wreck on its way.
-  claim rules.swims_clear(old @diver, @diver)
-  claim every at, before in old @loads { rules.floats_clear(before.spot, @loads[at].spot) }
+  claim rules.swims_clear(@ship, old @diver, @diver)
+  claim every at, before in old @loads { rules.floats_clear(@ship, before.spot, @loads[at].spot) }
 
   // A diver who has empty hands, or lets go, just swims. One who holds on moves only with the load.
   claim if succeeds {
     match rules.in_hand(old self, action) {
-      none => rules.swims(old @diver, action, @diver)
+      none => rules.swims(@ship, old @diver, action, @diver)
       some(at) => @diver == old @diver or @loads[at].spot != (old @loads)[at].spot
     }
   }
@@ -261,7 +269,7 @@ pub fn Game.play(edit self, action: Action) -> ignorable List<Event> {
   @act(action)
   spec from = @diver
   events = @float_loads()
-  proof route.a_hop_costs_little(from, @diver)
+  proof route.a_hop_costs_little(@ship, from, @diver)
   @breathe()
   if at_first.is_surfaced() and not @is_surfaced() {
     // A load may take the diver under, or bring them back up, so only the whole beat shows this.
@@ -280,8 +288,8 @@ pub fn Game.play(edit self, action: Action) -> ignorable List<Event> {
 fn Game.act(edit self, action: Action) {
   claim succeeds == rules.is_possible(old self, action)
   claim @loads.size == old @loads.size
-  claim rules.is_clear_hop(old @diver, @diver)
-  claim if succeeds and @held is none { rules.swims(old @diver, action, @diver) }
+  claim rules.is_clear_hop(@ship, old @diver, @diver)
+  claim if succeeds and @held is none { rules.swims(@ship, old @diver, action, @diver) }
   claim if succeeds and @held is some(at) {
     @diver == if action is :move(_) { (old @loads)[at].spot } else { old @diver }
   }
@@ -310,16 +318,16 @@ fn Game.move(edit self, direction: Direction) {
   if @held is some(at) and direction.metres == 0 { return @nudge(at, direction) }
 
   @held = none
-  if @diver.open_neighbor(direction) is some(next) { @diver = next }
+  if @diver.open_neighbor(@ship, direction) is some(next) { @diver = next }
 }
 
 // The diver pushes from behind, and so ends up where the load was.
 fn Game.nudge(edit self, at: Size, direction: Direction) {
   proved require @held == at and direction.metres == 0
 
-  claim rules.is_clear_hop(old @diver, @diver)
+  claim rules.is_clear_hop(@ship, old @diver, @diver)
 
-  proof rules.no_gap_is_only_diagonal(@diver, @loads[at].spot)
+  proof rules.no_gap_is_only_diagonal(@ship, @diver, @loads[at].spot)
 
   edit target = @loads[at]
   if target.pull() < -load.gentle { fail Refusal.too_heavy }
@@ -337,7 +345,7 @@ fn Game.grip(edit self) {
 
 fn Game.head_back(edit self) {
   @held = none
-  if not @is_surfaced() { @diver = route.next_spot(@diver) }
+  if not @is_surfaced() { @diver = route.next_spot(@ship, @diver) }
 }
 
 fn Game.refusal(self, task: Task, target: Load) -> Refusal? {
@@ -354,7 +362,8 @@ fn Game.refusal(self, task: Task, target: Load) -> Refusal? {
     } else {
       :short_of_lines
     }
-    :tie_or_cast_off if target.tether is none and tether.tie_off(target.spot) is none => :no_anchor
+    :tie_or_cast_off if target.tether is none and tether.tie_off(@ship, target.spot) is none =>
+      :no_anchor
     :pay_out if target.tether is none => :no_line_tied
     :pay_out if target.tether?.length == tether.max_length => :line_all_out
     else => none
@@ -384,7 +393,7 @@ fn Game.float_loads(edit self) -> List<Event> {
   claim @loads.size == old @loads.size
   claim every at, before in old @loads { follows_its_pull(before, @loads[at]) }
   claim every at, before in old @loads { rules.rig(@loads[at]) == rules.rig(before).drifted() }
-  claim rules.is_clear_hop(old @diver, @diver)
+  claim rules.is_clear_hop(@ship, old @diver, @diver)
   claim if old @held is some(at) {
     @held == if rules.rig((old @loads)[at]).stays_in_hand() { some(at) } else { none }
   }
@@ -435,7 +444,7 @@ fn Game.float_loads(edit self) -> List<Event> {
       @held = none
       events.insert(0, :slipped(afloat.find))
     } else if afloat.spot != from {
-      @diver = carried(@diver, from, afloat.spot)
+      @diver = carried(@ship, @diver, from, afloat.spot)
     }
 
     if afloat.is_aboard { @held = none }
@@ -446,18 +455,18 @@ fn Game.float_loads(edit self) -> List<Event> {
 
 // Returns where a diver gets to by holding on to a load that drifts a metre: alongside it as before
 // if there's room, and otherwise in its wake. At the surface, the diver just hands it up.
-fn carried(diver: Spot, from: Spot, to: Spot) -> Spot {
-  proved require diver.is_open() and from.is_open() and rules.is_beside(from, diver)
+fn carried(ship: Ship, diver: Spot, from: Spot, to: Spot) -> Spot {
+  proved require diver.is_open(ship) and from.is_open(ship) and rules.is_beside(from, diver)
   proved require to.column == from.column and (to.depth - from.depth).abs() == 1
 
-  claim rules.is_clear_hop(diver, result) and rules.is_beside(to, result)
+  claim rules.is_clear_hop(ship, diver, result) and rules.is_beside(to, result)
   claim if diver.depth == 0 and to.depth < from.depth { result == diver }
   claim if diver.depth <= 1 { result.depth == max(diver.depth + to.depth - from.depth, 0) }
 
-  proof rules.no_gap_is_only_diagonal(diver, from)
+  proof rules.no_gap_is_only_diagonal(ship, diver, from)
 
   if diver.depth == 0 and to.depth == 0 { return diver }
-  diver.open_neighbor(if to.depth < from.depth { :up } else { :down }) else from
+  diver.open_neighbor(ship, if to.depth < from.depth { :up } else { :down }) else from
 }
 
 fn Game.breathe(edit self) {
@@ -472,7 +481,7 @@ fn Game.breathe(edit self) {
 // by itself, but a load that has some already may need only its line paid out or its lead taken
 // off.
 fn Game.may_still_rise(self, target: Load) -> Bool {
-  is_in_range = route.way_back(target.spot).air <= @air.stored()
+  is_in_range = route.way_back(@ship, target.spot).air <= @air.stored()
   target.heading() is not none or target.air > 0 and is_in_range
 }
 

@@ -5,9 +5,9 @@ fn Game.repeat(edit self, action: Action, times: Int) {
 }
 
 // A new game, with the diver on the same tile as this find.
-fn beside(find: Find) -> Game { Game { ..Game.new(), diver: Load.new(find).spot } }
+fn beside(find: Find) -> Game { Game { ..Game.new(find.ship()), diver: Load.new(find).spot } }
 
-fn Game.load_of(self, find: Find) -> Load { @loads[Int(find)] }
+fn Game.load_of(self, find: Find) -> Load { @loads[find.place()] }
 
 fn Game.wait_for_event(edit self) -> Event {
   loop {
@@ -60,8 +60,9 @@ test "a diver who runs out of air blacks out, and then nothing moves" {
 }
 
 test "from every spot, heading back takes exactly the air that was shown" {
-  for spot in wreck.all_spots().filter(each_spot => each_spot.is_open()) {
-    var game = Game { ..Game.new(), diver: spot }
+  ship = each(Ship.all)
+  for spot in wreck.all_spots().filter(each_spot => each_spot.is_open(ship)) {
+    var game = Game { ..Game.new(ship), diver: spot }
     shown = game.air_to_swim_back()
     while not game.is_surfaced() and game.ending is none { game.play(:head_back) }
     expect game.is_surfaced() and game.air.breathed == shown
@@ -260,20 +261,21 @@ test "there are only two lines" {
 
 test "a careful diver raises every find, first to last or last to first, with air to spare" {
   var game = Game.new(), actions = List<Action>()
-  order = if each(true, false) { copy Find.all[..] } else { Find.all.reversed() }
+  all = finds.in_wreck(:marigold)
+  order = if each(true, false) { all } else { all.reversed() }
   for find in order { careful_diver.raise(edit game, find, edit actions) }
-  expect game.ending == :cleared and game.gold_aboard() == finds.total_gold
+  expect game.ending == :cleared and game.gold_aboard() == 5000
   expect game.air.stored() >= air.starting_supply / 4
 }
 
 type Steps = List<(Action, u8)> where it.size <= 40
 
 // True if a swimmer can get there through water, in this many strokes.
-fn can_swim(from: Spot, to: Spot, strokes: Int) -> Bool {
+fn can_swim(ship: Ship, from: Spot, to: Spot, strokes: Int) -> Bool {
   from == to
     or strokes > 0
       and Direction.all.any(
-        way => from.open_neighbor(way) is some(next) and can_swim(next, to, strokes - 1)
+        way => from.open_neighbor(ship, way) is some(next) and can_swim(ship, next, to, strokes - 1)
       )
 }
 
@@ -286,6 +288,7 @@ test "nothing jumps, and the air adds up, whatever the diver does" (find: Find, 
       _ = game.play(action) catch _ { continue }
       expect game.diver.distance(before.diver) <= 3
       expect can_swim(
+        game.ship,
         before.diver,
         game.diver,
         if game.held is none and before.held is none { 1 } else { 3 },
@@ -497,7 +500,7 @@ test "a nudge on an empty tank is allowed if the load brings the diver straight 
 
 // A game with this kit and the most air, and the diver on the same tile as the bell.
 fn beside_the_bell_with(owned: Kit) -> Game {
-  Game { ..Game.new(owned, air.max_supply), diver: Load.new(:bell).spot }
+  Game { ..Game.new(:marigold, owned, air.max_supply), diver: Load.new(:bell).spot }
 }
 
 test "the diver can use all of the kit that's owned, and no more" (owned: Kit) {

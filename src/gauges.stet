@@ -29,7 +29,12 @@ table arrow(direction: Direction) -> Str {
 // The air to swim back comes first, so that it's the last thing that a narrow terminal loses.
 pub fn tank_line(game: Game) -> List<Run> {
   color: Color = if game.is_low_on_air() { :red } else { :cyan }
-  heading = if game.is_surfaced() { " " } else { arrow(route.way_back(game.diver).direction) }
+  heading = if game.is_surfaced() {
+    " "
+  } else {
+    arrow(route.way_back(game.ship, game.diver).direction)
+  }
+
   full = (game.air.tank * tank_bar_cells).ceil_div(air.tank_size)
   needed = min((game.air_to_swim_back() * tank_bar_cells).ceil_div(air.tank_size), full)
   [

@@ -31,7 +31,7 @@ fn screens_everywhere() -> Map<Spot, Text> {
   apps.push_back(player.app)
   while apps.pop_front() is some(app) {
     for direction in Direction.all {
-      next = app.game.diver.open_neighbor(direction) else continue
+      next = app.game.diver.open_neighbor(app.game.ship, direction) else continue
       if screens.has(next) { continue }
       player.app = app
       player.app.play(:move(direction))
@@ -48,7 +48,7 @@ fn screens_everywhere() -> Map<Spot, Text> {
 test "everywhere, the screen shows the cheapest way back and just the air that it takes" {
   set_time_limit(120s)
   screens = screens_everywhere()
-  expect screens.size == wreck.all_spots().count(spot => spot.is_open())
+  expect screens.size == wreck.all_spots().count(spot => spot.is_open(:marigold))
   expect screens.map((_, screen) => tenths_after(screen, "Swim back")).max() == 1421
 
   for spot, screen in screens {
@@ -80,7 +80,7 @@ fn Player.play_and_check(edit self, action: Action) {
   @app.play(action)
   screen = @screen()
   game = @app.game
-  expect tenths_after(screen, "Swim back") == route.way_back(game.diver).air
+  expect tenths_after(screen, "Swim back") == route.way_back(game.ship, game.diver).air
   expect tenths_after(screen, "Tank") == game.air.tank
   expect words_after(screen, "Depth")[..4] == ["{game.diver.depth}", "m", "Dive", "{game.dives}"]
 
@@ -116,7 +116,7 @@ fn check_balance(screen: Str, target: Load) {
 test "every figure is right after every beat of a whole expedition" {
   set_time_limit(120s)
   var planned = Game.new(), actions = List<Action>(), player = Player.new()
-  for find in Find.all { careful_diver.raise(edit planned, find, edit actions) }
+  for find in finds.in_wreck(:marigold) { careful_diver.raise(edit planned, find, edit actions) }
   for action in actions { player.play_and_check(action) }
   expect player.app.game.ending == :cleared
 }

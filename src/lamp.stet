@@ -1,5 +1,5 @@
 // What the diver has seen. The inside of the wreck is dark until the lamp has shone on it.
-import ./wreck { Direction, Spot }
+import ./wreck { Direction, Ship, Spot }
 
 // How many metres the light spreads through open water.
 const reach = 6
@@ -8,13 +8,15 @@ pub type Sight { lit: List<Bool>, seen: List<Bool> }
   // Each list has an item for every tile.
   claim @lit.size == wreck.width * wreck.height and @seen.size == @lit.size
 
-const in_daylight: List<Bool> = wreck.all_spots().map(spot => {
-  spot.tile().is_outside or not spot.is_open() and around(spot).any(next => next.tile().is_outside)
-})
+fn is_in_daylight(ship: Ship, spot: Spot) -> Bool {
+  spot.tile(ship).is_outside
+    or not spot.is_open(ship) and around(spot).any(next => next.tile(ship).is_outside)
+}
 
-pub fn Sight.new(diver: Spot) -> Sight {
-  var sight = Sight { lit: List.filled(in_daylight.size, false), seen: in_daylight }
-  sight.shine_from(diver)
+pub fn Sight.new(ship: Ship, diver: Spot) -> Sight {
+  seen = wreck.all_spots().map(spot => is_in_daylight(ship, spot))
+  var sight = Sight { lit: List.filled(seen.size, false), seen }
+  sight.shine_from(ship, diver)
   sight
 }
 
@@ -23,14 +25,14 @@ pub fn Sight.is_lit(self, spot: Spot) -> Bool { @lit[spot.index()] }
 pub fn Sight.has_seen(self, spot: Spot) -> Bool { @seen[spot.index()] }
 
 // Light spreads around corners, and shows the walls that stop it.
-pub fn Sight.shine_from(edit self, diver: Spot) {
+pub fn Sight.shine_from(edit self, ship: Ship, diver: Spot) {
   @lit = List.filled(@seen.size, false)
   @lit[diver.index()] = true
   var edge: List<Spot> = [diver]
   for _ in 0..reach {
     for spot in replace(edit edge, []) {
       for direction in Direction.all {
-        next = spot.open_neighbor(direction) else continue
+        next = spot.open_neighbor(ship, direction) else continue
         if not replace(edit @lit[next.index()], true) { edge.push(next) }
         @seen[next.index()] = true
       }
@@ -54,12 +56,12 @@ fn around(spot: Spot) -> List<Spot> {
 
 test "the lamp shines through a hatch, and not through the deck" {
   below_deck = Spot { column: 24, depth: 14 }
-  var sight = Sight.new(Spot { column: 22, depth: 12 })
+  var sight = Sight.new(:marigold, Spot { column: 22, depth: 12 })
   expect sight.has_seen(Spot { column: 22, depth: 13 }) and not sight.has_seen(below_deck)
 
-  sight.shine_from(Spot { column: 26, depth: 12 })
+  sight.shine_from(:marigold, Spot { column: 26, depth: 12 })
   expect sight.is_lit(below_deck)
 
-  sight.shine_from(Spot { column: 26, depth: 0 })
+  sight.shine_from(:marigold, Spot { column: 26, depth: 0 })
   expect sight.has_seen(below_deck) and not sight.is_lit(below_deck)
 }

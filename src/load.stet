@@ -5,7 +5,7 @@ import ./finds { Find }
 import ./kit { Bags, Leads }
 import ./rules
 import ./tether { Tether }
-import ./wreck { Depth, Direction, Spot }
+import ./wreck { Depth, Direction, Ship, Spot }
 
 pub const kilogram = 10
 
@@ -37,7 +37,7 @@ pub type Load {
   pub readonly drift: Int = 0,
 }
   // Neither the find nor its bags are ever inside the wreck's timbers.
-  claim has_room(@spot)
+  claim has_room(@find.ship(), @spot)
   // The bags never swell beyond their size.
   claim @air <= capacity(@bags, @spot.depth)
   // It's never farther from its anchor than its line is long.
@@ -68,8 +68,8 @@ pub proof fn air_swells_as_it_rises(amount: Amount, higher: Depth, lower: Depth)
 // The most air that the bags hold at a depth.
 fn capacity(bags: Bags, depth: Depth) -> Int { bags * bag_size * pressure(depth) / pressure(0) }
 
-pub fn has_room(spot: Spot) -> Bool {
-  spot.is_open() and (spot.depth == 0 or spot.open_neighbor(:up) is not none)
+pub fn has_room(ship: Ship, spot: Spot) -> Bool {
+  spot.is_open(ship) and (spot.depth == 0 or spot.open_neighbor(ship, :up) is not none)
 }
 
 pub fn Load.weight(self) -> Int { Int(@find.kilograms) * kilogram + @leads * lead_weight }
@@ -90,7 +90,7 @@ pub fn Load.is_held_down(self) -> Bool {
 
 // True if the wreck is in the way, whatever the line allows.
 pub fn Load.is_blocked(self, direction: Direction) -> Bool {
-  not (@spot.neighbor(direction) is some(next) and has_room(next))
+  not (@spot.neighbor(direction) is some(next) and has_room(@find.ship(), next))
 }
 
 fn Load.line_reaches(self, spot: Spot) -> Bool {
@@ -102,7 +102,7 @@ pub fn Load.is_full(self) -> Bool { @air == capacity(@bags, @spot.depth) }
 // Returns where the load would get to, or none if it's held back.
 pub fn Load.destination(self, direction: Direction) -> Spot? {
   next = try @spot.neighbor(direction)
-  if has_room(next) and @line_reaches(next) { next } else { none }
+  if has_room(@find.ship(), next) and @line_reaches(next) { next } else { none }
 }
 
 // Returns the way that the load is drifting, or none if it's at rest.
@@ -148,9 +148,9 @@ pub fn Load.remove_lead(edit self) {
 }
 
 pub fn Load.tie_off(edit self) {
-  proved require tether.tie_off(@spot) is not none
+  proved require tether.tie_off(@find.ship(), @spot) is not none
 
-  @tether = tether.tie_off(@spot) else panic("there's nothing to tie the load to")
+  @tether = tether.tie_off(@find.ship(), @spot) else panic("there's nothing to tie the load to")
 }
 
 pub fn Load.cast_off(edit self) { @tether = none }
@@ -201,7 +201,7 @@ pub fn Load.float(edit self, edit supply: Air) -> Outcome? {
     == (@spot.depth != old @spot.depth
       and @spot.depth > 0
       and rules.rig(self).pull() > 120
-      and not rules.fits(@spot.column, @spot.depth - 1))
+      and not rules.fits(@find.ship(), @spot.column, @spot.depth - 1))
   claim (result == :spilled) == (not @is_aboard and old @air > 0 and @air == 0)
 
   // It moves at most a metre, straight up or down, and only the way that it's pulled.
@@ -234,7 +234,10 @@ pub fn Load.float(edit self, edit supply: Air) -> Outcome? {
 }
 
 fn Load.move_to(edit self, next: Spot, edit supply: Air) -> Outcome? {
-  require not @is_aboard and has_room(next) and @line_reaches(next) and @air <= supply.bagged
+  require not @is_aboard
+    and has_room(@find.ship(), next)
+    and @line_reaches(next)
+    and @air <= supply.bagged
 
   if next.depth == 0 { return @surface_at(next, edit supply) }
 
@@ -250,7 +253,7 @@ fn Load.move_to(edit self, next: Spot, edit supply: Air) -> Outcome? {
 // which leaves the load back where it was.
 fn Load.surface_at(edit self, next: Spot, edit supply: Air) -> Outcome {
   require not @is_aboard and next.depth == 0
-  require has_room(next) and @line_reaches(next) and @air <= supply.bagged
+  require has_room(@find.ship(), next) and @line_reaches(next) and @air <= supply.bagged
 
   is_caught = @is_gentle() or @tether is not none
   supply.vent(@air)

@@ -2,7 +2,7 @@
 data Rig { load: Load, supply: Air }
 
 fn rig(find: Find, column: wreck.Column, depth: Depth, bags: Bags, puffs: Int) -> Rig {
-  require depth > 0 and has_room(Spot { column, depth })
+  require depth > 0 and has_room(find.ship(), Spot { column, depth })
 
   var load = Load { find, spot: Spot { column, depth }, bags }, supply = Air.new()
   for _ in 0..puffs { load.inflate(edit supply) }

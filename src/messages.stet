@@ -67,7 +67,7 @@ pub table epilogue(ending: Ending) -> Str {
 pub fn summary(game: Game) -> Text {
   raised = game.loads.count(each_load => each_load.is_aboard)
   dives = game.dives.with_noun("dive", "dives")
-  gold = "{game.gold_aboard()} of {finds.total_gold} gold"
+  gold = "{game.gold_aboard()} of {finds.total_gold(game.ship)} gold"
   "You raised {raised} of {game.loads.size} finds in {dives}: {gold}."
 }
 

@@ -2,15 +2,15 @@
 // worked out once, when the program is built.
 import ./air { Amount, breath }
 import ./rules
-import ./wreck { Direction, Spot }
+import ./wreck { Direction, Ship, Spot }
 
 // The first stroke of a way back, and the air that the whole way takes.
 pub data Way { direction: Direction, air: Amount }
 
-const ways: List<Way> = chart_ways()
+const ways: List<Way> = Ship.all.flat_map(ship => chart_ways(ship))
 
 // Improves each spot's way from its neighbors' until none gets any cheaper.
-fn chart_ways() -> List<Way> {
+fn chart_ways(ship: Ship) -> List<Way> {
   spots = wreck.all_spots()
   var found =
     spots.map(spot => Way { direction: :up, air: if spot.depth == 0 { 0 } else { air.max_supply } })
@@ -20,7 +20,7 @@ fn chart_ways() -> List<Way> {
     is_settled = true
     for spot in spots {
       for direction in Direction.all {
-        next = spot.open_neighbor(direction) else continue
+        next = spot.open_neighbor(ship, direction) else continue
         cost = breath(next.depth) + found[next.index()].air
         if cost < found[spot.index()].air {
           found[spot.index()] = Way { direction, air: cost }
@@ -33,48 +33,50 @@ fn chart_ways() -> List<Way> {
   found
 }
 
-pub fn way_back(from: Spot) -> Way {
+pub fn way_back(ship: Ship, from: Spot) -> Way {
   claim if from.depth == 0 { result.air == 0 }
 
-  ways[from.index()]
+  ways[from.index_in(ship)]
 }
 
 // Returns where the first stroke of the way back leads.
-pub fn next_spot(from: Spot) -> Spot {
-  require from.is_open() and from.depth > 0
+pub fn next_spot(ship: Ship, from: Spot) -> Spot {
+  require from.is_open(ship) and from.depth > 0
 
-  claim result.is_open() and from.neighbor(way_back(from).direction) == result
+  claim result.is_open(ship) and from.neighbor(way_back(ship, from).direction) == result
 
   // The figure is exact: what's needed falls by just the breath that the stroke takes.
-  claim way_back(from).air == breath(result.depth) + way_back(result).air
+  claim way_back(ship, from).air == breath(result.depth) + way_back(ship, result).air
 
-  from.neighbor(way_back(from).direction) else panic("a way back leaves the world")
+  from.neighbor(way_back(ship, from).direction) else panic("a way back leaves the world")
 }
 
 // A diver who's carried a tile never needs much more air to swim back.
-pub proof fn a_hop_costs_little(from: Spot, to: Spot) {
-  require rules.is_clear_hop(from, to)
+pub proof fn a_hop_costs_little(ship: Ship, from: Spot, to: Spot) {
+  require rules.is_clear_hop(ship, from, to)
 
-  claim way_back(to).air <= way_back(from).air + 100
+  claim way_back(ship, to).air <= way_back(ship, from).air + 100
 }
 
 test "in open water, the way back is straight up" {
-  expect way_back(Spot { column: 0, depth: 0 }).air == 0
-  expect way_back(Spot { column: 0, depth: 4 }) == Way { direction: :up, air: 13 + 12 + 11 }
+  expect way_back(:marigold, Spot { column: 0, depth: 0 }).air == 0
+  expect way_back(:marigold, Spot { column: 0, depth: 4 })
+    == Way { direction: :up, air: 13 + 12 + 11 }
 }
 
 test "under a deck, the way back leads to the hatch" {
-  expect way_back(Spot { column: 22, depth: 14 }).direction == :right
+  expect way_back(:marigold, Spot { column: 22, depth: 14 }).direction == :right
 
   // Four breaths at 14 metres, and then one at each depth from 13 metres to 1.
-  expect way_back(Spot { column: 22, depth: 14 }).air == 4 * 24 + 13 * (23 + 11) / 2
+  expect way_back(:marigold, Spot { column: 22, depth: 14 }).air == 4 * 24 + 13 * (23 + 11) / 2
 }
 
 test "no other stroke leads to a cheaper way back" {
+  ship = each(Ship.all)
   for spot in wreck.all_spots() {
     for direction in Direction.all {
-      next = spot.open_neighbor(direction) else continue
-      expect way_back(spot).air <= breath(next.depth) + way_back(next).air
+      next = spot.open_neighbor(ship, direction) else continue
+      expect way_back(ship, spot).air <= breath(next.depth) + way_back(ship, next).air
     }
   }
 }

@@ -1,6 +1,6 @@
 // The rules of the game, for claims to use. They spell out their own numbers and arithmetic, and
 // mustn't share either with the code that they judge, or one slip would change both. They take
-// from it only the map, the table of finds, and `load_in_reach`, `tie_off` and `way_back`, which
+// from it only the maps, the table of finds, and `load_in_reach`, `tie_off` and `way_back`, which
 // have claims of their own. Air is in tenths of a litre, and weight in tenths of a kilogram.
 import ./air { Air }
 import ./finds { Find }
@@ -8,7 +8,7 @@ import ./game { Action, Ending, Event, Game, Task }
 import ./load { Load }
 import ./route
 import ./tether { Tether }
-import ./wreck { Spot }
+import ./wreck { Ship, Spot }
 
 // A litre at that depth's pressure, and nothing at the surface.
 pub spec fn breath_at(depth: Int) -> Int {
@@ -83,13 +83,13 @@ pub spec fn Rig.pull(self) -> Int {
   @air * 10 / (10 + max(@depth, 0)) - 10 * Int(@find.kilograms) - 100 * @leads
 }
 
-pub spec fn is_water(column: Int, depth: Int) -> Bool {
-  0 <= column < wreck.width and 0 <= depth < wreck.height and Spot { column, depth }.is_open()
+pub spec fn is_water(ship: Ship, column: Int, depth: Int) -> Bool {
+  0 <= column < wreck.width and 0 <= depth < wreck.height and Spot { column, depth }.is_open(ship)
 }
 
 // True if there's room for a find, and for its bags above it.
-pub spec fn fits(column: Int, depth: Int) -> Bool {
-  is_water(column, depth) and (depth == 0 or is_water(column, depth - 1))
+pub spec fn fits(ship: Ship, column: Int, depth: Int) -> Bool {
+  is_water(ship, column, depth) and (depth == 0 or is_water(ship, column, depth - 1))
 }
 
 pub spec fn Rig.line_reaches(self, column: Int, depth: Int) -> Bool {
@@ -109,7 +109,7 @@ spec fn Rig.next_depth(self) -> Int {
 pub spec fn Rig.is_adrift(self) -> Bool {
   @depth > 0
     and @pull() != 0
-    and fits(@column, @next_depth())
+    and fits(@find.ship(), @column, @next_depth())
     and @line_reaches(@column, @next_depth())
 }
 
@@ -152,7 +152,11 @@ spec fn worked(load: Load, task: Task, tank: Int) -> Rig {
     :remove_lead => Rig { ..before, leads: load.leads - 1 }
     :tie_or_cast_off => Rig {
       ..before,
-      line: if load.tether is none { line_of(tether.tie_off(load.spot)) } else { none },
+      line: if load.tether is none {
+        line_of(tether.tie_off(load.find.ship(), load.spot))
+      } else {
+        none
+      },
     }
     :pay_out => Rig {
       ..before,
@@ -183,31 +187,33 @@ pub spec fn obeys_its_pull(before: Rig, after: Rig) -> Bool {
 
 // True if a swimmer can get from one tile to the same one or one of the eight around it, through
 // water alone. A diagonal needs a way around one of its corners.
-pub spec fn is_clear_hop(from: Spot, to: Spot) -> Bool {
+pub spec fn is_clear_hop(ship: Ship, from: Spot, to: Spot) -> Bool {
   is_beside(from, to)
-    and is_water(from.column, from.depth)
-    and is_water(to.column, to.depth)
-    and (is_water(from.column, to.depth) or is_water(to.column, from.depth))
+    and is_water(ship, from.column, from.depth)
+    and is_water(ship, to.column, to.depth)
+    and (is_water(ship, from.column, to.depth) or is_water(ship, to.column, from.depth))
 }
 
 pub spec fn is_beside(one: Spot, other: Spot) -> Bool {
   -1 <= one.column - other.column <= 1 and -1 <= one.depth - other.depth <= 1
 }
 
-// The wreck has no two open tiles that meet only at a corner, so a diver never reaches through it.
-pub proof fn no_gap_is_only_diagonal(from: Spot, to: Spot) {
-  require from.is_open() and to.is_open() and is_beside(from, to)
+// No wreck has two open tiles that meet only at a corner, so a diver never reaches through it.
+pub proof fn no_gap_is_only_diagonal(ship: Ship, from: Spot, to: Spot) {
+  require from.is_open(ship) and to.is_open(ship) and is_beside(from, to)
 
-  claim is_clear_hop(from, to)
+  claim is_clear_hop(ship, from, to)
 }
 
 // In a beat the diver makes one hop by acting, and one more by holding on to a load that drifts.
-pub spec fn swims_clear(from: Spot, to: Spot) -> Bool {
-  any via: Spot { is_clear_hop(from, via) and is_clear_hop(via, to) }
+pub spec fn swims_clear(ship: Ship, from: Spot, to: Spot) -> Bool {
+  any via: Spot {
+    is_clear_hop(ship, from, via) and is_clear_hop(ship, via, to)
+  }
 }
 
 // Where a diver with empty hands ends a beat. Only a stroke into open water gets anywhere.
-pub spec fn swims(from: Spot, action: Action, to: Spot) -> Bool {
+pub spec fn swims(ship: Ship, from: Spot, action: Action, to: Spot) -> Bool {
   (column, depth) = match action {
     :move(:up) => (from.column, from.depth - 1)
     :move(:down) => (from.column, from.depth + 1)
@@ -217,16 +223,16 @@ pub spec fn swims(from: Spot, action: Action, to: Spot) -> Bool {
     :work(_) | :grip | :wait => return to == from
   }
 
-  if is_water(column, depth) { to.column == column and to.depth == depth } else { to == from }
+  if is_water(ship, column, depth) { to.column == column and to.depth == depth } else { to == from }
 }
 
 // In a beat a load goes up to a metre along, and then up to a metre up or down, with room for it
 // and its bags all the way.
-pub spec fn floats_clear(from: Spot, to: Spot) -> Bool {
+pub spec fn floats_clear(ship: Ship, from: Spot, to: Spot) -> Bool {
   is_beside(from, to)
-    and fits(from.column, from.depth)
-    and fits(to.column, from.depth)
-    and fits(to.column, to.depth)
+    and fits(ship, from.column, from.depth)
+    and fits(ship, to.column, from.depth)
+    and fits(ship, to.column, to.depth)
 }
 
 // In metres, along and then up or down.
@@ -236,7 +242,7 @@ pub spec fn metres_between(one: Spot, other: Spot) -> Int {
 
 // A load can be nudged if it's within 12 kg of weightless, and has the room and the line to move.
 spec fn Rig.can_be_nudged_to(self, column: Int) -> Bool {
-  -120 <= @pull() <= 120 and fits(column, @depth) and @line_reaches(column, @depth)
+  -120 <= @pull() <= 120 and fits(@find.ship(), column, @depth) and @line_reaches(column, @depth)
 }
 
 // The diver can use just the kit that's owned, and a line is 8 m long.
@@ -250,7 +256,7 @@ spec fn can_work(game: Game, task: Task, load: Load) -> Bool {
     :remove_lead => load.leads > 0
     :tie_or_cast_off => load.tether is not none
       or game.loads.count(other => other.tether is not none) < game.kit.lines
-        and tether.tie_off(load.spot) is not none
+        and tether.tie_off(load.find.ship(), load.spot) is not none
     :pay_out => load.tether is some(line) and line.length < 8
   }
 }
@@ -324,7 +330,8 @@ pub spec fn peaceful_ending(game: Game) -> Ending? {
 
   stored = game.air.tank + game.air.bank
   is_hopeless = every load in game.loads {
-    not rig(load).is_adrift() and (load.air == 0 or route.way_back(load.spot).air > stored)
+    not rig(load).is_adrift()
+      and (load.air == 0 or route.way_back(game.ship, load.spot).air > stored)
   }
 
   if is_hopeless and game.diver.depth == 0 and stored < 200 { :air_spent } else { none }

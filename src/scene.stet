@@ -9,7 +9,7 @@ import ./bubbles { Bubble }
 import ./lamp { Sight }
 import ./finds { Find }
 import ./load { Load }
-import ./wreck { Column, Depth, Spot, Tile }
+import ./wreck { Column, Depth, Ship, Spot, Tile }
 
 // A tile is this many cells wide, and one tall.
 const tile_cells = 3
@@ -30,7 +30,7 @@ const silver = Color.rgb(215, 225, 235)
 type Cell = Int where -Size.largest() <= it <= Size.largest()
 
 // `left` and `top` give the cell of the frame at which the surface's leftmost tile is drawn.
-data Camera { left: Cell, top: Cell, sight: read Sight }
+data Camera { left: Cell, top: Cell, ship: Ship, sight: read Sight }
 
 // Returns the column and row of the spot's leftmost cell.
 fn Camera.cell_of(self, spot: Spot) -> (Int, Int) {
@@ -41,7 +41,8 @@ pub fn draw(edit frame: Frame, app: App) {
   game = app.game
   camera = Camera {
     left: offset(frame.columns, wreck.width * tile_cells, game.diver.column * tile_cells + 1),
-    top: offset(frame.rows, sky_rows + wreck.height, sky_rows + game.diver.depth) + sky_rows,
+    top: offset(frame.rows, sky_rows + game.ship.plan.size, sky_rows + game.diver.depth) + sky_rows,
+    ship: game.ship,
     sight: app.sight,
   }
 
@@ -93,7 +94,7 @@ fn draw_boat(edit frame: Frame, camera: Camera, column: Column) {
 }
 
 fn draw_wreck(edit frame: Frame, camera: Camera, beats: Size) {
-  for depth in 0..wreck.height {
+  for depth in 0..camera.ship.plan.size {
     for column in 0..wreck.width {
       spot = Spot { column, depth }
       if not camera.sight.has_seen(spot) {
@@ -105,7 +106,7 @@ fn draw_wreck(edit frame: Frame, camera: Camera, beats: Size) {
       (shape, color) = if depth == 0 {
         (waves[(column + beats / 2) % waves.size], Color.rgb(210, 240, 250))
       } else {
-        look(spot.tile())
+        look(spot.tile(camera.ship))
       }
 
       draw_sprite(edit frame, camera, spot, shape, color)
@@ -167,7 +168,7 @@ fn draw_line(edit frame: Frame, camera: Camera, to: Spot, anchor: Spot) {
   for depth in min(anchor.depth, to.depth)..=max(anchor.depth, to.depth) {
     for column in min(anchor.column, to.column)..=max(anchor.column, to.column) {
       spot = Spot { column, depth }
-      if column != anchor.column and depth != to.depth or not spot.is_open() { continue }
+      if column != anchor.column and depth != to.depth or not spot.is_open(camera.ship) { continue }
       shape = if depth != to.depth {
         " ┊ "
       } else if column == anchor.column {
@@ -181,7 +182,7 @@ fn draw_line(edit frame: Frame, camera: Camera, to: Spot, anchor: Spot) {
   }
 
   (left, row) = camera.cell_of(anchor)
-  frame.put(left + 1, row, "§", Style { color: rope, background: look(anchor.tile()).1 })
+  frame.put(left + 1, row, "§", Style { color: rope, background: look(anchor.tile(camera.ship)).1 })
 }
 
 fn draw_load(edit frame: Frame, camera: Camera, afloat: Load) {
@@ -226,9 +227,9 @@ table bag_shape(litres: Int) -> Str {
 // The color of the water behind whatever is at this spot.
 fn Camera.water(self, spot: Spot) -> Color {
   depth = spot.depth
-  if spot.tile() is :sand | :hull | :deck {
+  if spot.tile(@ship) is :sand | :hull | :deck {
     :rgb(70, 52, 38)
-  } else if spot.tile().is_outside {
+  } else if spot.tile(@ship).is_outside {
     :rgb(u8(24 - depth / 2), u8(112 - depth * 5 / 2), u8(165 - depth * 3))
   } else if @sight.is_lit(spot) {
     :rgb(44, 82, 92)

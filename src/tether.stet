@@ -1,6 +1,6 @@
 // A line from a load to a solid part of the wreck.
 import ./rules
-import ./wreck { Spot }
+import ./wreck { Ship, Spot }
 
 // In metres. Only the wreck's highest points are this near the surface.
 pub const max_length = 8
@@ -16,23 +16,23 @@ pub fn Tether.reaches(self, spot: Spot) -> Bool { spot.distance(@anchor) <= @len
 
 // Returns a taut line to the nearest solid tile, or none if they're all too far. Of two that are as
 // near, it takes the deeper, since a line is mostly there to hold a load down.
-pub fn tie_off(from: Spot) -> Tether? {
+pub fn tie_off(ship: Ship, from: Spot) -> Tether? {
   claim never panics
   claim terminates
-  claim if result is some(line) { line.reaches(from) and not line.anchor.is_open() }
+  claim if result is some(line) { line.reaches(from) and not line.anchor.is_open(ship) }
   claim if result is some(line) {
     line.length == rules.metres_between(from, line.anchor) and line.length <= 2
   }
 
   claim every solid: Spot {
-    if not solid.is_open() and 1 <= rules.metres_between(from, solid) <= 2 {
+    if not solid.is_open(ship) and 1 <= rules.metres_between(from, solid) <= 2 {
       result is some(line) and line.length <= rules.metres_between(from, solid)
     }
   }
 
   for length in 1..=tying_reach {
     anchor =
-      wreck.all_spots().last_where(spot => spot.distance(from) == length and not spot.is_open())
+      wreck.all_spots().last_where(spot => spot.distance(from) == length and not spot.is_open(ship))
     if anchor is some(found) { return Tether { anchor: found, length } }
   }
 
@@ -41,11 +41,11 @@ pub fn tie_off(from: Spot) -> Tether? {
 
 test "a line is tied to the nearest solid tile" {
   deck = Spot { column: 16, depth: 13 }
-  expect tie_off(Spot { column: 16, depth: 12 }) == Tether { anchor: deck, length: 1 }
-  expect tie_off(Spot { column: 16, depth: 11 }) == Tether { anchor: deck, length: 2 }
-  expect tie_off(Spot { column: 16, depth: 10 }) is none
+  expect tie_off(:marigold, Spot { column: 16, depth: 12 }) == Tether { anchor: deck, length: 1 }
+  expect tie_off(:marigold, Spot { column: 16, depth: 11 }) == Tether { anchor: deck, length: 2 }
+  expect tie_off(:marigold, Spot { column: 16, depth: 10 }) is none
 }
 
 test "in a corner, it's tied to the floor and not the wall" {
-  expect tie_off(Spot { column: 5, depth: 12 })?.anchor == Spot { column: 5, depth: 13 }
+  expect tie_off(:marigold, Spot { column: 5, depth: 12 })?.anchor == Spot { column: 5, depth: 13 }
 }

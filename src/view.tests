@@ -145,7 +145,7 @@ fn key_for(action: Action) -> Char {
 test "a whole expedition can be played from the keyboard" {
   set_time_limit(120s)
   var planned = Game.new(), actions = List<Action>(), keys = "", player = Player.new()
-  for find in Find.all { careful_diver.raise(edit planned, find, edit actions) }
+  for find in finds.in_wreck(:marigold) { careful_diver.raise(edit planned, find, edit actions) }
   for action in actions { keys.push_char(key_for(action)) }
   screen = player.press(keys)
   expect screen.contains("The wreck is bare") and screen.contains("5000 of 5000 gold")

@@ -1,4 +1,5 @@
-// The sunken ship and the water around it, seen from the side, as a grid of one-metre tiles.
+// The sunken ships and the water around them, seen from the side, as grids of one-metre tiles.
+import ./plans
 
 pub const width = 44
 pub const height = 32
@@ -9,6 +10,10 @@ pub type Column = Int where 0 <= it < width
 pub type Depth = Int where 0 <= it < height
 
 pub data Spot { column: Column, depth: Depth }
+
+pub table Ship | title: Str | plan: [Text] {
+  marigold     | "Marigold" | plans.marigold
+}
 
 pub table Direction | columns: Int | metres: Int {
   up                | 0            | -1
@@ -29,43 +34,6 @@ pub table Tile | is_solid: Bool | is_outside: Bool {
   sand         | true           | true
 }
 
-// One row for each metre of depth. A load and its bags are two tiles tall, so a passage that it
-// has to take must be too.
-const plan: List<Text> = [
-  `                                            `,
-  `                                            `,
-  `                                            `,
-  `                                            `,
-  `                                            `,
-  `                                            `,
-  `                     |                      `,
-  `                     |                      `,
-  `    ##########       |                      `,
-  `    #.o..o..o#       |                      `,
-  `    #.........       |                      `,
-  `    #.........       |                 ===  `,
-  `    #.....x...       |              ####    `,
-  `   #======================...==========###  `,
-  `   #..........#..............#.........##   `,
-  `   #.o..o..o.....o...o...o......o..o...#    `,
-  `   #...................................#    `,
-  `   #.......x..#......xx......#........##    `,
-  `   ##=..=======================..=====#     `,
-  `    #.......#.......#.......#.........#     `,
-  `    #...............#.......#........##     `,
-  `    #.....x.........#................#      `,
-  `    ##...xxx........#....x...........#      `,
-  `     #=======..===========..=========#      `,
-  `     #.........#....#........#......##      `,
-  `"    ##........#...................         `,
-  `" "   #..................x.........       " `,
-  `%"" " ##........x.......xx...#...### "    ""`,
-  `%%%%%%%############################%%"    "%`,
-  `%%%%%%%%%%%%%%%%%%%%%%%%%%%%%%%%%%%%%%%%%%%%`,
-  `%%%%%%%%%%%%%%%%%%%%%%%%%%%%%%%%%%%%%%%%%%%%`,
-  `%%%%%%%%%%%%%%%%%%%%%%%%%%%%%%%%%%%%%%%%%%%%`,
-]
-
 table tile_for(mark: u8) -> Tile? {
   ' '  => :sea
   '"'  => :weed
@@ -79,21 +47,29 @@ table tile_for(mark: u8) -> Tile? {
   else => none
 }
 
-const tiles: List<Tile> = plan.flat_map(
-  row => row.bytes.map(mark => tile_for(mark) else panic("the plan has an unknown mark"))
-)
+// Below the last row of a plan, it's all sand.
+fn planned_tile(ship: Ship, spot: Spot) -> Tile {
+  row = ship.plan.get(spot.depth) else return :sand
+  tile_for(row[spot.column]) else panic("a plan has an unknown mark")
+}
+
+const tiles: List<Tile> =
+  Ship.all.flat_map(ship => all_spots().map(spot => planned_tile(ship, spot)))
 
 // The spot's position in a list that has an item for each tile.
 pub fn Spot.index(self) -> Size { @depth * width + @column }
+
+// Its position in a list that has an item for each tile of each ship in turn.
+pub fn Spot.index_in(self, ship: Ship) -> Size { Int(ship) * width * height + @index() }
 
 // Every spot, in the order of `index`.
 pub fn all_spots() -> List<Spot> {
   List.filled_by(width * height, at => Spot { column: at % width, depth: at / width })
 }
 
-pub fn Spot.tile(self) -> Tile { tiles[@index()] }
+pub fn Spot.tile(self, ship: Ship) -> Tile { tiles[@index_in(ship)] }
 
-pub fn Spot.is_open(self) -> Bool { not @tile().is_solid }
+pub fn Spot.is_open(self, ship: Ship) -> Bool { not @tile(ship).is_solid }
 
 // In metres, going along and then up or down.
 pub fn Spot.distance(self, other: Spot) -> Int {
@@ -114,30 +90,35 @@ pub fn Spot.neighbor(self, direction: Direction) -> Spot? {
 }
 
 // Returns where a swimmer gets to, or none if the way is blocked.
-pub fn Spot.open_neighbor(self, direction: Direction) -> Spot? {
+pub fn Spot.open_neighbor(self, ship: Ship, direction: Direction) -> Spot? {
   next = try @neighbor(direction)
-  if next.is_open() { next } else { none }
+  if next.is_open(ship) { next } else { none }
 }
 
-expect plan.size == height and plan.all(row => row.size == width)
+expect Ship.all.all(ship => ship.plan.size <= height and ship.plan.all(row => row.size == width))
 expect Spot { column: 0, depth: 0 }.neighbor(:up) is none
-expect Spot { column: 20, depth: 12 }.open_neighbor(:down) is none
-expect Spot { column: 27, depth: 12 }.open_neighbor(:down) == Spot { column: 27, depth: 13 }
+expect Spot { column: 20, depth: 12 }.open_neighbor(:marigold, :down) is none
+
+expect Spot { column: 27, depth: 12 }.open_neighbor(:marigold, :down)
+  == Spot { column: 27, depth: 13 }
 
 test "hull, deck, mast, crates and sand are solid, and nothing else is" {
+  ship = each(Ship.all)
   for spot in all_spots() {
-    expect spot.is_open() == not "#=|x%".has(plan[spot.depth][spot.column])
+    mark = if ship.plan.get(spot.depth) is some(row) { row[spot.column] } else { '%' }
+    expect spot.is_open(ship) == not "#=|x%".has(mark)
   }
 }
 
 // A diver reaches across corners, so a gap like that would lead through a wall.
 test "no two solid tiles meet only at a corner" {
+  ship = each(Ship.all)
   for spot in all_spots() {
     below = spot.neighbor(:down) else continue
     right = spot.neighbor(:right) else continue
     across = Spot { column: right.column, depth: below.depth }
-    expect spot.is_open() != across.is_open()
-      or below.is_open() != right.is_open()
-      or spot.is_open() == below.is_open()
+    expect spot.is_open(ship) != across.is_open(ship)
+      or below.is_open(ship) != right.is_open(ship)
+      or spot.is_open(ship) == below.is_open(ship)
   }
 }

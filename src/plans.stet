@@ -1,0 +1,37 @@
+// The wrecks as they lie, with one row for each metre of depth. A load and its bags are two tiles
+// tall, so a passage that it has to take must be too.
+
+pub const marigold: List<Text> = [
+  `                                            `,
+  `                                            `,
+  `                                            `,
+  `                                            `,
+  `                                            `,
+  `                                            `,
+  `                     |                      `,
+  `                     |                      `,
+  `    ##########       |                      `,
+  `    #.o..o..o#       |                      `,
+  `    #.........       |                      `,
+  `    #.........       |                 ===  `,
+  `    #.....x...       |              ####    `,
+  `   #======================...==========###  `,
+  `   #..........#..............#.........##   `,
+  `   #.o..o..o.....o...o...o......o..o...#    `,
+  `   #...................................#    `,
+  `   #.......x..#......xx......#........##    `,
+  `   ##=..=======================..=====#     `,
+  `    #.......#.......#.......#.........#     `,
+  `    #...............#.......#........##     `,
+  `    #.....x.........#................#      `,
+  `    ##...xxx........#....x...........#      `,
+  `     #=======..===========..=========#      `,
+  `     #.........#....#........#......##      `,
+  `"    ##........#...................         `,
+  `" "   #..................x.........       " `,
+  `%"" " ##........x.......xx...#...### "    ""`,
+  `%%%%%%%############################%%"    "%`,
+  `%%%%%%%%%%%%%%%%%%%%%%%%%%%%%%%%%%%%%%%%%%%%`,
+  `%%%%%%%%%%%%%%%%%%%%%%%%%%%%%%%%%%%%%%%%%%%%`,
+  `%%%%%%%%%%%%%%%%%%%%%%%%%%%%%%%%%%%%%%%%%%%%`,
+]

@@ -8,7 +8,7 @@ import ./wreck { Direction, Ship, Spot }
 const reserve = 30 * air.litre
 
 // Returns the number of steps from each spot to the nearest goal, through spots that fit.
-fn distances(goals: [Spot], fits: fn(Spot) -> Bool) -> Map<Spot, Int> {
+pub fn distances(goals: [Spot], fits: fn(Spot) -> Bool) -> Map<Spot, Int> {
   var steps = Map.of(goals, goal => (goal, 0)), queue = copy goals, done = 0
   while done < queue.size {
     spot = queue[done]

@@ -13,6 +13,14 @@ pub table Find | title: Str        | kilograms: u16 | gold: u16 | column: Column
   idol         | "jade idol"       | 75             | 650       | 18             | 22
   ingots       | "silver ingots"   | 115            | 800       | 22             | 22
   bullion      | "gold bullion"    | 170            | 2000      | 9              | 27
+  lantern      | "ship's lantern"  | 40             | 200       | 20             | 17
+  pewter       | "pewter service"  | 60             | 300       | 15             | 22
+  swivel_gun   | "swivel gun"      | 70             | 400       | 32             | 22
+  chart_chest  | "chart chest"     | 55             | 500       | 38             | 13
+  cross        | "altar cross"     | 90             | 900       | 22             | 27
+  pearls       | "cask of pearls"  | 80             | 1000      | 30             | 27
+  reales       | "chest of reales" | 140            | 1200      | 13             | 33
+  madonna      | "golden madonna"  | 220            | 3000      | 24             | 33
 }
 
 pub fn Find.ship(self) -> Ship { Ship.all[Int(self) / per_wreck] }

@@ -5,7 +5,7 @@ import ./air
 import ./game { Action, Game }
 import ./load { Load }
 import ./rules
-import ./wreck { Direction }
+import ./wreck { Direction, Ship }
 
 pub const bag_lift = load.bag_size / air.litre
 
@@ -43,11 +43,14 @@ pub fn hint(game: Game) -> Hint? {
   // A hint never advises a key that would be refused.
   claim if result is some(advice) { can_follow(game, advice) }
 
+  // The hints for a first lift belong to the first wreck alone.
+  claim if game.ship != :marigold { result is none or result == :last_air }
+
   // A diver who surfaces with less than a puff stored is told so, whatever is aboard.
   claim (result == :last_air) == (game.diver.depth == 0 and game.air.tank + game.air.bank < 200)
 
   if game.is_surfaced() and game.air.stored() < load.puff { return :last_air }
-  if game.gold_aboard() > 0 { return none }
+  if game.ship != :marigold or game.gold_aboard() > 0 { return none }
   in_reach = game.load_in_reach()
   if in_reach is some(at) and game.loads[at].is_held_down() and accepts(game, :work(:pay_out)) {
     return :pay_out
@@ -87,4 +90,9 @@ fn accepts(game: Game, action: Action) -> Bool { after(game, action) is not none
 fn after(take game: Game, action: Action) -> Game? {
   game.play(action) catch _ { return none }
   game
+}
+
+test "only the first wreck has hints for a first lift" {
+  ship = each(Ship.all)
+  expect hint(Game.new(ship)) == if ship == :marigold { some(Hint.dive) } else { none }
 }

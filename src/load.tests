@@ -25,7 +25,10 @@ test volume {
   1200, 30 => 300
 }
 
-test "every find starts on a floor" { expect Load.new(each(Find.all)).destination(:down) is none }
+test "every find starts on a floor, with room for its bags" {
+  fresh = Load.new(each(Find.all))
+  expect has_room(fresh.find.ship(), fresh.spot) and fresh.destination(:down) is none
+}
 
 test "the same air lifts a load from one depth, and lets it sink from a metre lower" {
   var higher = rig(:plate, 1, 11, bags: 2, puffs: 7), lower = rig(:plate, 1, 12, bags: 2, puffs: 7)

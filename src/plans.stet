@@ -35,3 +35,44 @@ pub const marigold: List<Text> = [
   `%%%%%%%%%%%%%%%%%%%%%%%%%%%%%%%%%%%%%%%%%%%%`,
   `%%%%%%%%%%%%%%%%%%%%%%%%%%%%%%%%%%%%%%%%%%%%`,
 ]
+
+// A galleon. Her high stern cabin has no door, only a hatch in its floor.
+pub const santa_lucia: List<Text> = [
+  `                                            `,
+  `                                            `,
+  `                                            `,
+  `                                            `,
+  `                                            `,
+  `                                            `,
+  `                                            `,
+  `                       |                    `,
+  `           |           |                    `,
+  `           |           |                    `,
+  `           |           |      ###########   `,
+  `           |           |      #.o..o..o.#   `,
+  `           |           |      #.........#   `,
+  `           |           |      #.....x...#   `,
+  `           |           |  #####..=======#   `,
+  `           |           |  #........#..o.#   `,
+  ` ==        |           |  ..............#   `,
+  `  ####     |           |  ............x.#   `,
+  `  #============...======================#   `,
+  `  #.......#..............#.........#...##   `,
+  `  ##..o.....o.......o........o.......o.#    `,
+  `   #...................................#    `,
+  `   ##.....#.x.......xx...#.........#...#    `,
+  `    #==..===================..=========#    `,
+  `    #.........#.........##......#.....##    `,
+  `    ##..................#.............#     `,
+  `     #..................#.............#     `,
+  `     ##....x..#.........#.x.....#....##     `,
+  `      #============..=============..=#      `,
+  `      ##......#...........#..........#      `,
+  `       ##.................#.........##      `,
+  `"       ##..........................     "  `,
+  `" "      ##...#.......x.............    "" "`,
+  `%"" "     ##..#......xx...#....x..##  " ""%%`,
+  `%%%%%%%%%%%########################%%%%%%%%%`,
+  `%%%%%%%%%%%%%%%%%%%%%%%%%%%%%%%%%%%%%%%%%%%%`,
+  `%%%%%%%%%%%%%%%%%%%%%%%%%%%%%%%%%%%%%%%%%%%%`,
+]

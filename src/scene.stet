@@ -202,14 +202,22 @@ fn draw_load(edit frame: Frame, camera: Camera, afloat: Load) {
 }
 
 table find_look(find: Find) -> (Str, Color) {
-  :bell      => ("/Ω\\", gold)
-  :sea_chest => ("[≡]", gold)
-  :plate     => ("(o)", silver)
-  :strongbox => ("[£]", silver)
-  :cannon    => ("o══", :rgb(215, 160, 90))
-  :idol      => ("<¥>", :rgb(110, 235, 160))
-  :ingots    => ("≡≡≡", silver)
-  :bullion   => ("$$$", gold)
+  :bell        => ("/Ω\\", gold)
+  :sea_chest   => ("[≡]", gold)
+  :plate       => ("(o)", silver)
+  :strongbox   => ("[£]", silver)
+  :cannon      => ("o══", :rgb(215, 160, 90))
+  :idol        => ("<¥>", :rgb(110, 235, 160))
+  :ingots      => ("≡≡≡", silver)
+  :bullion     => ("$$$", gold)
+  :lantern     => ("[☼]", gold)
+  :pewter      => ("(u)", silver)
+  :swivel_gun  => ("╤══", :rgb(215, 160, 90))
+  :chart_chest => ("[×]", :rgb(215, 160, 90))
+  :cross       => ("─┼─", gold)
+  :pearls      => ("(∞)", :rgb(250, 235, 240))
+  :reales      => ("[¢]", silver)
+  :madonna     => ("(♀)", gold)
 }
 
 table bag_shape(litres: Int) -> Str {

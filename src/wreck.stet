@@ -2,7 +2,7 @@
 import ./plans
 
 pub const width = 44
-pub const height = 32
+pub const height = 37
 
 pub type Column = Int where 0 <= it < width
 
@@ -11,8 +11,10 @@ pub type Depth = Int where 0 <= it < height
 
 pub data Spot { column: Column, depth: Depth }
 
-pub table Ship | title: Str | plan: [Text] {
-  marigold     | "Marigold" | plans.marigold
+// In the order of a season.
+pub table Ship | title: Str    | plan: [Text] {
+  marigold     | "Marigold"    | plans.marigold
+  santa_lucia  | "Santa Lucia" | plans.santa_lucia
 }
 
 pub table Direction | columns: Int | metres: Int {

@@ -4,23 +4,31 @@ import ./wreck { Column, Depth, Ship }
 pub const per_wreck = 8
 
 // The rows are in the order of their ships.
-pub table Find | title: Str        | kilograms: u16 | gold: u16 | column: Column | depth: Depth {
-  bell         | "ship's bell"     | 30             | 100       | 16             | 12
-  sea_chest    | "captain's chest" | 45             | 200       | 6              | 12
-  plate        | "silver plate"    | 65             | 300       | 17             | 17
-  strongbox    | "strongbox"       | 85             | 450       | 36             | 17
-  cannon       | "bronze cannon"   | 130            | 500       | 39             | 28
-  idol         | "jade idol"       | 75             | 650       | 18             | 22
-  ingots       | "silver ingots"   | 115            | 800       | 22             | 22
-  bullion      | "gold bullion"    | 170            | 2000      | 9              | 27
-  lantern      | "ship's lantern"  | 40             | 200       | 20             | 17
-  pewter       | "pewter service"  | 60             | 300       | 15             | 22
-  swivel_gun   | "swivel gun"      | 70             | 400       | 32             | 22
-  chart_chest  | "chart chest"     | 55             | 500       | 38             | 13
-  cross        | "altar cross"     | 90             | 900       | 22             | 27
-  pearls       | "cask of pearls"  | 80             | 1000      | 30             | 27
-  reales       | "chest of reales" | 140            | 1200      | 13             | 33
-  madonna      | "golden madonna"  | 220            | 3000      | 24             | 33
+pub table Find | title: Str         | kilograms: u16 | gold: u16 | column: Column | depth: Depth {
+  bell         | "ship's bell"      | 30             | 100       | 16             | 12
+  sea_chest    | "captain's chest"  | 45             | 200       | 6              | 12
+  plate        | "silver plate"     | 65             | 300       | 17             | 17
+  strongbox    | "strongbox"        | 85             | 450       | 36             | 17
+  cannon       | "bronze cannon"    | 130            | 500       | 39             | 28
+  idol         | "jade idol"        | 75             | 650       | 18             | 22
+  ingots       | "silver ingots"    | 115            | 800       | 22             | 22
+  bullion      | "gold bullion"     | 170            | 2000      | 9              | 27
+  lantern      | "ship's lantern"   | 40             | 200       | 20             | 17
+  pewter       | "pewter service"   | 60             | 300       | 15             | 22
+  swivel_gun   | "swivel gun"       | 70             | 400       | 32             | 22
+  chart_chest  | "chart chest"      | 55             | 500       | 38             | 13
+  cross        | "altar cross"      | 90             | 900       | 22             | 27
+  pearls       | "cask of pearls"   | 80             | 1000      | 30             | 27
+  reales       | "chest of reales"  | 140            | 1200      | 13             | 33
+  madonna      | "golden madonna"   | 220            | 3000      | 24             | 33
+  binnacle     | "brass binnacle"   | 45             | 300       | 18             | 15
+  samovar      | "silver samovar"   | 55             | 400       | 5              | 20
+  mail_chest   | "mail chest"       | 70             | 500       | 7              | 25
+  bust         | "marble bust"      | 95             | 700       | 34             | 28
+  propeller    | "bronze propeller" | 160            | 1000      | 21             | 38
+  safe         | "purser's safe"    | 120            | 1100      | 34             | 23
+  diamonds     | "diamond case"     | 60             | 2000      | 38             | 33
+  sovereigns   | "sovereign chest"  | 270            | 4000      | 36             | 38
 }
 
 pub fn Find.ship(self) -> Ship { Ship.all[Int(self) / per_wreck] }

@@ -19,7 +19,10 @@ fn can_get_out(find: Find, deepest: Int) -> Bool {
   steps.any((spot, _) => spot.depth == 0)
 }
 
-const later_wrecks: List<(Ship, Int, Int, Int)> = [(:santa_lucia, 7500, 32, 5)]
+const later_wrecks: List<(Ship, Int, Int, Int)> = [
+  (:santa_lucia, 7500, 32, 5),
+  (:iron_duchess, 10_000, 38, 6),
+]
 
 test "each later wreck has its gold, a deep find, a light one and a rich one that's heavy" {
   (ship, gold, depth, bags) = later_wrecks[each(0..later_wrecks.size)]

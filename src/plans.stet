@@ -76,3 +76,49 @@ pub const santa_lucia: List<Text> = [
   `%%%%%%%%%%%%%%%%%%%%%%%%%%%%%%%%%%%%%%%%%%%%`,
   `%%%%%%%%%%%%%%%%%%%%%%%%%%%%%%%%%%%%%%%%%%%%`,
 ]
+
+// A steamer that broke her back on a ledge. Her stern lies in the trench below it.
+pub const iron_duchess: List<Text> = [
+  `                                            `,
+  `                                            `,
+  `                                            `,
+  `                                            `,
+  `                                            `,
+  `                                            `,
+  `                                            `,
+  `                                            `,
+  `                                            `,
+  `            ||                              `,
+  `            ||                              `,
+  `            ||                              `,
+  `      ###########                           `,
+  `      #.o..o..o.#                           `,
+  `      #..........                           `,
+  `      #...x......                           `,
+  ` ###===..==========##                       `,
+  ` #..........#......#          ||            `,
+  ` ##.o..o..o.....o..#          ||            `,
+  `  #................#          ||            `,
+  `  ##....xx..#......#       ##########       `,
+  `   #============..=#       #.o..o..o#       `,
+  `   ##.......#......##      #........#       `,
+  `    #................      #....x...#       `,
+  `    ##...............   ####=..======#####  `,
+  `"    ##..x..#.......    #.......#........#  `,
+  `%"    ###############   ....o.......o..o.#  `,
+  `%%%%%%%%%%%%%%%%%%%     .................#  `,
+  `%%%%%%%%%%%%%%%%%%      #..x....#...x....#  `,
+  `%%%%%%%%%%%%%%%%%       #=============..=#  `,
+  `%%%%%%%%%%%%%%%%        #.....#.........##  `,
+  `%%%%%%%%%%%%%%%"        ##..............#   `,
+  `%%%%%%%%%%%%%%%"         #..............#   `,
+  `%%%%%%%%%%%%%%%%         #....#...xx....#   `,
+  `%%%%%%%%%%%%%%%%        ##=..===========#   `,
+  `%%%%%%%%%%%%%%%%%       #.......#......##   `,
+  `%%%%%%%%%%%%%%%%%"      ...............#    `,
+  `%%%%%%%%%%%%%%%%%"      ..............##   "`,
+  `%%%%%%%%%%%%%%%%%% "    #....x..#.....#  " "`,
+  `%%%%%%%%%%%%%%%%%%%%%%%%###############%%%%%`,
+  `%%%%%%%%%%%%%%%%%%%%%%%%%%%%%%%%%%%%%%%%%%%%`,
+  `%%%%%%%%%%%%%%%%%%%%%%%%%%%%%%%%%%%%%%%%%%%%`,
+]

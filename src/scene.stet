@@ -218,6 +218,14 @@ table find_look(find: Find) -> (Str, Color) {
   :pearls      => ("(∞)", :rgb(250, 235, 240))
   :reales      => ("[¢]", silver)
   :madonna     => ("(♀)", gold)
+  :binnacle    => ("/Θ\\", gold)
+  :samovar     => ("(Ü)", silver)
+  :mail_chest  => ("[@]", :rgb(215, 160, 90))
+  :bust        => ("_&_", :rgb(250, 235, 240))
+  :propeller   => (">o<", :rgb(215, 160, 90))
+  :safe        => ("[¤]", silver)
+  :diamonds    => ("<♦>", :rgb(190, 240, 255))
+  :sovereigns  => ("£££", gold)
 }
 
 table bag_shape(litres: Int) -> Str {

@@ -429,11 +429,12 @@ test "all that surfaces is told in full, however little air is left" (beats_in_h
     == (0 <= game.spare_air() < 80 * air.litre)
 }
 
-// Four bags can bring up four loads at once, and one of those may tear free as it does.
+// Six bags can bring up six loads at once, and one of those may tear free as it does.
 test "the most news that a beat can bring fits on the screen, with the warning and the keys" {
   var events: List<Event> = [:slipped(:sea_chest)], player = Player.new()
   outcome = each(Outcome.all)
-  for find in each(Find.all[..4], Find.all[4..]) { events.push(:moved(find, outcome)) }
+  first = each(0, 6, 12, 18)
+  for find in Find.all[first..first + 6] { events.push(:moved(find, outcome)) }
   player.skip_through(bell_spill(350))
   player.app.news = News { events, beat: 0 }
   screen = player.screen()

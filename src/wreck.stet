@@ -2,7 +2,7 @@
 import ./plans
 
 pub const width = 44
-pub const height = 37
+pub const height = 42
 
 pub type Column = Int where 0 <= it < width
 
@@ -12,9 +12,10 @@ pub type Depth = Int where 0 <= it < height
 pub data Spot { column: Column, depth: Depth }
 
 // In the order of a season.
-pub table Ship | title: Str    | plan: [Text] {
-  marigold     | "Marigold"    | plans.marigold
-  santa_lucia  | "Santa Lucia" | plans.santa_lucia
+pub table Ship | title: Str     | plan: [Text] {
+  marigold     | "Marigold"     | plans.marigold
+  santa_lucia  | "Santa Lucia"  | plans.santa_lucia
+  iron_duchess | "Iron Duchess" | plans.iron_duchess
 }
 
 pub table Direction | columns: Int | metres: Int {

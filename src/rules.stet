@@ -5,6 +5,7 @@
 import ./air { Air }
 import ./finds { Find }
 import ./game { Action, Ending, Event, Game, Task }
+import ./harbour { Stores, Ware }
 import ./load { Load }
 import ./route
 import ./tether { Tether }
@@ -341,4 +342,30 @@ pub spec fn reports_landings(events: [Event], before: [Load], after: [Load]) -> 
   after.size == before.size and every at, load in before {
     events.has(:moved(load.find, :landed)) == (after[at].is_aboard and not load.is_aboard)
   }
+}
+
+pub spec fn price(ware: Ware) -> Int {
+  match ware {
+    :bag => 800
+    :lead | :line => 100
+    :air => 200
+  }
+}
+
+// The most that a diver can own is six bags, six blocks of lead, two lines and 16,000 litres.
+pub spec fn can_buy(owned: Stores, ware: Ware, purse: Int) -> Bool {
+  purse >= price(ware) and match ware {
+    :bag => owned.kit.bags + 1 <= 6
+    :lead => owned.kit.leads + 1 <= 6
+    :line => owned.kit.lines + 1 <= 2
+    :air => owned.air + 10_000 <= 160_000
+  }
+}
+
+// True if the stores grow by one of this ware, or 1,000 litres, and by nothing else.
+pub spec fn gains(before: Stores, ware: Ware, after: Stores) -> Bool {
+  after.kit.bags == before.kit.bags + (if ware is :bag { 1 } else { 0 })
+    and after.kit.leads == before.kit.leads + (if ware is :lead { 1 } else { 0 })
+    and after.kit.lines == before.kit.lines + (if ware is :line { 1 } else { 0 })
+    and after.air == before.air + (if ware is :air { 10_000 } else { 0 })
 }

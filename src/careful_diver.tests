@@ -97,3 +97,10 @@ pub fn raise(edit game: Game, find: Find, edit actions: List<Action>) {
     if actions.size > 20_000 { panic("the diver is getting nowhere with the {find.title}") }
   }
 }
+
+// Returns the actions that raise the wreck's first few finds.
+pub fn plan(take game: Game, count: Int = finds.per_wreck) -> List<Action> {
+  var actions = List<Action>()
+  for find in finds.in_wreck(game.ship).first_items(count) { raise(edit game, find, edit actions) }
+  actions
+}

@@ -17,7 +17,7 @@ pub table Ware | title: Str        | price: u16 | limit: Str {
 // What's carried from one wreck to the next.
 pub data Stores { kit: Kit, air: Amount }
 
-pub type Refusal = too_dear(Ware) | at_limit(Ware) | nothing_to_undo
+pub type Refusal = too_dear(Ware) | at_limit(Ware) | nothing_to_undo | not_in_port
 
 // One visit. What was bought is kept apart from what the diver came with, so that undoing a
 // purchase only has to forget it.

@@ -344,6 +344,36 @@ pub spec fn reports_landings(events: [Event], before: [Load], after: [Load]) -> 
   }
 }
 
+// A wreck pays the gold that's aboard, or after a blackout half of it, rounded down.
+pub spec fn pay(left: Game) -> Int {
+  gold = left.loads.sum(load => if load.is_aboard { Int(load.find.gold) } else { 0 })
+  if left.ending == :blacked_out { gold / 2 } else { gold }
+}
+
+// Kit on the finds is lost, and stored air is kept. The harbour makes that up to 2,000 litres and
+// one bag.
+pub spec fn arrives_with(left: Game, stores: Stores) -> Bool {
+  stores.air == max(left.air.tank + left.air.bank, 20_000)
+    and stores.kit.bags == max(left.kit.bags - left.loads.sum(load => load.bags), 1)
+    and stores.kit.leads == left.kit.leads - left.loads.sum(load => load.leads)
+    and stores.kit.lines == left.kit.lines - left.loads.count(load => load.tether is not none)
+}
+
+// An expedition begins at the surface with just these stores, a full tank, and nothing rigged or
+// aboard.
+pub spec fn sails_with(stores: Stores, game: Game) -> Bool {
+  game.kit == stores.kit
+    and game.air.supply == stores.air
+    and game.air.tank == 10_000
+    and game.air.bank == stores.air - 10_000
+    and game.diver.depth == 0
+    and game.dives == 0
+    and game.ending is none
+    and every load in game.loads {
+      not load.is_aboard and load.bags == 0 and load.leads == 0 and load.tether is none
+    }
+}
+
 pub spec fn price(ware: Ware) -> Int {
   match ware {
     :bag => 800

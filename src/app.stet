@@ -9,7 +9,7 @@ import ./route
 import ./rules
 import ./wreck { Spot }
 
-pub type Dialog = help | confirm_quit
+pub type Dialog = help | finds | confirm_quit
 
 // All that happened in one beat.
 pub data News { events: List<Event>, beat: u32 }

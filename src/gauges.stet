@@ -126,6 +126,7 @@ pub fn key_lines(app: App) -> [List<Run>; 2] {
       ("h", "head back"),
       (".", "wait"),
       ("p", if app.is_clock_on { "pause" } else { "PAUSED" }),
+      ("m", "finds"),
       ("?", "help"),
       ("q", "quit"),
     ]),

@@ -1,9 +1,10 @@
 // How the screen is laid out, and what each key does.
 import extra/term_ui as ui
-import extra/tui { Key, Style }
+import extra/tui { Key, Run, Style }
 import ./app { App }
 import ./game { Action, Ending }
 import ./gauges
+import ./lists
 import ./messages { Notice }
 import ./scene
 
@@ -48,6 +49,7 @@ pub fn show(edit app: App) {
     ui.styled_text(gauges.account_line(app.game), wraps: false)
     if app.dialog != :help { ui.canvas((edit frame) => scene.draw(edit frame, app)) }
     match (app.game.ending, app.dialog) {
+      (_, some(:finds)) => show_finds(edit app)
       (some(ending), _) => show_ending(edit app, ending)
       (none, some(:help)) => show_help(edit app)
       (none, some(:confirm_quit)) => show_quit_question(edit app)
@@ -62,10 +64,14 @@ fn show_notices(notices: [Notice]) {
   for (words, color) in notices { ui.label(words, style: Style { color }) }
 }
 
+fn show_rows(rows: [List<Run>]) {
+  for row in rows { ui.styled_text(row, wraps: false) }
+}
+
 fn show_controls(edit app: App) {
   ui.styled_text(gauges.load_line(app.game), wraps: false)
   show_notices(messages.notices(app))
-  for line in gauges.key_lines(app) { ui.styled_text(line, wraps: false) }
+  show_rows(gauges.key_lines(app))
 
   ui.intercept_keys(event => {
     :key(key, :plain) = event else return false
@@ -74,6 +80,7 @@ fn show_controls(edit app: App) {
   })
 
   if is_letter_pressed('p') { app.toggle_clock() }
+  if is_letter_pressed('m') { app.dialog = :finds }
   if ui.is_pressed(:char('?')) { app.dialog = :help }
   if is_letter_pressed('q') { app.dialog = :confirm_quit }
 }
@@ -82,6 +89,15 @@ fn show_help(edit app: App) {
   ui.panel("Gold on a Bag of Air (Esc closes)", height: :fill, () => {
     ui.scroll("text", () => for line in messages.help.lines() { ui.label(line) })
     if [Key.escape, :enter, :char('?')].any(key => ui.is_pressed(key)) or is_letter_pressed('q') {
+      app.dialog = none
+    }
+  })
+}
+
+fn show_finds(edit app: App) {
+  ui.panel("The finds of the {app.game.ship.title} (m closes)", () => {
+    show_rows(lists.of_finds(app.game.loads))
+    if is_letter_pressed('m') or is_letter_pressed('q') or ui.is_pressed(:escape) {
       app.dialog = none
     }
   })
@@ -103,6 +119,7 @@ fn show_ending(edit app: App, ending: Ending) {
   ui.panel("The expedition is over", () => {
     ui.text("{messages.epilogue(ending)}\n{messages.summary(app.game)}")
     if is_letter_pressed('r', help: "dive again") { app = App.new() }
+    if is_letter_pressed('m', help: "finds") { app.dialog = :finds }
     if is_letter_pressed('q', help: "quit") { ui.quit() }
     ui.key_help()
   })

@@ -124,7 +124,7 @@ test "a blackout ends the game, and r starts another" {
 
 test "the air to swim back is on the screen at any size, and behind any dialog" {
   var player = Player.new((each(20, 40, 80, 200), each(1, 5, 12, 24, 60)))
-  expect player.press("sss" + each("", "?", "q")).contains("Swim back   2.3 L")
+  expect player.press("sss" + each("", "?", "q", "m")).contains("Swim back   2.3 L")
 }
 
 test "the diver turns, and vented air bubbles up" {
@@ -161,7 +161,7 @@ test "a tether is drawn from its knot to the load" {
 type Step = press(key: u8, times: u8) | type_byte(u8) | look_away(u8) | resize(u8, u8)
 type Steps = List<Step> where it.size <= 24
 
-const known_keys = "wasdbn vlktygh.p?qr\r\x1b"
+const known_keys = "wasdbn vlktygh.pm?qr\r\x1b"
 
 // The proof that nothing panics stops at term_ui, so this goes through it.
 test "no keys, waits or resizes crash the game or hide the air to swim back" (steps: Steps) {
@@ -523,6 +523,7 @@ test "on every screen, each capital does just what its small letter does" {
     ("s", "?"),
     ("s", "?\x1b[B\x1b[B"),
     ("s", "q"),
+    ("s", "m"),
     ("s".repeat(500), ""),
   )
 
@@ -663,4 +664,24 @@ test "the air is called all but gone with gold aboard too" {
   // No time has passed, so the chest's landing is still news.
   expect player.screen().contains("aboard: 200 gold!")
   expect player.look_away(8).lines().has(last_air) and player.app.game.ending is none
+}
+
+test "m shows and hides the finds, and the game waits behind them" {
+  var player = Player.new()
+  screen = player.press("sms")
+  expect screen.contains("ship's bell          30 kg            12 m     100")
+  expect screen.count(" kg ") == 8 and not screen.contains("aboard") and not screen.contains("…")
+  expect player.look_away(3).contains("breathed 1.1")
+  expect not player.press("m").contains("gold bullion")
+  expect player.look_away(1).contains("breathed 2.2")
+}
+
+test "the list of finds marks those aboard, even once the expedition is over" {
+  screen = screen_after("p{bell_landing(each(0, 368))}.m")
+  expect screen.contains("12 m     100  aboard") and screen.count("aboard") == 1
+}
+
+test "every key is named in full, in the longest that the line gets" {
+  expect screen_after("p{to_the_bell}g").contains("p PAUSED  m finds  ? help  q quit")
+  expect not screen_after("p{to_the_bell}g").contains("…")
 }

@@ -1,4 +1,4 @@
-// A game as it's being played: the expedition, its clock, and what the player has seen and been
+// A game as it's being played: the season, its clock, and what the player has seen and been
 // told.
 must not panic
 
@@ -7,6 +7,7 @@ import ./game { Action, Event, Game, Refusal }
 import ./lamp { Sight }
 import ./route
 import ./rules
+import ./season { Season }
 import ./wreck { Spot }
 
 pub type Dialog = help | finds | confirm_quit
@@ -15,7 +16,7 @@ pub type Dialog = help | finds | confirm_quit
 pub data News { events: List<Event>, beat: u32 }
 
 pub type App {
-  pub readonly game: Game,
+  pub readonly season: Season,
   pub readonly sight: Sight,
   pub readonly bubbles: List<Bubble> = [],
   pub readonly faces_left: Bool = false,
@@ -30,24 +31,27 @@ pub type App {
 }
 
 pub fn App.new() -> App {
-  game = Game.new()
-  App { game, sight: Sight.new(game.ship, game.diver) }
+  season = Season.new()
+  game = season.expedition()
+  App { season, sight: Sight.new(game.ship, game.diver) }
 }
 
-pub fn App.is_playing(self) -> Bool { @dialog is none and @game.ending is none }
+pub fn App.is_playing(self) -> Bool {
+  @dialog is none and @season.stage is :at_sea(game) and game.ending is none
+}
 
 pub fn App.toggle_clock(edit self) { @is_clock_on = not @is_clock_on }
 
 // True if beats pass with no key pressed. They stop when air is low, so that nobody drowns by
 // looking away.
 pub fn App.is_clock_running(self) -> Bool {
-  @is_clock_on and @is_playing() and not @game.is_low_on_air()
+  @is_clock_on and @is_playing() and not @season.expedition().is_low_on_air()
 }
 
 // Does what a key asks.
 pub fn App.play(edit self, action: Action) {
   @refusal = none
-  @advance(action)
+  if @season.stage is :at_sea(_) { @advance(action) }
 }
 
 // Lets a beat pass by itself.
@@ -55,8 +59,9 @@ pub fn App.idle(edit self) {
   proved require @is_clock_running()
 
   // It never drowns the diver, or uses air that's needed to swim back.
-  claim @game.ending != :blacked_out
-    and @game.air.tank >= route.way_back(@game.ship, @game.diver).air
+  claim @season.stage is :at_sea(game)
+    and game.ending != :blacked_out
+    and game.air.tank >= route.way_back(game.ship, game.diver).air
 
   @advance(:wait)
 }
@@ -66,41 +71,51 @@ spec fn App.tells(self, event: Event) -> Bool {
 }
 
 fn App.advance(edit self, action: Action) {
+  proved require @season.stage is :at_sea(_)
+
   claim terminates
+  claim @season.stage is :at_sea(_)
 
   // Every find that's landed or spilled is in the news, and no old refusal stands in its way.
-  claim every at, tied in old @game.loads {
-    if @game.loads[at].is_aboard and not tied.is_aboard { @tells(:moved(tied.find, :landed)) }
-  }
-
-  claim if old @game.ending is none and rules.is_allowed(old @game, action) {
-    every at, tied in old @game.loads {
-      if rules.handled(old @game, action, at, tied).spills() { @tells(:moved(tied.find, :spilled)) }
+  claim every at, tied in (old @season).expedition().loads {
+    if @season.expedition().loads[at].is_aboard and not tied.is_aboard {
+      @tells(:moved(tied.find, :landed))
     }
   }
 
-  before = @game
-  events = @game.play(action) catch refusal {
+  claim if (old @season).expedition().ending is none
+      and rules.is_allowed((old @season).expedition(), action) {
+    every at, tied in (old @season).expedition().loads {
+      if rules.handled((old @season).expedition(), action, at, tied).spills() {
+        @tells(:moved(tied.find, :spilled))
+      }
+    }
+  }
+
+  before = copy @season.expedition()
+  events = @season.play(action) catch refusal {
     @refusal = refusal
     return
   }
 
+  game = @season.expedition()
   @beats = @beats +% 1
-  @bubbles = bubbles.after_beat(@bubbles, before, @game, @beats)
-  @face(before.diver)
-  @sight.shine_from(@game.ship, @game.diver)
-  if not events.is_empty() or @game.is_low_on_air() { @refusal = none }
+  @bubbles = bubbles.after_beat(@bubbles, before, game, @beats)
+  @faces_left = faces_left(game, before.diver) else @faces_left
+  @sight.shine_from(game.ship, game.diver)
+  if not events.is_empty() or game.is_low_on_air() { @refusal = none }
   if not events.is_empty() { @news = News { events, beat: @beats } }
 }
 
 // The diver looks at a load that's in hand, and otherwise the way that the last stroke went.
-fn App.face(edit self, came_from: Spot) {
-  column = @game.diver.column
-  ahead = if @game.held is some(at) {
-    @game.loads[at].spot.column - column
+// Returns none if that's neither left nor right.
+fn faces_left(game: Game, came_from: Spot) -> Bool? {
+  column = game.diver.column
+  ahead = if game.held is some(at) {
+    game.loads[at].spot.column - column
   } else {
     column - came_from.column
   }
 
-  if ahead != 0 { @faces_left = ahead < 0 }
+  if ahead == 0 { none } else { ahead < 0 }
 }

@@ -109,8 +109,7 @@ fn describe(target: Load) -> (Str, Color) {
 }
 
 // The keys, with how much of each kind of kit is spare.
-pub fn key_lines(app: App) -> [List<Run>; 2] {
-  game = app.game
+pub fn key_lines(app: App, game: Game) -> [List<Run>; 2] {
   [
     key_line([
       ("b/n", "bag on/off ×{game.spare_bags()}"),

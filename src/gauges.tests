@@ -27,11 +27,12 @@ test "every amount of air reads back exactly" {
 // Returns the screen at each spot that a diver can swim to.
 fn screens_everywhere() -> Map<Spot, Text> {
   var screens = Map<Spot, Text>(), apps = Deque<App>(), player = Player.new()
-  screens[player.app.game.diver] = player.screen()
+  screens[player.game().diver] = player.screen()
   apps.push_back(player.app)
   while apps.pop_front() is some(app) {
     for direction in Direction.all {
-      next = app.game.diver.open_neighbor(app.game.ship, direction) else continue
+      next = app.season.expedition().diver.open_neighbor(app.season.expedition().ship, direction)
+        else continue
       if screens.has(next) { continue }
       player.app = app
       player.app.play(:move(direction))
@@ -76,10 +77,10 @@ test "everywhere, the screen shows the cheapest way back and just the air that i
 
 // Plays an action, and compares each figure on the screen with the game.
 fn Player.play_and_check(edit self, action: Action) {
-  gold_before = @app.game.gold_aboard()
+  gold_before = @game().gold_aboard()
   @app.play(action)
   screen = @screen()
-  game = @app.game
+  game = @game()
   expect tenths_after(screen, "Swim back") == route.way_back(game.ship, game.diver).air
   expect tenths_after(screen, "Tank") == game.air.tank
   expect words_after(screen, "Depth")[..4] == ["{game.diver.depth}", "m", "Dive", "{game.dives}"]
@@ -118,7 +119,7 @@ test "every figure is right after every beat of a whole expedition" {
   var planned = Game.new(), actions = List<Action>(), player = Player.new()
   for find in finds.in_wreck(:marigold) { careful_diver.raise(edit planned, find, edit actions) }
   for action in actions { player.play_and_check(action) }
-  expect player.app.game.ending == :cleared
+  expect player.game().ending == :cleared
 }
 
 test "every figure is right while a diver bags and vents most of the supply" {
@@ -131,7 +132,7 @@ test "every figure is right while a diver bags and vents most of the supply" {
     player.press("h".repeat(12) + "s".repeat(12))
   }
 
-  expect player.app.game.air.vented == 5700 * air.litre
+  expect player.game().air.vented == 5700 * air.litre
 }
 
 // A cell is 62.5 litres, and a part of one counts as a whole.
@@ -166,7 +167,7 @@ test plate_after {
 
 test "the tank turns red when air is low" {
   var player = Player.new()
-  expect not tank_line(player.app.game).any(run => run.style.color == :red)
+  expect not tank_line(player.game()).any(run => run.style.color == :red)
   player.press("s".repeat(420))
-  expect tank_line(player.app.game).any(run => run.style.color == :red)
+  expect tank_line(player.game()).any(run => run.style.color == :red)
 }

@@ -40,7 +40,7 @@ fn main() -> u8 {
     return io.report(1, "gold: can't use the terminal: {e}")
   }
 
-  if ending is :quit { Console.print(messages.summary(app.game)) }
+  if ending is :quit and app.season.stage is :at_sea(game) { Console.print(messages.summary(game)) }
   match ending {
     :quit => 0
     :interrupted => 130  // as a shell reports Ctrl-C

@@ -16,16 +16,16 @@ pub type Notice = (Text, Color)
 
 // Returns any warning about air, and below it the reason for a refusal or else the news. With none
 // of those, there's a hint.
-pub fn notices(app: App) -> List<Notice> {
+pub fn notices(app: App, game: Game) -> List<Notice> {
   var lines = List<Notice>()
-  if air_warning(app.game) is some(warning) { lines.push((warning, :red)) }
+  if air_warning(game) is some(warning) { lines.push((warning, :red)) }
   if app.refusal is some(refusal) {
     lines.push((refusal.message, :yellow))
   } else {
     lines.append(news(app))
   }
 
-  if lines.is_empty() { lines.push((hints.hint(app.game)?.words else "", :cyan)) }
+  if lines.is_empty() { lines.push((hints.hint(game)?.words else "", :cyan)) }
   lines
 }
 

@@ -1,6 +1,7 @@
 // A player for tests, who sees only the screen. A Session runs the view with no terminal.
 import extra/term_ui as ui
 import ./app { App }
+import ./game { Game }
 import ./view
 
 pub data Player { app: App, session: ui.Session }
@@ -8,6 +9,8 @@ pub data Player { app: App, session: ui.Session }
 pub fn Player.new(size: (Int, Int) = (80, 24)) -> Player {
   Player { app: App.new(), session: ui.Session.new(size) }
 }
+
+pub fn Player.game(self) -> read Game { @app.season.expedition() }
 
 pub fn Player.screen(edit self) -> Text {
   @session.render((edit provider) => with ui.View = edit provider { view.show(edit @app) }).text()

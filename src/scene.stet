@@ -6,6 +6,7 @@ import extra/tui { Color, Frame, Style }
 import ./air
 import ./app { App }
 import ./bubbles { Bubble }
+import ./game { Game }
 import ./lamp { Sight }
 import ./finds { Find }
 import ./load { Load }
@@ -37,8 +38,7 @@ fn Camera.cell_of(self, spot: Spot) -> (Int, Int) {
   (@left + spot.column * tile_cells, @top + spot.depth)
 }
 
-pub fn draw(edit frame: Frame, app: App) {
-  game = app.game
+pub fn draw(edit frame: Frame, app: App, game: Game) {
   camera = Camera {
     left: offset(frame.columns, wreck.width * tile_cells, game.diver.column * tile_cells + 1),
     top: offset(frame.rows, sky_rows + game.ship.plan.size, sky_rows + game.diver.depth) + sky_rows,

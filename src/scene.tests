@@ -3,7 +3,7 @@ import ./player { Player }
 // Returns what's drawn for a tile, in a frame that just holds the whole world.
 fn drawn_at(app: App, column: Int, depth: Int) -> Text {
   var frame = Frame.new((132, 35))
-  draw(edit frame, app)
+  draw(edit frame, app, app.season.expedition())
   cells = frame.text().lines()[3 + depth].pad_end(132).char_list()
   cells[3 * column..3 * column + 3].map(cell => "{cell}").join("")
 }
@@ -30,11 +30,11 @@ test "whatever is solid looks it" {
 test "a bag is drawn larger as it rises, and a landed find isn't drawn" {
   var app = app_after(to_the_bell + "b    ")
   expect drawn_at(app, 16, 11) == "▗▆▖"  // 80 litres fill 36 at 12 m, and 47 at 7 m.
-  while app.game.loads[0].spot.depth > 7 { app.play(:wait) }
+  while app.season.expedition().loads[0].spot.depth > 7 { app.play(:wait) }
   expect drawn_at(app, 16, 6) == "▗█▖"
 
   app = app_after(to_the_bell + "bl     " + ".".repeat(26))
-  expect app.game.gold_aboard() == 100 and not drawn_at(app, 16, 0).contains("Ω")
+  expect app.season.expedition().gold_aboard() == 100 and not drawn_at(app, 16, 0).contains("Ω")
 }
 
 test "a line runs up from its knot, and then along to the load" {

@@ -36,6 +36,13 @@ pub fn Season.purse(self) -> Int {
   @takings.sum(gold => Int(gold)) - @spent()
 }
 
+pub fn Season.expedition(self) -> read Game {
+  require @stage is :at_sea(_)
+
+  :at_sea(expedition) = @stage else panic("the boat isn't at sea")
+  expedition
+}
+
 pub fn Season.play(edit self, action: Action) -> ignorable List<Event> {
   claim @takings == old @takings and @spent() == old @spent()
 

@@ -3,11 +3,6 @@ import ./careful_diver
 import ./game { Task }
 import ./kit { Kit }
 
-fn Season.expedition(self) -> Game {
-  :at_sea(expedition) = @stage else panic("the boat isn't at sea")
-  expedition
-}
-
 fn Season.stores(self) -> Stores {
   :in_port(visit) = @stage else panic("the boat isn't in port")
   visit.stores()
@@ -66,7 +61,7 @@ test "kit on a find that's still on its way up is lost, with its air" {
   season.play(:grip)
   season.repeat(:work(:inflate), 5)
   while not season.expedition().is_surfaced() { season.play(:head_back) }
-  before = season.expedition()
+  before = copy season.expedition()
   expect before.air.bagged > 0 and before.loads[0].heading() == :up
 
   season.leave_wreck()

@@ -2,7 +2,7 @@
 import extra/term_ui as ui
 import extra/tui { Key, Run, Style }
 import ./app { App }
-import ./game { Action, Ending }
+import ./game { Action, Ending, Game }
 import ./gauges
 import ./lists
 import ./messages { Notice }
@@ -44,20 +44,23 @@ fn is_letter_pressed(letter: Char, help: Str = "") -> Bool {
 // This runs again after every key or timer, so it changes the state only inside a handler. Dialogs
 // are panels, since one that floats could cover the air to swim back.
 pub fn show(edit app: App) {
-  ui.styled_text(gauges.tank_line(app.game), wraps: false)
+  if app.season.stage is :at_sea(game) { show_wreck(edit app, game) }
+  handle_timers(edit app)
+}
+
+fn show_wreck(edit app: App, game: Game) {
+  ui.styled_text(gauges.tank_line(game), wraps: false)
   ui.column(height: :fill, () => {
-    ui.styled_text(gauges.account_line(app.game), wraps: false)
-    if app.dialog != :help { ui.canvas((edit frame) => scene.draw(edit frame, app)) }
-    match (app.game.ending, app.dialog) {
-      (_, some(:finds)) => show_finds(edit app)
-      (some(ending), _) => show_ending(edit app, ending)
+    ui.styled_text(gauges.account_line(game), wraps: false)
+    if app.dialog != :help { ui.canvas((edit frame) => scene.draw(edit frame, app, game)) }
+    match (game.ending, app.dialog) {
+      (_, some(:finds)) => show_finds(edit app, game)
+      (some(ending), _) => show_ending(edit app, game, ending)
       (none, some(:help)) => show_help(edit app)
-      (none, some(:confirm_quit)) => show_quit_question(edit app)
-      (none, none) => show_controls(edit app)
+      (none, some(:confirm_quit)) => show_quit_question(edit app, game)
+      (none, none) => show_controls(edit app, game)
     }
   })
-
-  handle_timers(edit app)
 }
 
 fn show_notices(notices: [Notice]) {
@@ -68,10 +71,10 @@ fn show_rows(rows: [List<Run>]) {
   for row in rows { ui.styled_text(row, wraps: false) }
 }
 
-fn show_controls(edit app: App) {
-  ui.styled_text(gauges.load_line(app.game), wraps: false)
-  show_notices(messages.notices(app))
-  show_rows(gauges.key_lines(app))
+fn show_controls(edit app: App, game: Game) {
+  ui.styled_text(gauges.load_line(game), wraps: false)
+  show_notices(messages.notices(app, game))
+  show_rows(gauges.key_lines(app, game))
 
   ui.intercept_keys(event => {
     :key(key, :plain) = event else return false
@@ -94,18 +97,18 @@ fn show_help(edit app: App) {
   })
 }
 
-fn show_finds(edit app: App) {
-  ui.panel("The finds of the {app.game.ship.title} (m closes)", () => {
-    show_rows(lists.of_finds(app.game.loads))
+fn show_finds(edit app: App, game: Game) {
+  ui.panel("The finds of the {game.ship.title} (m closes)", () => {
+    show_rows(lists.of_finds(game.loads))
     if is_letter_pressed('m') or is_letter_pressed('q') or ui.is_pressed(:escape) {
       app.dialog = none
     }
   })
 }
 
-fn show_quit_question(edit app: App) {
+fn show_quit_question(edit app: App, game: Game) {
   ui.panel("Sail for home?", () => {
-    ui.text(messages.summary(app.game))
+    ui.text(messages.summary(game))
     if is_letter_pressed('y', help: "quit") { ui.quit() }
     if is_letter_pressed('n', help: "keep diving") or ui.is_pressed(:escape) { app.dialog = none }
 
@@ -114,10 +117,10 @@ fn show_quit_question(edit app: App) {
 }
 
 // This appears by itself, so it takes no key that the player may still be holding down.
-fn show_ending(edit app: App, ending: Ending) {
+fn show_ending(edit app: App, game: Game, ending: Ending) {
   show_notices(messages.news(app))
   ui.panel("The expedition is over", () => {
-    ui.text("{messages.epilogue(ending)}\n{messages.summary(app.game)}")
+    ui.text("{messages.epilogue(ending)}\n{messages.summary(game)}")
     if is_letter_pressed('r', help: "dive again") { app = App.new() }
     if is_letter_pressed('m', help: "finds") { app.dialog = :finds }
     if is_letter_pressed('q', help: "quit") { ui.quit() }

@@ -79,7 +79,7 @@ test "a diver who's left alone still has the air to get back" {
   var player = Player.new()
   player.press("a".repeat(17) + "s".repeat(27))
   expect player.look_away(300).contains("Low air!")
-  expect player.press("h".repeat(27)).contains("Depth 0 m") and player.app.game.ending is none
+  expect player.press("h".repeat(27)).contains("Depth 0 m") and player.game().ending is none
 }
 
 test "news stays on the screen for a few seconds" {
@@ -184,7 +184,7 @@ test "no keys, waits or resizes crash the game or hide the air to swim back" (st
 
     if player.session.has_quit() { return }
     screen = player.screen()
-    figure = air.in_litres(player.app.game.air_to_swim_back()).pad_start(5)
+    figure = air.in_litres(player.game().air_to_swim_back()).pad_start(5)
     if size.0 >= 20 and size.1 >= 1 { expect screen.starts_with("Swim back {figure} L") }
   }
 }
@@ -239,8 +239,8 @@ test "when the air is spent, the screen says so, and q quits" {
   set_time_limit(120s)
   var player = Player.new()
   player.press(to_the_bell + "bgl     " + ".".repeat(26))
-  while player.app.game.ending is none {
-    player.app.play(:move(if player.app.game.is_surfaced() { :down } else { :up }))
+  while player.game().ending is none {
+    player.app.play(:move(if player.game().is_surfaced() { :down } else { :up }))
   }
 
   screen = player.screen()
@@ -256,7 +256,7 @@ test "a load that tears free is reported, and so is a spill in the same beat" {
 
   var player = Player.new()
   player.press("a" + "s".repeat(11) + "bgl     ")
-  while not player.app.game.is_surfaced() { player.press(".") }
+  while not player.game().is_surfaced() { player.press(".") }
   expect player.press("k").contains("The bags spill")
 }
 
@@ -305,7 +305,7 @@ test "whatever was pressed before, the screen tells what a beat brought" (moves:
     player.press(playing_keys[at..at + 1])
     for _ in 0..=beats % 12 {
       if not player.app.is_clock_running() { break }
-      var game = copy player.app.game
+      var game = copy player.game()
       events = game.play(:wait)
       screen = player.look_away(1)
       if game.is_low_on_air() { expect screen.contains("Low air!") }
@@ -319,12 +319,12 @@ test "a landing is reported though another load is pinned in the same beat" {
   var player = Player.new()
   player.press(to_the_bell + to_the_chest + "btb" + " ".repeat(8))
   player.press("d".repeat(11) + "sbl     " + to_the_chest + ".".repeat(12) + "t")
-  while player.app.game.gold_aboard() == 0 {
-    expect not player.app.game.loads[Int(Find.sea_chest)].is_pinned()
+  while player.game().gold_aboard() == 0 {
+    expect not player.game().loads[Int(Find.sea_chest)].is_pinned()
     player.press(".")
   }
 
-  expect player.app.game.loads[Int(Find.sea_chest)].is_pinned()
+  expect player.game().loads[Int(Find.sea_chest)].is_pinned()
   expect player.screen().contains("aboard: 100 gold!")
 }
 
@@ -417,7 +417,7 @@ test "all that surfaces is told in full, however little air is left" (beats_in_h
   var player = Player.new()
   player.skip_through(keys)
   screen = player.press(".")
-  game = player.app.game
+  game = player.game()
   expect screen.lines().has(news) and not screen.contains("…")
   expect screen.starts_with("Swim back") and screen.contains("Gold {game.gold_aboard()}")
   expect (game.ending is not none) == (beats_in_hand == 0)
@@ -455,7 +455,7 @@ test "a refusal replaces the news, and the warning of low air stays" {
 test "later news replaces the news, and the warning of low air stays" {
   var player = paused_after(to_the_bell + ".".repeat(350) + "bg      ...")
   expect player.screen().contains("You lose your grip")
-  while player.app.game.loads[Int(Find.bell)].air > 0 { player.press(".") }
+  while player.game().loads[Int(Find.bell)].air > 0 { player.press(".") }
   screen = player.screen()
   expect screen.contains("The bags spill") and screen.contains("Low air!")
   expect not screen.contains("You lose your grip")
@@ -479,15 +479,15 @@ test "a dive on an empty tank is refused" {
   before = player.app
   screen = player.press("s")
   expect screen.contains("no air to dive on") and screen.contains("Depth 0 m  Dive 1")
-  expect player.app.game == before.game and player.app.beats == before.beats
+  expect player.game() == before.season.expedition() and player.app.beats == before.beats
 }
 
 test "a nudge from the surface on an empty tank is refused, and the find can still be landed" {
   var player = with_no_air()
   player.press("g")
-  before = player.app.game
+  before = copy player.game()
   expect player.press("d").contains("no air to dive on")
-  expect player.app.game == before and before.held == Int(Find.bell)
+  expect player.game() == before and before.held == Int(Find.bell)
 
   screen = player.press("y" + ".".repeat(9))
   expect screen.contains("The last of the air is gone.") and screen.contains("100 of 5000 gold")
@@ -499,8 +499,8 @@ test "a sinking load can't pull a diver with an empty tank under, and can be let
   expect player.press("gl").contains("-7.9 sinking")
   expect not player.press(".").contains("no air to dive on")
   expect player.press(".").contains("no air to dive on")
-  expect player.press(each("g", "h", "w")).contains("Depth 0 m") and player.app.game.held is none
-  expect player.app.game.loads[Int(Find.bell)].spot.depth == 2
+  expect player.press(each("g", "h", "w")).contains("Depth 0 m") and player.game().held is none
+  expect player.game().loads[Int(Find.bell)].spot.depth == 2
 }
 
 test "with Caps Lock on, the letters still swim, rig, pause and quit" {
@@ -578,8 +578,8 @@ fn Player.check_hint(edit self) {
 
     var follower = copy self
     if keys == "ad" {
-      if follower.app.game.held is none { follower.skip_through("g") }
-      expect follower.app.game.held is not none
+      if follower.game().held is none { follower.skip_through("g") }
+      expect follower.game().held is not none
     }
 
     expect keys.char_list().any(key => {
@@ -658,12 +658,12 @@ test "the air is called all but gone with gold aboard too" {
   careful_diver.raise(edit planned, :sea_chest, edit actions)
   for action in actions { player.app.play(action) }
   player.skip_through("d".repeat(18 - planned.diver.column) + above_the_bell)
-  expect player.app.game.gold_aboard() == 200 and player.app.game.is_surfaced()
-  while player.app.game.air.stored() >= 20 * air.litre { player.skip_through("v ") }
+  expect player.game().gold_aboard() == 200 and player.game().is_surfaced()
+  while player.game().air.stored() >= 20 * air.litre { player.skip_through("v ") }
 
   // No time has passed, so the chest's landing is still news.
   expect player.screen().contains("aboard: 200 gold!")
-  expect player.look_away(8).lines().has(last_air) and player.app.game.ending is none
+  expect player.look_away(8).lines().has(last_air) and player.game().ending is none
 }
 
 test "m shows and hides the finds, and the game waits behind them" {

@@ -3,7 +3,8 @@
 must not panic
 
 import ./bubbles { Bubble }
-import ./game { Action, Event, Game, Refusal }
+import ./game { Action, Event, Game }
+import ./harbour { Ware }
 import ./lamp { Sight }
 import ./route
 import ./rules
@@ -25,15 +26,20 @@ pub type App {
   pub readonly is_clock_on: Bool = true,
   pub dialog: Dialog? = none,
   // Why the last key did nothing, until a beat brings something more pressing to say.
-  pub readonly refusal: Refusal? = none,
+  pub readonly refusal: Text? = none,
   // The latest events, until they have been on the screen for long enough.
   pub news: News? = none,
 }
 
-pub fn App.new() -> App {
-  season = Season.new()
+pub fn App.new() -> App { App.arriving(Season.new()) }
+
+// Over a wreck that's still unexplored.
+fn App.arriving(take season: Season) -> App {
+  proved require season.stage is :at_sea(_)
+
   game = season.expedition()
-  App { season, sight: Sight.new(game.ship, game.diver) }
+  sight = Sight.new(game.ship, game.diver)
+  App { season, sight }
 }
 
 pub fn App.is_playing(self) -> Bool {
@@ -52,6 +58,27 @@ pub fn App.is_clock_running(self) -> Bool {
 pub fn App.play(edit self, action: Action) {
   @refusal = none
   if @season.stage is :at_sea(_) { @advance(action) }
+}
+
+pub fn App.leave_wreck(edit self) {
+  @season.leave_wreck() catch _ { return }
+  (@dialog, @refusal, @news) = (none, none, none)
+}
+
+pub fn App.buy(edit self, ware: Ware) {
+  @refusal = none
+  @season.buy(ware) catch refusal { @refusal = refusal.message() }
+}
+
+pub fn App.undo(edit self) {
+  @refusal = none
+  @season.undo() catch refusal { @refusal = refusal.message() }
+}
+
+// Only the pause carries over from the last wreck.
+pub fn App.sail(edit self) {
+  @season.sail() catch _ { return }
+  self = App { ..App.arriving(@season), is_clock_on: @is_clock_on }
 }
 
 // Lets a beat pass by itself.
@@ -94,7 +121,7 @@ fn App.advance(edit self, action: Action) {
 
   before = copy @season.expedition()
   events = @season.play(action) catch refusal {
-    @refusal = refusal
+    @refusal = refusal.message
     return
   }
 

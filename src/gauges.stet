@@ -5,6 +5,7 @@ import extra/tui { Color, Run, Style }
 import ./air { in_litres }
 import ./app { App }
 import ./game { Game }
+import ./harbour { Stores }
 import ./load { Load }
 import ./route
 import ./wreck { Direction }
@@ -130,6 +131,21 @@ pub fn key_lines(app: App, game: Game) -> [List<Run>; 2] {
       ("q", "quit"),
     ]),
   ]
+}
+
+pub fn stores_line(purse: Int, stores: Stores) -> List<Run> {
+  [
+    dim("Purse "),
+    bold("{purse}", :yellow),
+    dim("  Air "),
+    bold("{in_litres(stores.air)} L", :cyan),
+    dim("  Kit "),
+    plain(stores.kit.in_words()),
+  ]
+}
+
+pub fn port_key_line() -> List<Run> {
+  key_line([("1-4", "buy"), ("u", "undo"), ("enter", "sail"), ("?", "help"), ("q", "quit")])
 }
 
 fn key_line(keys: [(Str, Text)]) -> List<Run> {

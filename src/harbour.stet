@@ -7,17 +7,26 @@ import ./rules
 pub const least_air = 2000 * air.litre
 const air_lot = 1000 * air.litre
 
-pub table Ware | title: Str        | price: u16 | limit: Str {
-  bag          | "a bag"           | 800        | "{kit.max_bags} bags"
-  lead         | "a block of lead" | 100        | "{kit.max_leads} blocks of lead"
-  line         | "a line"          | 100        | "{kit.max_lines} lines"
-  air          | "1,000 L of air"  | 200        | "{(air.max_supply / air.litre).with_commas()} L of air"
+pub table Ware | key: Char | title: Str        | price: u16 | limit: Str {
+  bag          | '1'       | "a bag"           | 800        | "{kit.max_bags} bags"
+  lead         | '2'       | "a block of lead" | 100        | "{kit.max_leads} blocks of lead"
+  line         | '3'       | "a line"          | 100        | "{kit.max_lines} lines"
+  air          | '4'       | "1,000 L of air"  | 200        | "{(air.max_supply / air.litre).with_commas()} L of air"
 }
 
 // What's carried from one wreck to the next.
 pub data Stores { kit: Kit, air: Amount }
 
 pub type Refusal = too_dear(Ware) | at_limit(Ware) | nothing_to_undo | not_in_port
+
+pub fn Refusal.message(self) -> Text {
+  match self {
+    :too_dear(ware) => "You can't afford {ware.title}. It costs {ware.price} gold."
+    :at_limit(ware) => "That would pass the limit. The most you can own is {ware.limit}."
+    :nothing_to_undo => "There's nothing to undo. Only this visit's purchases can go back."
+    :not_in_port => "You aren't in port."
+  }
+}
 
 // One visit. What was bought is kept apart from what the diver came with, so that undoing a
 // purchase only has to forget it.

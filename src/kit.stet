@@ -11,3 +11,11 @@ pub type Lines = Int where 0 <= it <= max_lines
 pub data Kit { bags: Bags, leads: Leads, lines: Lines }
 
 pub const starting = Kit { bags: 4, leads: 4, lines: 2 }
+
+pub fn Kit.in_words(self) -> Text {
+  lead = @leads.with_noun("block of lead", "blocks of lead")
+  "{@bags.with_noun("bag", "bags")}, {lead} and {@lines.with_noun("line", "lines")}"
+}
+
+expect starting.in_words() == "4 bags, 4 blocks of lead and 2 lines"
+expect Kit { bags: 1, leads: 1, lines: 0 }.in_words() == "1 bag, 1 block of lead and 0 lines"

@@ -2,7 +2,10 @@
 must not panic
 
 import extra/tui { Run, Style }
+import ./harbour { Ware }
 import ./load { Load }
+import ./season { Season }
+import ./wreck { Ship }
 
 fn heading(text: Str) -> List<Run> { [Run { text, style: Style { dim: true } }] }
 
@@ -19,6 +22,38 @@ pub fn of_finds(loads: [Load]) -> List<List<Run>> {
     mark = if tied.is_aboard { "  aboard" } else { "" }
     rows.push([Run { text }, Run { text: mark, style: Style { color: :green, bold: true } }])
   }
+
+  rows
+}
+
+fn ware_row(key: Str, title: Str, price: Str, limit: Str) -> Text {
+  "{key.pad_end(5)}{title.pad_end(17)}{price.pad_start(4)}    {limit}"
+}
+
+pub fn of_wares() -> List<List<Run>> {
+  var rows: List<List<Run>> = [heading(ware_row("Key", "Buys", "Gold", "Most you can own"))]
+  for ware in Ware.all {
+    rows.push([Run { text: ware_row("{ware.key}", ware.title, "{ware.price}", ware.limit) }])
+  }
+
+  rows
+}
+
+fn account_row(label: Str, gold: Int, style: Style = Style {}) -> List<Run> {
+  [Run { text: "{label.pad_end(32)}{"{gold}".pad_start(6)} gold", style }]
+}
+
+pub fn of_takings(season: Season) -> List<List<Run>> {
+  var rows = List<List<Run>>()
+  for at, gold in season.takings {
+    rows.push(account_row("Takings from the {Ship.all[at].title}", gold))
+  }
+
+  rows.push(account_row("Spent in port", season.spent()))
+  rows.push(account_row("Purse, which is your score", season.purse(), Style {
+    color: :yellow,
+    bold: true,
+  }))
 
   rows
 }

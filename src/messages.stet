@@ -7,6 +7,7 @@ import ./finds
 import ./game { Ending, Event, Game }
 import ./hints { bag_lift }
 import ./load
+import ./season
 import ./tether
 
 const gentle_kilograms = load.gentle / load.kilogram
@@ -20,7 +21,7 @@ pub fn notices(app: App, game: Game) -> List<Notice> {
   var lines = List<Notice>()
   if air_warning(game) is some(warning) { lines.push((warning, :red)) }
   if app.refusal is some(refusal) {
-    lines.push((refusal.message, :yellow))
+    lines.push((refusal, :yellow))
   } else {
     lines.append(news(app))
   }
@@ -69,6 +70,11 @@ pub fn summary(game: Game) -> Text {
   dives = game.dives.with_noun("dive", "dives")
   gold = "{game.gold_aboard()} of {finds.total_gold(game.ship)} gold"
   "You raised {raised} of {game.loads.size} finds in {dives}: {gold}."
+}
+
+pub fn payment(game: Game) -> Text {
+  share = if game.ending == :blacked_out { "After a blackout you get half, so " } else { "" }
+  "{share}{season.pay_for(game)} gold goes into your purse."
 }
 
 fn describe(event: Event) -> Notice {

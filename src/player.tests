@@ -1,6 +1,7 @@
 // A player for tests, who sees only the screen. A Session runs the view with no terminal.
 import extra/term_ui as ui
 import ./app { App }
+import ./careful_diver
 import ./game { Game }
 import ./view
 
@@ -20,4 +21,9 @@ pub fn Player.screen(edit self) -> Text {
 pub fn Player.press(edit self, keys: Str) -> ignorable Text {
   @session.send_keys(keys)
   @screen()
+}
+
+// Has the careful diver raise every find, without drawing each beat.
+pub fn Player.clear_wreck(edit self) {
+  for action in careful_diver.plan(@game()) { @app.play(action) }
 }

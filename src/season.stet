@@ -36,6 +36,9 @@ pub fn Season.purse(self) -> Int {
   @takings.sum(gold => Int(gold)) - @spent()
 }
 
+// The first wreck that hasn't been left yet.
+pub fn Season.ship(self) -> Ship? { Ship.all.get(@takings.size) }
+
 pub fn Season.expedition(self) -> read Game {
   require @stage is :at_sea(_)
 

@@ -2,11 +2,15 @@
 import extra/term_ui as ui
 import extra/tui { Key, Run, Style }
 import ./app { App }
+import ./finds
 import ./game { Action, Ending, Game }
 import ./gauges
+import ./harbour { Visit, Ware }
 import ./lists
+import ./load { Load }
 import ./messages { Notice }
 import ./scene
+import ./wreck { Ship }
 
 // How long after the last beat the next one passes by itself.
 const idle_beat = 700ms
@@ -44,7 +48,12 @@ fn is_letter_pressed(letter: Char, help: Str = "") -> Bool {
 // This runs again after every key or timer, so it changes the state only inside a handler. Dialogs
 // are panels, since one that floats could cover the air to swim back.
 pub fn show(edit app: App) {
-  if app.season.stage is :at_sea(game) { show_wreck(edit app, game) }
+  match app.season.stage {
+    :at_sea(game) => show_wreck(edit app, game)
+    :in_port(visit) => show_port(edit app, visit)
+    :over => show_account(edit app)
+  }
+
   handle_timers(edit app)
 }
 
@@ -120,9 +129,56 @@ fn show_quit_question(edit app: App, game: Game) {
 fn show_ending(edit app: App, game: Game, ending: Ending) {
   show_notices(messages.news(app))
   ui.panel("The expedition is over", () => {
-    ui.text("{messages.epilogue(ending)}\n{messages.summary(game)}")
-    if is_letter_pressed('r', help: "dive again") { app = App.new() }
+    ui.text("{messages.epilogue(ending)}\n{messages.summary(game)}\n{messages.payment(game)}")
+    if is_letter_pressed('r', help: "go to port") { app.leave_wreck() }
     if is_letter_pressed('m', help: "finds") { app.dialog = :finds }
+    if is_letter_pressed('q', help: "quit") { ui.quit() }
+    ui.key_help()
+  })
+}
+
+fn show_port(edit app: App, visit: Visit) {
+  if app.dialog == :help { return show_help(edit app) }
+
+  ui.panel("In port", () => {
+    show_rows([gauges.stores_line(app.season.purse(), visit.stores()), []])
+    show_rows(lists.of_wares())
+  })
+
+  if app.dialog is not none { return show_port_question(edit app) }
+
+  if app.season.ship() is some(ship) { show_next_wreck(ship) }
+  ui.label(app.refusal else "", style: Style { color: :yellow })
+  show_rows([gauges.port_key_line()])
+
+  for ware in Ware.all {
+    if ui.is_pressed(:char(ware.key)) { app.buy(ware) }
+  }
+
+  if is_letter_pressed('u') { app.undo() }
+  if ui.is_pressed(:enter) { app.sail() }
+  if ui.is_pressed(:char('?')) { app.dialog = :help }
+  if is_letter_pressed('q') { app.dialog = :confirm_quit }
+}
+
+fn show_next_wreck(ship: Ship) {
+  loads = finds.in_wreck(ship).map(find => Load.new(find))
+  ui.panel("Next wreck: the {ship.title}", () => show_rows(lists.of_finds(loads)))
+}
+
+fn show_port_question(edit app: App) {
+  ui.panel("Quit?", () => {
+    if is_letter_pressed('y', help: "quit") { ui.quit() }
+    if is_letter_pressed('n', help: "stay in port") or ui.is_pressed(:escape) { app.dialog = none }
+
+    ui.key_help()
+  })
+}
+
+fn show_account(edit app: App) {
+  ui.panel("The season's account", () => {
+    show_rows(lists.of_takings(app.season))
+    if is_letter_pressed('r', help: "new season") { app = App.new() }
     if is_letter_pressed('q', help: "quit") { ui.quit() }
     ui.key_help()
   })

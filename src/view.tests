@@ -116,10 +116,10 @@ test "q asks before it quits" {
   expect player.session.has_quit()
 }
 
-test "a blackout ends the game, and r starts another" {
+test "a blackout ends the expedition, and r goes to port" {
   var player = Player.new()
   expect player.press("s".repeat(500)).contains("Your tank ran dry.")
-  expect player.press("r").contains("Air stored 8000.0")
+  expect player.press("r").contains("Purse 0  Air 7000.0 L")
 }
 
 test "the air to swim back is on the screen at any size, and behind any dialog" {
@@ -184,6 +184,7 @@ test "no keys, waits or resizes crash the game or hide the air to swim back" (st
 
     if player.session.has_quit() { return }
     screen = player.screen()
+    if player.app.season.stage is not :at_sea(_) { continue }
     figure = air.in_litres(player.game().air_to_swim_back()).pad_start(5)
     if size.0 >= 20 and size.1 >= 1 { expect screen.starts_with("Swim back {figure} L") }
   }
@@ -684,4 +685,85 @@ test "the list of finds marks those aboard, even once the expedition is over" {
 test "every key is named in full, in the longest that the line gets" {
   expect screen_after("p{to_the_bell}g").contains("p PAUSED  m finds  ? help  q quit")
   expect not screen_after("p{to_the_bell}g").contains("…")
+}
+
+const starting_kit = "Kit 4 bags, 4 blocks of lead and 2 lines"
+
+test "after a blackout, the port pays half and the boat's air is kept" {
+  var player = paused_after(bell_landing(350) + ".")
+  expect player.press(".".repeat(18)).contains("half, so 50 gold goes into your purse.")
+  expect player.press("r").contains("Purse 50  Air 7000.0 L  {starting_kit}")
+}
+
+test "when the air is spent, the harbour makes it up to 2,000 L" {
+  var player = with_no_air()
+  expect player.press("y" + ".".repeat(9)).contains("100 gold goes into your purse.")
+  expect player.press("r").contains("Purse 100  Air 2000.0 L")
+  screen = player.press("4")
+  expect screen.contains("You can't afford 1,000 L of air.") and screen.contains("Air 2000.0 L")
+}
+
+fn in_port_with_5000() -> Player {
+  var player = Player.new()
+  player.clear_wreck()
+  player.press("r")
+  player
+}
+
+test "the port sells up to the limits, and takes it all back" {
+  var player = in_port_with_5000()
+  expect player.screen().contains("Purse 5000  Air 3097.6 L  {starting_kit}")
+  expect player.press("11").contains("Purse 3400  Air 3097.6 L  Kit 6 bags")
+  expect player.press("1").contains("The most you can own is 6 bags.")
+  screen = player.press("4".repeat(12))
+  expect screen.contains("Purse 1000  Air 15097.6 L") and not screen.contains("The most you can")
+  expect player.press("4").contains("The most you can own is 16,000 L of air.")
+  expect player.press("u".repeat(13)).contains("Purse 4200  Air 3097.6 L  Kit 5 bags")
+}
+
+test "the port shows the prices and the next wreck's finds, and no time passes there" {
+  var player = in_port_with_5000()
+  screen = player.press("222")
+  rows = screen.lines().map(line => line.replace("│", " ").words().list().join(" "))
+  expect rows.has("1 a bag 800 6 bags") and rows.has("2 a block of lead 100 6 blocks of lead")
+  expect rows.has("3 a line 100 2 lines") and rows.has("4 1,000 L of air 200 16,000 L of air")
+  expect screen.contains("Next wreck: the Santa Lucia")
+  for find in finds.in_wreck(:santa_lucia) {
+    expect rows.has("{find.title} {find.kilograms} kg {find.depth} m {find.gold}")
+  }
+
+  expect screen.contains("6 blocks of lead.")
+    and screen.contains("q quit")
+    and not screen.contains("…")
+  expect player.look_away(20) == screen
+}
+
+test "in port, nothing is bought behind the help or the question about quitting" {
+  var player = in_port_with_5000()
+  before = player.screen()
+  expect player.press("?1").contains("Esc closes") and player.press("\r") == before
+  expect player.press("q1\r").contains("Quit?") and player.press("n") == before
+  player.press("qy")
+  expect player.session.has_quit()
+}
+
+test "a whole season ends in its account, and r starts another" {
+  set_time_limit(120s)
+  var player = in_port_with_5000()
+  for _ in 0..2 {
+    player.press("1" + "4".repeat(7) + "\r")
+    player.clear_wreck()
+    player.press("r")
+  }
+
+  rows = player.screen().lines().map(line => line.replace("│", " ").words().list().join(" "))
+  expect rows[1..6] == [
+    "Takings from the Marigold 5000 gold",
+    "Takings from the Santa Lucia 7500 gold",
+    "Takings from the Iron Duchess 10000 gold",
+    "Spent in port 4400 gold",
+    "Purse, which is your score 18100 gold",
+  ]
+
+  expect player.press("r") == screen_after("") and player.app == App.new()
 }

@@ -11,7 +11,8 @@ import ./rules
 import ./season { Season }
 import ./wreck { Spot }
 
-pub type Dialog = help | finds | confirm_quit
+// The question about quitting holds the reason why the wreck can't be left, once that's been tried.
+pub type Dialog = help | finds | confirm_quit(Text?)
 
 // All that happened in one beat.
 pub data News { events: List<Event>, beat: u32 }
@@ -61,7 +62,11 @@ pub fn App.play(edit self, action: Action) {
 }
 
 pub fn App.leave_wreck(edit self) {
-  @season.leave_wreck() catch _ { return }
+  @season.leave_wreck() catch refusal {
+    @dialog = :confirm_quit(refusal.message)
+    return
+  }
+
   (@dialog, @refusal, @news) = (none, none, none)
 }
 

@@ -49,7 +49,7 @@ pub table Refusal | message: Str {
   too_buoyant     | "It's pulling too hard to nudge. Vent, add lead, or let go."
   blocked         | "Something is in the way. Float it over, or sink it under."
   no_air_to_dive  | "That would take you under, and there's no air to dive on."
-  under_water     | "You can't leave for port from under water. Swim up first."
+  under_water     | "You can't leave the wreck while under water. Surface first."
 }
 
 pub type Event = moved(Find, Outcome) | slipped(Find)
@@ -108,7 +108,15 @@ pub fn Game.spare_lines(self) -> Int {
   @kit.lines - @loads.count(each_load => each_load.tether is not none)
 }
 
-// All but the kit that's on finds still in the water.
+// The kit that's on finds still in the water.
+pub fn Game.kit_in_use(self) -> Kit {
+  Kit {
+    bags: @kit.bags - @spare_bags(),
+    leads: @kit.leads - @spare_leads(),
+    lines: @kit.lines - @spare_lines(),
+  }
+}
+
 pub fn Game.spare_kit(self) -> Kit {
   Kit { bags: @spare_bags(), leads: @spare_leads(), lines: @spare_lines() }
 }

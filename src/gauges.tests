@@ -25,8 +25,8 @@ test "every amount of air reads back exactly" {
 }
 
 // Returns the screen at each spot that a diver can swim to.
-fn screens_everywhere() -> Map<Spot, Text> {
-  var screens = Map<Spot, Text>(), apps = Deque<App>(), player = Player.new()
+fn screens_everywhere(ship: wreck.Ship) -> Map<Spot, Text> {
+  var screens = Map<Spot, Text>(), apps = Deque<App>(), player = Player.over(ship)
   screens[player.game().diver] = player.screen()
   apps.push_back(player.app)
   while apps.pop_front() is some(app) {
@@ -48,9 +48,11 @@ fn screens_everywhere() -> Map<Spot, Text> {
 // compare.
 test "everywhere, the screen shows the cheapest way back and just the air that it takes" {
   set_time_limit(120s)
-  screens = screens_everywhere()
-  expect screens.size == wreck.all_spots().count(spot => spot.is_open(:marigold))
-  expect screens.map((_, screen) => tenths_after(screen, "Swim back")).max() == 1421
+  ship = each(wreck.Ship.all)
+  screens = screens_everywhere(ship)
+  expect screens.size == wreck.all_spots().count(spot => spot.is_open(ship))
+  longest = screens.map((_, screen) => tenths_after(screen, "Swim back")).max() else 0
+  expect if ship == :marigold { longest == 1421 } else { longest < air.tank_size / 3 }
 
   for spot, screen in screens {
     expect screen.contains("Depth {spot.depth} m")
@@ -76,7 +78,7 @@ test "everywhere, the screen shows the cheapest way back and just the air that i
 }
 
 // Plays an action, and compares each figure on the screen with the game.
-fn Player.play_and_check(edit self, action: Action) {
+fn Player.play_and_check(edit self, action: Action, supply: Int = 80_000) {
   gold_before = @game().gold_aboard()
   @app.play(action)
   screen = @screen()
@@ -88,14 +90,14 @@ fn Player.play_and_check(edit self, action: Action) {
   account = ["Air stored", "breathed", "bagged", "vented"].map(label => tenths_after(screen, label))
   in_bags = game.loads.sum(tied => tied.air)
   expect account == [game.air.tank + game.air.bank, game.air.breathed, in_bags, game.air.vented]
-  expect account.sum() == 80_000
+  expect account.sum() == supply
 
   gold = game.loads.filter(tied => tied.is_aboard).sum(tied => Int(tied.find.gold))
   expect words_after(screen, "Gold ") == ["{gold}"]
   if game.ending is not none { return }
 
   if gold > gold_before { expect screen.contains("aboard: {gold - gold_before} gold!") }
-  expect words_after(screen, "on/off ×")[0] == "{4 - game.loads.sum(tied => tied.bags)}"
+  expect words_after(screen, "on/off ×")[0] == "{game.kit.bags - game.loads.sum(tied => tied.bags)}"
   expect words_after(screen, "lead ×")[0] == "{4 - game.loads.sum(tied => tied.leads)}"
   expect words_after(screen, "tether ×")[0] == "{game.loads.count(tied => tied.tether is none) - 6}"
   if game.load_in_reach() is some(at) { check_balance(screen, game.loads[at]) }
@@ -119,6 +121,15 @@ test "every figure is right after every beat of a whole expedition" {
   var planned = Game.new(), actions = List<Action>(), player = Player.new()
   for find in finds.in_wreck(:marigold) { careful_diver.raise(edit planned, find, edit actions) }
   for action in actions { player.play_and_check(action) }
+  expect player.game().ending == :cleared
+}
+
+test "every figure is right on the later wrecks, with six bags and nearly the most air" {
+  set_time_limit(120s)
+  var player = Player.new()
+  player.clear_wreck()
+  player.press("r11" + "4".repeat(12) + "\r" + each("", "qr\r"))
+  for action in careful_diver.plan(player.game()) { player.play_and_check(action, 150_976) }
   expect player.game().ending == :cleared
 }
 

@@ -6,9 +6,11 @@ import ./app { App }
 import ./finds
 import ./game { Ending, Event, Game }
 import ./hints { bag_lift }
+import ./kit { Kit }
 import ./load
 import ./season
 import ./tether
+import ./wreck { Ship }
 
 const gentle_kilograms = load.gentle / load.kilogram
 
@@ -70,6 +72,17 @@ pub fn summary(game: Game) -> Text {
   dives = game.dives.with_noun("dive", "dives")
   gold = "{game.gold_aboard()} of {finds.total_gold(game.ship)} gold"
   "You raised {raised} of {game.loads.size} finds in {dives}: {gold}."
+}
+
+pub fn kit_left_behind(game: Game) -> Text {
+  rigged = game.kit_in_use()
+  is_nothing = rigged == Kit { bags: 0, leads: 0, lines: 0 }
+  "Leave for good, and you'd leave {if is_nothing { "no kit" } else { rigged.in_words() }} behind."
+}
+
+// Where leaving this wreck leads.
+pub fn way_out(game: Game) -> Str {
+  if game.ship == Ship.all.last() { "end the season" } else { "go to port" }
 }
 
 pub fn payment(game: Game) -> Text {

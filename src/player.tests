@@ -4,6 +4,7 @@ import ./app { App }
 import ./careful_diver
 import ./game { Game }
 import ./view
+import ./wreck { Ship }
 
 pub data Player { app: App, session: ui.Session }
 
@@ -26,4 +27,11 @@ pub fn Player.press(edit self, keys: Str) -> ignorable Text {
 // Has the careful diver raise every find, without drawing each beat.
 pub fn Player.clear_wreck(edit self) {
   for action in careful_diver.plan(@game()) { @app.play(action) }
+}
+
+// A player who has left the earlier wrecks untouched.
+pub fn Player.over(ship: Ship) -> Player {
+  var player = Player.new()
+  player.press("qr\r".repeat(Int(ship)))
+  player
 }

@@ -42,3 +42,8 @@ test "a line runs up from its knot, and then along to the load" {
   expect drawn_at(app, 16, 13) == "▓§▓" and drawn_at(app, 16, 12) == " · "
   expect drawn_at(app, 17, 12) == "┄┄┄" and drawn_at(app, 19, 12) == `/Ω\`
 }
+
+test "each find has a shape of its own, a tile wide" {
+  shapes = Find.all.map(find => copy find_look(find).0)
+  expect Set.of(shapes).size == Find.all.size and shapes.all(shape => shape.char_count() == 3)
+}

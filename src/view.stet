@@ -66,7 +66,7 @@ fn show_wreck(edit app: App, game: Game) {
       (_, some(:finds)) => show_finds(edit app, game)
       (some(ending), _) => show_ending(edit app, game, ending)
       (none, some(:help)) => show_help(edit app)
-      (none, some(:confirm_quit)) => show_quit_question(edit app, game)
+      (none, some(:confirm_quit(refusal))) => show_quit_question(edit app, game, refusal)
       (none, none) => show_controls(edit app, game)
     }
   })
@@ -94,7 +94,7 @@ fn show_controls(edit app: App, game: Game) {
   if is_letter_pressed('p') { app.toggle_clock() }
   if is_letter_pressed('m') { app.dialog = :finds }
   if ui.is_pressed(:char('?')) { app.dialog = :help }
-  if is_letter_pressed('q') { app.dialog = :confirm_quit }
+  if is_letter_pressed('q') { app.dialog = :confirm_quit(none) }
 }
 
 fn show_help(edit app: App) {
@@ -115,10 +115,12 @@ fn show_finds(edit app: App, game: Game) {
   })
 }
 
-fn show_quit_question(edit app: App, game: Game) {
+fn show_quit_question(edit app: App, game: Game, refusal: Text?) {
   ui.panel("Sail for home?", () => {
-    ui.text(messages.summary(game))
+    ui.text("{messages.summary(game)}\n{messages.kit_left_behind(game)}")
+    if refusal is some(reason) { ui.label(reason, style: Style { color: :yellow }) }
     if is_letter_pressed('y', help: "quit") { ui.quit() }
+    if is_letter_pressed('r', help: messages.way_out(game)) { app.leave_wreck() }
     if is_letter_pressed('n', help: "keep diving") or ui.is_pressed(:escape) { app.dialog = none }
 
     ui.key_help()
@@ -130,7 +132,7 @@ fn show_ending(edit app: App, game: Game, ending: Ending) {
   show_notices(messages.news(app))
   ui.panel("The expedition is over", () => {
     ui.text("{messages.epilogue(ending)}\n{messages.summary(game)}\n{messages.payment(game)}")
-    if is_letter_pressed('r', help: "go to port") { app.leave_wreck() }
+    if is_letter_pressed('r', help: messages.way_out(game)) { app.leave_wreck() }
     if is_letter_pressed('m', help: "finds") { app.dialog = :finds }
     if is_letter_pressed('q', help: "quit") { ui.quit() }
     ui.key_help()
@@ -158,7 +160,7 @@ fn show_port(edit app: App, visit: Visit) {
   if is_letter_pressed('u') { app.undo() }
   if ui.is_pressed(:enter) { app.sail() }
   if ui.is_pressed(:char('?')) { app.dialog = :help }
-  if is_letter_pressed('q') { app.dialog = :confirm_quit }
+  if is_letter_pressed('q') { app.dialog = :confirm_quit(none) }
 }
 
 fn show_next_wreck(ship: Ship) {

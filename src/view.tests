@@ -161,13 +161,13 @@ test "a tether is drawn from its knot to the load" {
 type Step = press(key: u8, times: u8) | type_byte(u8) | look_away(u8) | resize(u8, u8)
 type Steps = List<Step> where it.size <= 24
 
-const known_keys = "wasdbn vlktygh.pm?qr\r\x1b"
+const known_keys = "wasdbn vlktygh.pm?qr1234u\r\x1b"
 
 // The proof that nothing panics stops at term_ui, so this goes through it.
 test "no keys, waits or resizes crash the game or hide the air to swim back" (steps: Steps) {
   set_time_limit(120s)
   var player = Player.new(), size = (80, 24)
-  player.press(to_the_bell + "bg")
+  player.press(each(to_the_bell + "bg", "qr", "qr\rqr\r" + "s".repeat(15) + "bg"))
   for step in steps {
     match step {
       :press(key, times) => {
@@ -526,6 +526,10 @@ test "on every screen, each capital does just what its small letter does" {
     ("s", "q"),
     ("s", "m"),
     ("s".repeat(500), ""),
+    ("", "q"),
+    (bell_landing(0) + ".hhhhhhhhhhhh", "qr2"),
+    ("", "qrq"),
+    ("", "qr\rqr\rqr"),
   )
 
   player.skip_through(actions)
@@ -766,4 +770,71 @@ test "a whole season ends in its account, and r starts another" {
   ]
 
   expect player.press("r") == screen_after("") and player.app == App.new()
+}
+
+const bell_aboard = to_the_bell + "bgl     " + ".".repeat(26)
+
+test "q and r leave from the surface, and what's bought in port comes along" {
+  var player = paused_after(bell_aboard)
+  expect player.press("m").count("aboard") == 1 and not player.press("m").contains("gold bullion")
+  expect player.press("q").contains("you'd leave no kit behind.")
+  expect player.press("r").contains("Purse 100  Air 7820.9 L  {starting_kit}")
+  expect player.press("1").contains("You can't afford a bag. It costs 800 gold.")
+  expect player.press("3").contains("The most you can own is 2 lines.")
+  expect player.press("2").contains("Purse 0  Air 7820.9 L  Kit 4 bags, 5 blocks")
+  expect player.press("u").contains("Purse 100  Air 7820.9 L  {starting_kit}")
+  expect player.press("u").contains("There's nothing to undo.")
+
+  screen = player.press("2\r")
+  expect player.game().ship == :santa_lucia and screen.contains("Depth 0 m  Dive 0")
+  expect screen.contains("Tank 1000.0 L")
+    and screen.contains("lead ×5")
+    and screen.contains("PAUSED")
+  expect screen.contains("stored 7820.9  breathed 0.0  bagged 0.0  vented 0.0  Gold 0")
+  expect not screen.contains("bell") and not screen.contains("undo")
+}
+
+test "kit that's left on a find is named first, and then lost" {
+  var player = paused_after(to_the_bell + "bbbblt " + "h".repeat(12))
+  expect player.press("q").contains("you'd leave 4 bags, 1 block of lead and 1 line behind.")
+  expect player.press("r").contains("Purse 0  Air 7927.2 L  Kit 1 bag, 3 blocks of lead and 1 line")
+  expect player.press("u").contains("There's nothing to undo.")
+  screen = player.press("\r")
+  expect screen.contains("bagged 0.0") and screen.contains("bag on/off ×1")
+}
+
+test "under water, r is refused with the reason, and the question stays" {
+  var player = paused_after(bell_landing(350) + ".")
+  before = copy player.app.season
+  expect not player.press("q").contains("under water")
+  screen = player.press("r")
+  expect screen.contains("while under water") and screen.contains("Sail for home?")
+  expect screen.contains("Tank   37.6 L") and screen.contains("Depth 12 m")
+  expect not player.press("n").contains("under water") and player.app.season == before
+}
+
+test "leaving the third wreck shows the account, with wrecks that paid nothing" {
+  var player = paused_after(bell_aboard + "qr2\rqr\r")
+  expect player.press("q").contains("r end the season")
+  figures = player.press("r").words().filter_map(word => word.to_int())
+  expect figures == [100, 0, 0, 100, 0]
+  player.press("q")
+  expect player.session.has_quit()
+}
+
+test "the inside of each wreck is dark on arrival, whatever was seen of the last" {
+  var player = Player.new()
+  player.press(to_the_plate + "h".repeat(30) + "qr\r")
+  expect player.app.sight == Player.over(:santa_lucia).app.sight
+  expect not player.app.sight.has_seen(Load.new(:swivel_gun).spot)
+}
+
+test "the line about the last air shows on a later wreck too" {
+  // The lantern is left on a line from the mast, where it could still be reached.
+  var player = Player.over(:santa_lucia)
+  player.skip_through("d" + "s".repeat(17) + "bg     dd ")
+  while player.game().diver.depth > 7 { player.skip_through(".") }
+  player.skip_through("t" + "h".repeat(7))
+  while player.game().air.stored() >= 200 { player.skip_through("sw") }
+  expect player.look_away(8).lines().has(last_air)
 }

@@ -1,5 +1,6 @@
 // The expedition's one supply of air, and the account of where it has gone. Air is counted in
 // tenths of a litre, as it would measure at the surface.
+import bytes { Bytes }
 import ./wreck { Depth }
 
 pub const litre = 10
@@ -31,6 +32,8 @@ pub type Air {
   // No air appears, and none goes missing.
   claim @tank + @bank + @breathed + @bagged + @vented == @supply
   claim @tank <= tank_size
+
+pub Air is Bytes
 
 pub fn Air.new(supply: Amount = starting_supply) -> Air {
   tank = min(tank_size, supply)

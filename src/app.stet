@@ -8,6 +8,7 @@ import ./harbour { Ware }
 import ./lamp { Sight }
 import ./route
 import ./rules
+import ./save { Saved }
 import ./season { Season }
 import ./wreck { Spot }
 
@@ -41,6 +42,18 @@ fn App.arriving(take season: Season) -> App {
   game = season.expedition()
   sight = Sight.new(game.ship, game.diver)
   App { season, sight }
+}
+
+pub fn App.to_save(self) -> Saved {
+  Saved { season: @season, sight: @sight, faces_left: @faces_left }
+}
+
+pub fn App.resume(take saved: Saved) -> App {
+  // It carries on just where it was saved, and paused.
+  claim result.to_save() == saved and not result.is_clock_running()
+
+  Saved { season, sight, faces_left } = saved
+  App { season, sight, faces_left, is_clock_on: false }
 }
 
 pub fn App.is_playing(self) -> Bool {

@@ -1,5 +1,6 @@
 // The state of an expedition, and what each of the player's actions does to it. This module knows
 // nothing about the screen.
+import bytes { Bytes }
 import ./air { Air, Amount }
 import ./finds { Find }
 import ./kit { Kit }
@@ -85,6 +86,8 @@ pub type Game {
   claim @dives <= @air.breathed
   // A load in hand is always within arm's reach.
   claim if @held is some(at) { rules.is_beside(@loads[at].spot, @diver) }
+
+pub Game is Bytes
 
 pub fn Game.new(
   ship: Ship = :marigold,

@@ -1,4 +1,5 @@
 // The port between two wrecks, and what can be bought there.
+import bytes { Bytes }
 import ./air { Amount }
 import ./kit { Kit }
 import ./rules
@@ -37,6 +38,8 @@ pub type Visit { arrived_with: Stores, pub readonly bought: List<Ware> = [] }
   claim @arrived_with.kit.leads + @bought.count(ware => ware == :lead) <= 6
   claim @arrived_with.kit.lines + @bought.count(ware => ware == :line) <= 2
   claim @arrived_with.air + 10_000 * @bought.count(ware => ware == :air) <= 160_000
+
+pub Visit is Bytes
 
 pub fn Visit.new(left: Stores) -> Visit {
   claim result.bought.is_empty()

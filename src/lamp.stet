@@ -1,4 +1,5 @@
 // What the diver has seen. The inside of the wreck is dark until the lamp has shone on it.
+import bytes { Bytes }
 import ./wreck { Direction, Ship, Spot }
 
 // How many metres the light spreads through open water.
@@ -7,6 +8,8 @@ const reach = 6
 pub type Sight { lit: List<Bool>, seen: List<Bool> }
   // Each list has an item for every tile.
   claim @lit.size == wreck.width * wreck.height and @seen.size == @lit.size
+
+pub Sight is Bytes
 
 fn is_in_daylight(ship: Ship, spot: Spot) -> Bool {
   spot.tile(ship).is_outside

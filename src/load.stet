@@ -1,5 +1,6 @@
 // A find with bags tied to it, and how it floats. Weight and lift are in tenths of a kilogram,
 // which is what a tenth of a litre of air lifts.
+import bytes { Bytes }
 import ./air { Air, Amount, pressure }
 import ./finds { Find }
 import ./kit { Bags, Leads }
@@ -46,6 +47,8 @@ pub type Load {
   // It's never left floating at the surface.
   claim @is_aboard == (@spot.depth == 0)
   claim -full_speed < @drift < full_speed
+
+pub Load is Bytes
 
 pub fn Load.new(find: Find) -> Load {
   Load { find, spot: Spot { column: find.column, depth: find.depth } }

@@ -1,4 +1,5 @@
 // A season of three wrecks, with a visit to port between them, and the account of its gold.
+import bytes { Bytes }
 import ./game { Action, Event, Game }
 import ./harbour { Stores, Visit, Ware }
 import ./rules
@@ -21,6 +22,8 @@ pub type Season {
   }
   // The purse is never negative.
   claim @settled + @stage.bill() <= @takings.sum()
+
+pub Season is Bytes
 
 fn Stage.bill(self) -> Int {
   if self is :in_port(visit) { visit.bill() } else { 0 }

@@ -1,0 +1,66 @@
+import ./app { App }
+import ./player { Player }
+
+const mid_lift = "pa" + "s".repeat(12) + "bgl     " + ".".repeat(10)
+
+fn saved_after(keys: Str) -> Saved {
+  var player = Player.new()
+  player.press(keys)
+  player.app.to_save()
+}
+
+fn Player.restarted(self) -> Player {
+  saved = decode(encode(@app.to_save())) else panic("the save doesn't read back")
+  Player { ..Player.new(), app: App.resume(saved) }
+}
+
+// In mid-lift, on a line, blacked out, in port with a purchase, on the last wreck and at the
+// account.
+const starts: List<Text> = [
+  mid_lift,
+  "pa" + "s".repeat(12) + "bbgtl      yy",
+  "p" + "s".repeat(500),
+  mid_lift + ".".repeat(16) + "qr2",
+  "pqr\rqr\r" + "s".repeat(15) + "bg     ",
+  "pqr\rqr\rqr",
+]
+
+type Presses = List<u8> where it.size <= 16
+
+const known_keys = "wasdbn vlktygh.1234u\r"
+
+test "starting again after every key plays just as if nobody had quit" (presses: Presses) {
+  set_time_limit(120s)
+  var stayer = Player.new()
+  stayer.press(starts[each(0..starts.size)])
+  var quitter = stayer.restarted()
+  for press in presses {
+    at = press % known_keys.size
+    stayer.press(known_keys[at..at + 1])
+    quitter.press(known_keys[at..at + 1])
+    quitter = quitter.restarted()
+    expect quitter.app.season == stayer.app.season and quitter.app.sight == stayer.app.sight
+    expect not quitter.app.is_clock_running()
+  }
+}
+
+test "a save that's cut short, made longer or changed in any byte is damaged" {
+  contents = encode(saved_after(mid_lift))
+  expect decode(contents + [0]) is none
+  for at in 0..contents.size {
+    expect decode(contents[..at]) is none
+    var changed = copy contents
+    changed[at] ^= 1
+    expect decode(changed) is none
+  }
+}
+
+// Only an edit by hand could do this, since the checksum is right.
+test "no record that decodes can crash the game" (at: u16, byte: u8) {
+  set_time_limit(120s)
+  var record = bytes.encode(saved_after(each(mid_lift, mid_lift + ".".repeat(16) + "qr2")))
+  record[at % record.size] = byte
+  saved = bytes.try_decode<Saved>(record) else return
+  var player = Player { ..Player.new(), app: App.resume(saved) }
+  player.press(" .vnhqru\rs")
+}

@@ -8,7 +8,7 @@ import ./game { Ending, Event, Game }
 import ./hints { bag_lift }
 import ./kit { Kit }
 import ./load
-import ./season
+import ./season { Season }
 import ./tether
 import ./wreck { Ship }
 
@@ -72,6 +72,19 @@ pub fn summary(game: Game) -> Text {
   dives = game.dives.with_noun("dive", "dives")
   gold = "{game.gold_aboard()} of {finds.total_gold(game.ship)} gold"
   "You raised {raised} of {game.loads.size} finds in {dives}: {gold}."
+}
+
+pub const quitting_saves = "Quitting saves the season, just as it stands."
+
+// What's printed after quitting.
+pub fn farewell(saved: Season) -> Text {
+  standing = match saved.stage {
+    :at_sea(game) => summary(game)
+    :in_port(_) => "You're in port, with {saved.purse()} gold in your purse."
+    :over => "The season is over, with a score of {saved.purse()}."
+  }
+
+  "{standing}\nThe season is saved."
 }
 
 pub fn kit_left_behind(game: Game) -> Text {

@@ -117,7 +117,7 @@ fn show_finds(edit app: App, game: Game) {
 
 fn show_quit_question(edit app: App, game: Game, refusal: Text?) {
   ui.panel("Sail for home?", () => {
-    ui.text("{messages.summary(game)}\n{messages.kit_left_behind(game)}")
+    ui.text("{messages.summary(game)}\n{messages.quitting_saves}\n{messages.kit_left_behind(game)}")
     if refusal is some(reason) { ui.label(reason, style: Style { color: :yellow }) }
     if is_letter_pressed('y', help: "quit") { ui.quit() }
     if is_letter_pressed('r', help: messages.way_out(game)) { app.leave_wreck() }
@@ -170,6 +170,7 @@ fn show_next_wreck(ship: Ship) {
 
 fn show_port_question(edit app: App) {
   ui.panel("Quit?", () => {
+    ui.text(messages.quitting_saves)
     if is_letter_pressed('y', help: "quit") { ui.quit() }
     if is_letter_pressed('n', help: "stay in port") or ui.is_pressed(:escape) { app.dialog = none }
 

@@ -63,7 +63,11 @@ pub fn Visit.stores(self) -> Stores {
 }
 
 // What this visit's purchases come to.
-pub fn Visit.bill(self) -> Int { Ware.all.sum(ware => Int(ware.price) * @count_of(ware)) }
+pub fn Visit.bill(self) -> Int {
+  claim never panics
+
+  Ware.all.sum(ware => Int(ware.price) * @count_of(ware))
+}
 
 fn Stores.has_room_for(self, ware: Ware) -> Bool {
   match ware {

@@ -7,7 +7,23 @@ import ./wreck { Direction, Ship, Spot }
 // The first stroke of a way back, and the air that the whole way takes.
 pub data Way { direction: Direction, air: Amount }
 
-const ways: List<Way> = Ship.all.flat_map(ship => chart_ways(ship))
+// The chart is too large for a proof to search, so the build tests this rule on it.
+type Chart { ways: List<Way> }
+  where ways.size == Ship.all.size * wreck.width * wreck.height and every ship in Ship.all {
+    every spot in wreck.all_spots() { is_smooth_at(ways, ship, spot) }
+  }
+
+const chart = Chart { ways: Ship.all.flat_map(ship => chart_ways(ship)) }
+
+// True if a stroke up or to the left changes the air to swim back by 5 litres at most.
+fn is_smooth_at(ways: [Way], ship: Ship, spot: Spot) -> Bool {
+  require ways.size == Ship.all.size * wreck.width * wreck.height
+
+  not spot.is_open(ship) or [Direction.up, :left].all(direction => {
+    next = spot.open_neighbor(ship, direction) else return true
+    (ways[next.index_in(ship)].air - ways[spot.index_in(ship)].air).abs() <= 50
+  })
+}
 
 // Improves each spot's way from its neighbors' until none gets any cheaper.
 fn chart_ways(ship: Ship) -> List<Way> {
@@ -36,7 +52,7 @@ fn chart_ways(ship: Ship) -> List<Way> {
 pub fn way_back(ship: Ship, from: Spot) -> Way {
   claim if from.depth == 0 { result.air == 0 }
 
-  ways[from.index_in(ship)]
+  chart.ways[from.index_in(ship)]
 }
 
 // Returns where the first stroke of the way back leads.
@@ -56,6 +72,23 @@ pub proof fn a_hop_costs_little(ship: Ship, from: Spot, to: Spot) {
   require rules.is_clear_hop(ship, from, to)
 
   claim way_back(ship, to).air <= way_back(ship, from).air + 100
+
+  spec corner = Spot { column: from.column, depth: to.depth }
+  spec via = if corner.is_open(ship) {
+    corner
+  } else {
+    Spot { column: to.column, depth: from.depth }
+  }
+
+  chart_is_smooth(ship, from)
+  chart_is_smooth(ship, via)
+  chart_is_smooth(ship, to)
+}
+
+proof fn chart_is_smooth(ship: Ship, spot: Spot) {
+  claim is_smooth_at(chart.ways, ship, spot)
+
+  prove Ship.all[Int(ship)] == ship and wreck.all_spots()[spot.index()] == spot
 }
 
 test "in open water, the way back is straight up" {

@@ -204,6 +204,19 @@ pub proof fn no_gap_is_only_diagonal(ship: Ship, from: Spot, to: Spot) {
   require from.is_open(ship) and to.is_open(ship) and is_beside(from, to)
 
   claim is_clear_hop(ship, from, to)
+
+  has_no_gap_below(ship, if from.depth < to.depth { from } else { to })
+}
+
+// This takes just one spot, so that the prover can try them all.
+proof fn has_no_gap_below(ship: Ship, from: Spot) {
+  require from.is_open(ship)
+
+  claim is_water(ship, from.column, from.depth + 1)
+    or (is_water(ship, from.column - 1, from.depth)
+        or not is_water(ship, from.column - 1, from.depth + 1))
+      and (is_water(ship, from.column + 1, from.depth)
+        or not is_water(ship, from.column + 1, from.depth + 1))
 }
 
 // In a beat the diver makes one hop by acting, and one more by holding on to a load that drifts.

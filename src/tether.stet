@@ -30,6 +30,7 @@ pub fn tie_off(ship: Ship, from: Spot) -> Tether? {
     }
   }
 
+  prove every solid: Spot { wreck.all_spots()[solid.index()] == solid }
   for length in 1..=tying_reach {
     anchor =
       wreck.all_spots().last_where(spot => spot.distance(from) == length and not spot.is_open(ship))

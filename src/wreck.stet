@@ -50,14 +50,11 @@ table tile_for(mark: u8) -> Tile? {
   else => none
 }
 
-// Below the last row of a plan, it's all sand.
-fn planned_tile(ship: Ship, spot: Spot) -> Tile {
-  row = ship.plan.get(spot.depth) else return :sand
+const tiles: List<Tile> = Ship.all.flat_map(ship => all_spots().map(spot => {
+  // Below the last row of a plan, it's all sand.
+  row = ship.plan.get(spot.depth) else return Tile.sand
   tile_for(row[spot.column]) else panic("a plan has an unknown mark")
-}
-
-const tiles: List<Tile> =
-  Ship.all.flat_map(ship => all_spots().map(spot => planned_tile(ship, spot)))
+}))
 
 // The spot's position in a list that has an item for each tile.
 pub fn Spot.index(self) -> Size { @depth * width + @column }

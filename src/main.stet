@@ -25,8 +25,15 @@ type Damaged {}
 // How long the program has to finish after a signal such as SIGTERM.
 const time_to_stop = 5s
 
+// A season takes about 4 KB, so a file that's larger than this is something else, and isn't read
+// in.
+const max_save_bytes = 1 << 20
+
 fn load_or_begin(path: Path) -> App {
-  contents = io.read(path) catch io.Error { reason: :missing, .. } { return App.new() }
+  contents = io.read(path, max_save_bytes) catch io.Error { reason: :missing, .. } {
+    return App.new()
+  }
+
   App.resume(save.decode(contents) else fail Damaged {})
 }
 
@@ -68,6 +75,10 @@ fn play(edit app: App, path: Path) -> u8 {
 }
 
 fn main() -> u8 {
+  // A file that couldn't be loaded is never written to.
+  claim before io.save(written, _) { load_or_begin(written) returned _ }
+  claim never uses files except [files.read, io.save]
+
   options = cli.read<Options>("gold") catch e { return cli.report(e) }
   path: Path = if options.save is some(file) { file.path() } else { "gold.save" }
   var app = load_or_begin(path) catch e {

@@ -96,10 +96,11 @@ test "a new start shows the same account, and r begins a new season" with scenar
 }
 
 test "a damaged file is named and left as it was" with scenarios {
-  kind = each(0..3)
+  kind = each(0..4)
   scenarios.run(main.main, autostart: false, () => {
     whole = save_mid_lift()
-    damaged = [copy "hello".bytes, [], copy whole[..whole.size / 2]][kind]
+    damaged =
+      [copy "hello".bytes, [], copy whole[..whole.size / 2], List.filled(2 << 20, u8(0))][kind]
     write_file("gold.save", damaged)
     run = start()
     expect run.wait_for_exit(1s) == 1 and run.terminal_output().contains("gold.save")

@@ -2,9 +2,11 @@
 must not panic
 
 import extra/tui { Color }
+import ./air
 import ./app { App }
 import ./finds
 import ./game { Ending, Event, Game }
+import ./harbour
 import ./hints { bag_lift }
 import ./kit { Kit }
 import ./load
@@ -13,6 +15,7 @@ import ./tether
 import ./wreck { Ship }
 
 const gentle_kilograms = load.gentle / load.kilogram
+const harbour_litres = (harbour.least_air / air.litre).with_commas()
 
 // One line of words, and its color.
 pub type Notice = (Text, Color)
@@ -43,22 +46,28 @@ fn air_warning(game: Game) -> Text? {
   "Low air! Hold h to head back. Time now moves only when you do."
 }
 
+// This just fills its panel at 80 by 24.
 pub const help = """
-  Float the wreck's eight finds to the surface. One tank feeds both your
-  lungs and your bags, and the boat tops it up whenever you surface, for
+  Float each wreck's eight finds to the surface (m lists them). One tank feeds
+  your lungs and your bags, and the boat tops it up whenever you surface, for
   as long as its air lasts. Keep more in it than it takes to swim back.
-
-  Bags     Each lifts up to {bag_lift} kg. Air swells as it rises, so a rising
-           load speeds up. What a full bag can't hold overflows.
-  Nudging  Grip a load that's within {gentle_kilograms} kg of weightless, and push it
-           left or right. Only air and lead move it up or down.
-  Surface  A load that arrives pulling over {gentle_kilograms} kg spills, and sinks.
-  Lead     Each block weighs {load.lead_weight / load.kilogram} kg. Use it to duck under a beam, or to
-           leave full bags only just enough lift.
-  Tethers  Tie off to the wreck, and pay out up to {tether.max_length} m. A tethered load
-           never spills, if its line reaches the surface.
+  Bags     Each lifts up to {bag_lift} kg. Air swells as it rises, so a rising load
+           speeds up. What a full bag can't hold overflows.
+  Nudging  Grip a load that's within {gentle_kilograms} kg of weightless, and push it left or
+           right. Only air and lead move it up or down.
+  Surface  A load that arrives pulling over {gentle_kilograms} kg spills, unless it's tethered.
+  Lead     Each block weighs {load.lead_weight / load.kilogram} kg, to duck under a beam or to tame full bags.
+  Tethers  Tie off to the wreck, and pay out up to {tether.max_length} m, a metre at a time.
   Time     Each key is a beat, and takes a breath. Beats also pass by
            themselves, unless you pause. You can still move while paused.
+  Season   Three wrecks, with no going back. Your final purse is your score.
+  Leaving  Press r when an expedition is over, or q and r at the surface. You
+           keep your stored air and the gold aboard (half, after a blackout),
+           but lose any kit on the finds that you leave behind.
+  Port     1 to 4 buy kit and air, u undoes a purchase, and Enter sails. The
+           harbour makes your air up to {harbour_litres} L and your bags to one, free.
+  Saving   However you quit, the season goes to gold.save (or --save FILE),
+           and the next start carries on just there, paused.
   """
 
 pub table epilogue(ending: Ending) -> Str {

@@ -838,3 +838,11 @@ test "the line about the last air shows on a later wreck too" {
   while player.game().air.stored() >= 200 { player.skip_through("sw") }
   expect player.look_away(8).lines().has(last_air)
 }
+
+test "the help explains the season in full, at sea and in port" {
+  screen = screen_after(each("?", "qr?"))
+  expect messages.help.lines().all(line => screen.contains(line)) and not screen.contains("…")
+  expect ["m lists", "blackout", "u undoes", "2,000 L", "score", "gold.save", "--save FILE"].all(
+    words => screen.contains(words)
+  )
+}

@@ -99,7 +99,7 @@ pub fn farewell(saved: Season) -> Text {
 pub fn kit_left_behind(game: Game) -> Text {
   rigged = game.kit_in_use()
   is_nothing = rigged == Kit { bags: 0, leads: 0, lines: 0 }
-  "Leave for good, and you'd leave {if is_nothing { "no kit" } else { rigged.in_words() }} behind."
+  "By pressing r, you'd leave {if is_nothing { "no kit" } else { rigged.in_words() }} behind."
 }
 
 // Where leaving this wreck leads.

@@ -60,5 +60,5 @@ Those about diving hold on every wreck.
 
 ### Saving
 - The season is saved whenever the player leaves the program, and only then. So a kill or a power cut goes back to the last save, and of two copies that share a file, the later to leave wins.
-- A saved season starts again paused, with the same parts explored, and with no dialog, news, refusal or bubbles.
+- A saved season starts again paused, with the same parts explored, and with no dialog, news or refusal.
 - A saved file that's damaged or unreadable is named and left untouched, and the program exits with 1. A save that fails keeps the earlier one, and exits with 1 even after Ctrl-C or a signal.

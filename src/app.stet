@@ -45,15 +45,21 @@ fn App.arriving(take season: Season) -> App {
 }
 
 pub fn App.to_save(self) -> Saved {
-  Saved { season: @season, sight: @sight, faces_left: @faces_left }
+  Saved {
+    season: @season,
+    sight: @sight,
+    faces_left: @faces_left,
+    bubbles: @bubbles,
+    beats: @beats,
+  }
 }
 
 pub fn App.resume(take saved: Saved) -> App {
   // It carries on just where it was saved, and paused.
   claim result.to_save() == saved and not result.is_clock_running()
 
-  Saved { season, sight, faces_left } = saved
-  App { season, sight, faces_left, is_clock_on: false }
+  Saved { season, sight, faces_left, bubbles, beats } = saved
+  App { season, sight, faces_left, bubbles, beats, is_clock_on: false }
 }
 
 pub fn App.is_playing(self) -> Bool {

@@ -2,10 +2,17 @@
 // record. Decoding tests every type's claims, so it never gives a state that breaks the rules.
 import bytes { Bytes }
 import crc
+import ./bubbles { Bubble }
 import ./lamp { Sight }
 import ./season { Season }
 
-pub data Saved { season: Season, sight: Sight, faces_left: Bool }
+pub data Saved {
+  season: Season,
+  sight: Sight,
+  faces_left: Bool,
+  bubbles: List<Bubble> = [],
+  beats: u32 = 0,
+}
 
 pub Saved is Bytes { is_saved = true }
 

@@ -44,6 +44,13 @@ test "starting again after every key plays just as if nobody had quit" (presses:
   }
 }
 
+test "a lift that's resumed looks just as it did, down to the waves and the bubbles" {
+  var player = Player.new()
+  before = player.press(mid_lift + ".")
+  var resumed = player.restarted()
+  expect resumed.screen() == before
+}
+
 test "a save that's cut short, made longer or changed in any byte is damaged" {
   contents = encode(saved_after(mid_lift))
   expect decode(contents + [0]) is none

@@ -16,7 +16,7 @@ fn wait_for(terminal: net.Conn, edit screen: tui.Pane, text: Str) {
   }
 }
 
-fn main() {
+fn start() -> exec.Child {
   program = settings.program("PROGRAM") else panic("PROGRAM isn't set")
   options = exec.Start {
     input: :terminal,
@@ -27,17 +27,41 @@ fn main() {
   }
 
   :started(child) = exec.start(program, options) else panic("it didn't start")
+  child
+}
+
+// Swims down to the bell, rigs it and fills its bag. Then it closes the terminal.
+fn begin_the_lift(child: exec.Child) {
   terminal = Exec.stream(child, :input) else panic("it has no terminal")
   var screen = tui.Pane.new(80, 24, 0)
   wait_for(terminal, edit screen, "Depth 0 m")
-
-  // Swim down to the bell, rig it and fill its bag. The rest of the lift is in real time.
-  terminal.add("a{"s".repeat(12)}bgl     ".bytes)
+  terminal.add("pa{"s".repeat(12)}bgl     ".bytes)
   wait_for(terminal, edit screen, "bagged 100.0")
+  Net.close(terminal)
+}
+
+// Carries on from the save. The rest of the lift is in real time.
+fn finish_the_lift(child: exec.Child) {
+  terminal = Exec.stream(child, :input) else panic("it has no terminal")
+  var screen = tui.Pane.new(80, 24, 0)
+  wait_for(terminal, edit screen, "bagged 100.0")
+  wait_for(terminal, edit screen, "PAUSED")
+  terminal.add("p".bytes)
   wait_for(terminal, edit screen, "Gold 100")
+  terminal.add("qr".bytes)
+  wait_for(terminal, edit screen, "Purse 100  Air 7820.9 L")
   terminal.add("qy".bytes)
 
   // Read to the end, since it can't end while the terminal's buffer is full.
   while tasks.limit_waits(10s, () => terminal.next()) is not none {}
-  if not exec.wait_for_end(child) is :exited(0) { panic("it didn't end cleanly") }
+}
+
+fn main() {
+  first = start()
+  begin_the_lift(first)
+  _ = exec.wait_for_end(first)
+
+  second = start()
+  finish_the_lift(second)
+  if not exec.wait_for_end(second) is :exited(0) { panic("it didn't end cleanly") }
 }

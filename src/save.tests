@@ -51,6 +51,15 @@ test "a lift that's resumed looks just as it did, down to the waves and the bubb
   expect resumed.screen() == before
 }
 
+test "a visit's purchases can all be undone after starting again" {
+  var player = Player.new()
+  player.clear_wreck()
+  before = player.press("r11" + "4".repeat(12))
+  var resumed = player.restarted()
+  expect resumed.screen() == before and before.contains("Purse 1000  Air 15097.6 L")
+  expect resumed.press("u".repeat(13)).contains("Purse 4200  Air 3097.6 L  Kit 5 bags")
+}
+
 test "a save that's cut short, made longer or changed in any byte is damaged" {
   contents = encode(saved_after(mid_lift))
   expect decode(contents + [0]) is none

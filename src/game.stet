@@ -452,6 +452,11 @@ fn Game.float_loads(edit self) -> List<Event> {
         == (other < at and @loads[other].is_aboard and not before.is_aboard)
     }
 
+    // The same goes for spills. The prover can find this by itself, but only by a long search.
+    invariant every other, before in old @loads {
+      events.has(:moved(before.find, :spilled)) == (other < at and rules.rig(before).spills())
+    }
+
     from = afloat.spot
     tears_free = afloat.is_running_away()
     if afloat.float(edit @air) is some(outcome) { events.push(:moved(afloat.find, outcome)) }

@@ -45,6 +45,8 @@ fn App.arriving(take season: Season) -> App {
 }
 
 pub fn App.to_save(self) -> Saved {
+  claim result.season == @season and result.sight == @sight
+
   Saved {
     season: @season,
     sight: @sight,
@@ -56,7 +58,9 @@ pub fn App.to_save(self) -> Saved {
 
 pub fn App.resume(take saved: Saved) -> App {
   // It carries on just where it was saved, and paused.
-  claim result.to_save() == saved and not result.is_clock_running()
+  claim result.season == saved.season
+    and result.sight == saved.sight
+    and not result.is_clock_running()
 
   Saved { season, sight, faces_left, bubbles, beats } = saved
   App { season, sight, faces_left, bubbles, beats, is_clock_on: false }

@@ -50,15 +50,15 @@ Those about diving hold on every wreck.
 
 ### The season
 - The three wrecks and their order are the same in every season.
-- `r` leaves a wreck for good: when the expedition is over, or from the question about quitting while at the surface. Under water it's refused, and the question stays open.
-- The gold aboard goes into the purse, or after a blackout half of it, rounded down. Kit on any find that isn't aboard is lost with the air in it, even if that find is in hand or on its way up. Other kit and stored air are kept.
-- On arrival, the harbour makes the air up to 2,000 L and the bags up to one, free. That's no purchase, so `u` can't undo it.
+- Under water, `r` in the question about quitting is refused with the reason, and the question stays open.
+- Kit on any find that isn't aboard is lost with the air in it, even if that find is in hand or on its way up.
+- What the harbour gives is no purchase, so `u` can't undo it.
 - A purchase that's both too dear and past the limit is refused for the limit. Air comes only by the whole 1,000 L.
-- `u` undoes this visit's purchases, latest first and for a full refund, even after quitting and starting again.
+- A visit's purchases can still be undone after quitting and starting again.
 - In port `q` asks first, as it does while diving. It quits at once when an expedition or the season is over.
 - A pause lasts through the port to the next wreck. A new season begins with the clock running.
 
 ### Saving
 - The season is saved whenever the player leaves the program, and only then. So a kill or a power cut goes back to the last save, and of two copies that share a file, the later to leave wins.
 - A saved season starts again paused, with the same parts explored, and with no dialog, news or refusal.
-- A saved file that's damaged or unreadable is named and left untouched, and the program exits with 1. A save that fails keeps the earlier one, and exits with 1 even after Ctrl-C or a signal.
+- A save that fails exits with 1 even after Ctrl-C or a signal. If there's no terminal to play on, nothing is saved.

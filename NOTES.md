@@ -1,7 +1,7 @@
 # Notes
 
 ## Open questions
-None.
+- Should `z` be able to drown me? Its ticket stops it only after 50 beats or when no load is adrift, but its beats pass by themselves, so rule 8 covers them. The rule wins: `z` stops before a beat that would use the air to swim back. It keeps no margin beyond that, so it can leave less than a breath to spare. Should it stop at the warning of low air instead, as the clock does?
 
 ## Rules that must always hold
 Those about diving hold on every wreck.
@@ -12,18 +12,20 @@ Those about diving hold on every wreck.
 5. A tethered load never gets farther away than its line is long.
 6. A find that's aboard stays aboard, and counts once.
 7. All 24 finds can be raised in one season, with what its own gold buys. The first wreck's need only the air and the kit that I'm given.
-8. A beat that passes by itself never uses the air that I need to swim back.
+8. A beat that passes by itself, by the clock or in a `z`, never uses the air that I need to swim back.
 9. No key crashes the game.
 10. I'm never told that the air is spent while I could still land a find.
-11. Every find that's landed or spilled is named on the screen in that beat, however little air I have.
+11. Every find that's landed or spilled is named on the screen in that beat, however little air I have. For the beats of a `z`, that's the screen that follows it.
 12. A beat that I begin at the surface never blacks me out.
 13. A hint never advises a key that would be refused.
 14. My purse is always my takings less what I've spent, and is never negative. Each wreck pays once.
 15. Quitting and starting again changes no air, gold, kit or position.
+16. After `z`, all air, gold, kit and positions are just what one `.` for each of its beats would have left.
+17. A refused `z` takes no time and no air.
 
 ## Other rules
 ### Diving
-- Time passes in beats. Each key is one beat, and a beat also passes by itself when no key is pressed, unless the game is paused.
+- Time passes in beats. Each key but `z` is one beat, and a beat also passes by itself when no key is pressed, unless the game is paused.
 - The diver's one tank feeds both lungs and bags, and the boat tops it up from the rest of the stored air. "Back" is anywhere on the surface, since the boat follows the diver.
 - Only a fast load spills at the surface. One that comes up gently is hauled aboard.
 - A beat under water takes a litre of air at that depth's pressure: 2 litres of the tank's at 10 m, and 4 at 30 m. At the surface it takes none. Litres on the screen are as they'd measure at the surface.
@@ -31,6 +33,10 @@ Those about diving hold on every wreck.
 - A key that's refused takes no time and no air. Swimming into a wall takes a beat.
 - At the surface, a key is refused if the diver would black out in that same beat, whether by swimming down, nudging or being pulled under. Letting go and `h` never are, but `s` counts as swimming down even with a load in hand. The air for that one beat is enough to go under.
 - With no key, a beat passes every 0.7 s. That stops while less than 80 litres are spare beyond the swim back, unless the diver is at the surface with no sinking load in hand. It also stops behind the help, the list of finds or the question about quitting.
+- `z` lets up to 50 beats pass at once, and stops as soon as no load is adrift. A load is adrift while its pull is moving it up or down, however slowly, and wherever it is. With none adrift, `z` is refused, and says that nothing is drifting.
+- `z` also stops before a beat that would black the diver out, or leave less than the air to swim back. If that's its first beat, it's refused with the reason, and `.` still waits. The warning of low air doesn't stop it.
+- `z` leaves the pause as it was. It does nothing in port, on the account, behind a dialog or once the expedition is over.
+- The news of all of a `z`'s beats is shown together, in order, as if it were one beat's.
 - Each thing that happens in a beat gets a line of news, even in the beat that ends the expedition. News stays for 5 s, unless later news or a refusal replaces it. The reason for a refusal stays until the next key, or until a beat brings news or low air.
 - While air is low, or too short to swim back, that warning has a line of its own above any news or refusal. The scene gives up a row for each line after the first, and at 80 by 24 every line can be read in full.
 - On the first wreck alone, a hint shows until the first find is aboard, when there's no warning, refusal or news. For a load that only its line holds down, however lightly, it advises `y` while there's more to pay out, even at the surface. It advises nudging only if the load could be nudged one way, after the beat that it takes to grip it. If no advice fits, the line is blank. "Be ready to vent" is about later, so it may show while the bags are empty.

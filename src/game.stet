@@ -51,6 +51,8 @@ pub table Refusal | message: Str {
   blocked         | "Something is in the way. Float it over, or sink it under."
   no_air_to_dive  | "That would take you under, and there's no air to dive on."
   under_water     | "You can't leave the wreck while under water. Surface first."
+  nothing_adrift  | "Nothing is drifting, so there's no wait to skip."
+  no_air_to_skip  | "You can't spare the air to skip ahead. You need it to swim back."
 }
 
 pub type Event = moved(Find, Outcome) | slipped(Find)
@@ -300,6 +302,18 @@ pub fn Game.play(edit self, action: Action) -> ignorable List<Event> {
 
   if @ending is none { @ending = @peaceful_ending() }
   events
+}
+
+// Returns why the next beat can't be skipped, or none if it can. A skipped beat passes by itself,
+// so it mustn't use the air to swim back.
+pub fn Game.refusal_to_skip(self) -> Refusal? {
+  if @ending is not none { return :game_over }
+  if @loads.all(each_load => each_load.heading() is none) { return :nothing_adrift }
+
+  // A load in hand may carry the diver farther from the surface, so only trying the beat will tell.
+  var next = copy self
+  next.play(:wait) catch refusal { return refusal }
+  if next.ending == :blacked_out or next.spare_air() < 0 { :no_air_to_skip } else { none }
 }
 
 fn Game.act(edit self, action: Action) {

@@ -524,3 +524,33 @@ test "the tank is filled from the air that the boat sails with" {
   game = Game.new(supply: 2000 * air.litre)
   expect game.air.tank == 1000 * air.litre and game.air.stored() == 2000 * air.litre
 }
+
+// The bell is rising, very slowly, and the diver has been left at this spot with this much air.
+fn watching_the_bell(diver: Spot, tank: Amount) -> Game {
+  var game = beside(:bell)
+  game.play(:work(:tie_bag))
+  game.play(:work(:add_lead))
+  game.repeat(:work(:inflate), 5)
+  used = game.air.tank - tank
+  game.air.bag(used)
+  game.air.vent(used)
+  Game { ..game, diver }
+}
+
+test "a beat can be skipped only while a load is adrift, however far off it is" {
+  expect Game.new().refusal_to_skip() == :nothing_adrift
+
+  var game = watching_the_bell(Spot { column: 0, depth: 0 }, 5000)
+  expect game.refusal_to_skip() is none
+  expect game.wait_for_event() == :moved(:bell, :landed)
+  expect game.refusal_to_skip() == :nothing_adrift
+}
+
+// At 10 m the way back takes 13.5 litres, and a beat takes 2. At 1 m the way back is free, so only
+// a blackout shows that the tank was short.
+test "a beat can be skipped with just its breath to spare, and not with a tenth of a litre less" {
+  (depth, enough) = each((10, 135 + 20), (1, 11))
+  diver = Spot { column: 0, depth }
+  expect watching_the_bell(diver, enough).refusal_to_skip() is none
+  expect watching_the_bell(diver, enough - 1).refusal_to_skip() == :no_air_to_skip
+}

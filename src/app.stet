@@ -12,6 +12,9 @@ import ./save { Saved }
 import ./season { Season }
 import ./wreck { Spot }
 
+// The most beats that one key skips.
+pub const max_skip = 50
+
 // The question about quitting holds the reason why the wreck can't be left, once that's been tried.
 pub type Dialog = help | finds | confirm_quit(Text?)
 
@@ -121,11 +124,30 @@ pub fn App.idle(edit self) {
   @advance(:wait)
 }
 
+// Lets beats pass all at once, while a load is adrift. Only the last of them is drawn, so its news
+// has the events of them all.
+pub fn App.skip_ahead(edit self) {
+  @refusal = none
+  :at_sea(game) = @season.stage else return
+  if game.refusal_to_skip() is some(refusal) {
+    @refusal = refusal.message
+    return
+  }
+
+  var events = List<Event>()
+  for _ in 0..max_skip {
+    events.append(@advance(:wait))
+    if @season.expedition().refusal_to_skip() is not none { break }
+  }
+
+  if not events.is_empty() { @news = News { events, beat: @beats } }
+}
+
 spec fn App.tells(self, event: Event) -> Bool {
   @refusal is none and @news is some(news) and news.events.has(event)
 }
 
-fn App.advance(edit self, action: Action) {
+fn App.advance(edit self, action: Action) -> ignorable List<Event> {
   proved require @season.stage is :at_sea(_)
 
   claim terminates
@@ -150,7 +172,7 @@ fn App.advance(edit self, action: Action) {
   before = copy @season.expedition()
   events = @season.play(action) catch refusal {
     @refusal = refusal.message
-    return
+    return []
   }
 
   game = @season.expedition()
@@ -160,6 +182,7 @@ fn App.advance(edit self, action: Action) {
   @sight.shine_from(game.ship, game.diver)
   if not events.is_empty() or game.is_low_on_air() { @refusal = none }
   if not events.is_empty() { @news = News { events, beat: @beats } }
+  events
 }
 
 // The diver looks at a load that's in hand, and otherwise the way that the last stroke went.

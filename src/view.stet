@@ -91,6 +91,7 @@ fn show_controls(edit app: App, game: Game) {
     true
   })
 
+  if is_letter_pressed('z') { app.skip_ahead() }
   if is_letter_pressed('p') { app.toggle_clock() }
   if is_letter_pressed('m') { app.dialog = :finds }
   if ui.is_pressed(:char('?')) { app.dialog = :help }

@@ -27,7 +27,7 @@ const starts: List<Text> = [
 
 type Presses = List<u8> where it.size <= 16
 
-const known_keys = "wasdbn vlktygh.1234u\r"
+const known_keys = "wasdbn vlktygh.z1234u\r"
 
 test "starting again after every key plays just as if nobody had quit" (presses: Presses) {
   set_time_limit(120s)

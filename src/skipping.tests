@@ -1,4 +1,5 @@
 // Skipping ahead with z, as a player sees it.
+import ./app { App }
 import ./player { Player }
 
 const to_the_bell = "a" + "s".repeat(12)
@@ -95,4 +96,122 @@ test "z does nothing behind a dialog, after a blackout or on the account" {
   screen = player.screen()
   before = copy player.app
   expect player.press(each("z", "Z")) == screen and player.app == before
+}
+
+// The bell rises by itself, and the diver stays at 12 m, where the way back takes 17.6 litres.
+fn watching_the_bell(waits: Int) -> Text { "{to_the_bell}bl{".".repeat(waits)}     " }
+
+test "the warning of low air doesn't stop z, or hide its landing" {
+  var player = paused_after(watching_the_bell(358))
+  expect player.screen().contains("Low air!")
+  expect shows(player.skip(26), ["Tank   20.0 L", "Low air!", "ship's bell aboard: 100 gold!"])
+}
+
+test "z stops short of the air to swim back, and is then refused" {
+  var player = paused_after(watching_the_bell(375))
+  expect shows(player.skip(10), ["Swim back  17.6 L", "Tank   17.8 L", "Low air!", "rising"])
+  expect shows(player.skip(0), ["You need it to swim back.", "Low air!"])
+  expect player.press("h".repeat(12)).contains("Depth 0 m") and player.game().ending is none
+}
+
+test "z is refused once it's too late to swim back, though . still waits" {
+  var player = paused_after(watching_the_bell(375) + ".".repeat(11))
+  expect shows(player.skip(0), ["You need it to swim back.", "Tank   15.6 L"])
+  expect player.press(".").contains("Tank   13.4 L")
+}
+
+// The diver is at the surface, holding the bell on a line at 1 m. Each `v ` wasted a puff.
+fn above_the_bell(wasted: Int) -> Text {
+  "{riding_the_bell}dddd{".".repeat(10)}tyyyyy.....wk{"v ".repeat(wasted)}g"
+}
+
+test "from the surface, z doesn't let a sinking load drown the diver" {
+  var player = paused_after(above_the_bell(390) + "lll")
+  expect shows(player.screen(), ["Depth 0 m", "Tank   20.4 L", "-10.0 sinking"])
+  player.press("z")
+  expect not player.game().is_surfaced() and player.game().loads[0].heading() == :down
+
+  // The diver gets back conscious, with too little left to dive again.
+  expect player.press("h".repeat(8)).contains("Depth 0 m") and player.game().ending == :air_spent
+}
+
+test "with an empty tank, z stops before a sinking load would pull the diver under" {
+  var player = paused_after(above_the_bell(392) + "l")
+  expect player.skip(1).contains("Depth 0 m")
+  expect player.skip(0).contains("no air to dive on")
+}
+
+test "a slip and a spill in different beats are both told, and stay for 5 s" {
+  var player = paused_after(to_the_bell + "bg     ")
+  news = [
+    "You lose your grip on the ship's bell!",
+    "The bags spill, and down goes the ship's bell.",
+  ]
+  expect shows(player.skip(23), news)
+  player.session.advance(4900ms)
+  expect shows(player.screen(), news)
+  player.session.advance(100ms)
+  expect not player.screen().contains("The bags spill")
+}
+
+// The chest and the bell are both on their way up, and the chest will land first.
+const two_rising = "aaaa{"s".repeat(10)}{"a".repeat(8)}sgb    ddd {".".repeat(52)}dddddgdddbl"
+  + ".".repeat(10)
+  + "     "
+
+test "finds that land in different beats are all named" {
+  var player = paused_after(two_rising)
+  expect player.screen().contains("Gold 0")
+  screen = player.skip(26)
+  expect shows(screen, ["captain's chest aboard: 200 gold!", "ship's bell aboard: 100 gold!"])
+}
+
+// A slow model of z, which presses . and looks at what came of it. Returns how many beats z takes,
+// and the words for each landing and spill in them.
+fn by_waiting(take app: App) -> (Int, List<Text>) {
+  var beats = 0, told = List<Text>()
+  while beats < 50 {
+    before = copy app.season.expedition()
+    app.play(:wait)
+    after = app.season.expedition()
+    is_drifting = before.loads.any(tied => tied.heading() is not none)
+    is_safe = after.ending != :blacked_out and after.air.tank >= after.air_to_swim_back()
+    if app.refusal is not none or not is_drifting or not is_safe { break }
+
+    beats += 1
+    for at, tied in after.loads {
+      if tied.air > 0 or before.loads[at].air == 0 { continue }
+      title = tied.find.title
+      told.push(if tied.is_aboard { "haul the {title} aboard" } else { "down goes the {title}" })
+    }
+  }
+
+  (beats, told)
+}
+
+const starts: List<Text> = [
+  riding_the_bell,
+  riding_the_cannon,
+  two_rising,
+  to_the_bell + "bgltyyy     ",
+  watching_the_bell(370),
+  above_the_bell(390) + "lll",
+]
+
+const playing_keys = "wasdbn vlktygh."
+
+type Turns = List<(u8, u8)> where it.size <= 5
+
+test "whatever was pressed before, z is just so many waits, and tells all" (turns: Turns) {
+  set_time_limit(120s)
+  var player = paused_after(starts[each(0..starts.size)])
+  for (key, times) in turns {
+    at = key % playing_keys.size
+    player.press(playing_keys[at..at + 1].repeat(times % 4))
+    if not player.app.is_playing() { return }
+
+    (beats, told) = by_waiting(player.app)
+    screen = player.skip(beats)
+    expect told.all(words => screen.contains(words)) and not screen.contains("…")
+  }
 }

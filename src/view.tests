@@ -161,7 +161,7 @@ test "a tether is drawn from its knot to the load" {
 type Step = press(key: u8, times: u8) | type_byte(u8) | look_away(u8) | resize(u8, u8)
 type Steps = List<Step> where it.size <= 24
 
-const known_keys = "wasdbn vlktygh.pm?qr1234u\r\x1b"
+const known_keys = "wasdbn vlktygh.zpm?qr1234u\r\x1b"
 
 // The proof that nothing panics stops at term_ui, so this goes through it.
 test "no keys, waits or resizes crash the game or hide the air to swim back" (steps: Steps) {

@@ -113,12 +113,13 @@ fn describe(target: Load) -> (Str, Color) {
 pub fn key_lines(app: App, game: Game) -> [List<Run>; 2] {
   [
     key_line([
-      ("b/n", "bag on/off ×{game.spare_bags()}"),
+      ("b/n", "bag ×{game.spare_bags()}"),
       ("space", "puff"),
       ("v", "vent"),
       ("l/k", "lead ×{game.spare_leads()}"),
       ("t", "tether ×{game.spare_lines()}"),
       ("y", "pay out"),
+      ("z", "skip"),
     ]),
     key_line([
       ("arrows", if game.held is none { "swim" } else { "nudge" }),

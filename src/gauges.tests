@@ -97,7 +97,7 @@ fn Player.play_and_check(edit self, action: Action, supply: Int = 80_000) {
   if game.ending is not none { return }
 
   if gold > gold_before { expect screen.contains("aboard: {gold - gold_before} gold!") }
-  expect words_after(screen, "on/off ×")[0] == "{game.kit.bags - game.loads.sum(tied => tied.bags)}"
+  expect words_after(screen, "bag ×")[0] == "{game.kit.bags - game.loads.sum(tied => tied.bags)}"
   expect words_after(screen, "lead ×")[0] == "{4 - game.loads.sum(tied => tied.leads)}"
   expect words_after(screen, "tether ×")[0] == "{game.loads.count(tied => tied.tether is none) - 6}"
   if game.load_in_reach() is some(at) { check_balance(screen, game.loads[at]) }

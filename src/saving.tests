@@ -88,9 +88,7 @@ test "a new start shows the same account, and r begins a new season" with scenar
     second = start()
     expect press(second, "", "r new season") == before
     shown = press(second, "r", "The ship's bell lies")
-    expect ["stored 8000.0", "on/off ×4", "lead ×4", "tether ×2"].all(
-      words => shown.contains(words)
-    )
+    expect ["stored 8000.0", "bag ×4", "lead ×4", "tether ×2"].all(words => shown.contains(words))
     expect leave(second, :quit) == 0
   })
 }

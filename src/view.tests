@@ -104,6 +104,7 @@ test "the help fits on the screen, and the game waits behind it" {
   var player = Player.new()
   screen = player.press("s?s")
   expect messages.help.lines().all(line => screen.contains(line))
+  expect screen.contains("z skips up to 50 while a load drifts.")
   expect player.look_away(3).contains("breathed 1.1")
   expect player.press("?s").contains("Depth 2 m")
 }
@@ -688,6 +689,8 @@ test "the list of finds marks those aboard, even once the expedition is over" {
 
 test "every key is named in full, in the longest that the line gets" {
   expect screen_after("p{to_the_bell}g").contains("p PAUSED  m finds  ? help  q quit")
+  expect screen_after("p{to_the_bell}g")
+    .contains("b/n bag ×4  space puff  v vent  l/k lead ×4  t tether ×2  y pay out  z skip")
   expect not screen_after("p{to_the_bell}g").contains("…")
 }
 
@@ -800,7 +803,7 @@ test "kit that's left on a find is named first, and then lost" {
   expect player.press("r").contains("Purse 0  Air 7927.2 L  Kit 1 bag, 3 blocks of lead and 1 line")
   expect player.press("u").contains("There's nothing to undo.")
   screen = player.press("\r")
-  expect screen.contains("bagged 0.0") and screen.contains("bag on/off ×1")
+  expect screen.contains("bagged 0.0") and screen.contains("bag ×1")
 }
 
 test "under water, r is refused with the reason, and the question stays" {

@@ -127,6 +127,31 @@ pub fn App.idle(edit self) {
 // Lets beats pass all at once, while a load is adrift. Only the last of them is drawn, so its news
 // has the events of them all.
 pub fn App.skip_ahead(edit self) {
+  claim terminates
+  claim @is_clock_on == old @is_clock_on
+  claim @season.takings == old @season.takings and @season.spent() == old @season.spent()
+
+  // It's just so many beats of waiting, and stops only where the rules say.
+  claim if old @season.stage is :at_sea(before) {
+    @season.stage is :at_sea(after) and after == rules.skipped(before, 50)
+  }
+
+  // It's refused just when no beat can be skipped, and then it takes no time and no air.
+  claim if old @season.stage is :at_sea(before) { (@refusal is none) == rules.can_skip(before) }
+  claim if @refusal is not none { identical(self, App { ..old self, refusal: @refusal }) }
+
+  // It never drowns the diver, or uses air that's needed to swim back.
+  claim if @refusal is none and @season.stage is :at_sea(after) { rules.can_get_back(after) }
+
+  // Every find that's landed or spilled is in the news, whichever beat that was in.
+  claim if old @season.stage is :at_sea(before) and @season.stage is :at_sea(after) {
+    rules.reports_all_surfacing(
+      if @news is some(news) { news.events } else { [] },
+      before.loads,
+      after.loads,
+    )
+  }
+
   @refusal = none
   :at_sea(game) = @season.stage else return
   if game.refusal_to_skip() is some(refusal) {
@@ -135,9 +160,24 @@ pub fn App.skip_ahead(edit self) {
   }
 
   var events = List<Event>()
-  for _ in 0..max_skip {
-    events.append(@advance(:wait))
+  spec first = game
+  for beat in 0..max_skip {
+    invariant @season.stage is :at_sea(_) and @refusal is none
+    invariant rules.skipped(@season.expedition(), 50 - beat) == rules.skipped(first, 50)
+    invariant if beat == 0 {
+      @season.expedition() == first
+    } else {
+      rules.can_get_back(@season.expedition())
+    }
+
+    invariant rules.reports_all_surfacing(events, first.loads, @season.expedition().loads)
+
     if @season.expedition().refusal_to_skip() is not none { break }
+    spec now = @season.expedition()
+    prove rules.can_skip(now)
+    prove rules.skipped(now, 50 - beat) == rules.skipped(now.after_waiting(), 50 - (beat + 1))
+    events.append(@advance(:wait))
+    prove identical(@season.expedition(), now.after_waiting())
   }
 
   if not events.is_empty() { @news = News { events, beat: @beats } }
@@ -152,6 +192,23 @@ fn App.advance(edit self, action: Action) -> ignorable List<Event> {
 
   claim terminates
   claim @season.stage is :at_sea(_)
+  claim if action is :wait {
+    identical(@season.expedition(), (old @season).expedition().after_waiting())
+  }
+
+  claim if action is :wait {
+    rules.reports_all_surfacing(
+      result,
+      (old @season).expedition().loads,
+      @season.expedition().loads,
+    )
+  }
+
+  claim if old @refusal is none
+      and (old @season).expedition().ending is none
+      and rules.is_allowed((old @season).expedition(), action) {
+    @refusal is none
+  }
 
   // Every find that's landed or spilled is in the news, and no old refusal stands in its way.
   claim every at, tied in (old @season).expedition().loads {

@@ -304,9 +304,19 @@ pub fn Game.play(edit self, action: Action) -> ignorable List<Event> {
   events
 }
 
+// Returns how the game would stand after a beat of waiting, or just as it is if that's refused.
+// It's for claims, which can't call `play` themselves.
+pub fn Game.after_waiting(take self) -> Game {
+  @play(:wait) catch _ {}
+  self
+}
+
 // Returns why the next beat can't be skipped, or none if it can. A skipped beat passes by itself,
 // so it mustn't use the air to swim back.
 pub fn Game.refusal_to_skip(self) -> Refusal? {
+  claim (result is none) == rules.can_skip(self)
+  claim (result == :nothing_adrift) == (@ending is none and not rules.has_a_load_adrift(self))
+
   if @ending is not none { return :game_over }
   if @loads.all(each_load => each_load.heading() is none) { return :nothing_adrift }
 

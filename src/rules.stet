@@ -1,7 +1,8 @@
 // The rules of the game, for claims to use. They spell out their own numbers and arithmetic, and
 // mustn't share either with the code that they judge, or one slip would change both. They take
-// from it only the maps, the table of finds, and `load_in_reach`, `tie_off` and `way_back`, which
-// have claims of their own. Air is in tenths of a litre, and weight in tenths of a kilogram.
+// from it only the maps, the table of finds, and `load_in_reach`, `tie_off`, `way_back` and `play`
+// (through `after_waiting`), which have claims of their own. Air is in tenths of a litre, and
+// weight in tenths of a kilogram.
 import ./air { Air }
 import ./finds { Find }
 import ./game { Action, Ending, Event, Game, Task }
@@ -338,6 +339,28 @@ pub spec fn can_nudge_once_held(game: Game) -> Bool {
     and (held.can_be_nudged_to(held.column - 1) or held.can_be_nudged_to(held.column + 1))
 }
 
+pub spec fn has_a_load_adrift(game: Game) -> Bool {
+  any load in game.loads { rig(load).is_adrift() }
+}
+
+// True if the diver is conscious, and has the air to swim back.
+pub spec fn can_get_back(game: Game) -> Bool {
+  game.ending != :blacked_out and game.air.tank >= route.way_back(game.ship, game.diver).air
+}
+
+// A beat can be skipped while a load is adrift, if the diver could wait it out and still get back.
+pub spec fn can_skip(game: Game) -> Bool {
+  game.ending is none
+    and has_a_load_adrift(game)
+    and is_allowed(game, :wait)
+    and can_get_back(game.after_waiting())
+}
+
+// The game after waiting for as long as beats can be skipped, and for this many at most.
+pub spec fn skipped(game: Game, beats: Int) -> Game {
+  if beats <= 0 or not can_skip(game) { game } else { skipped(game.after_waiting(), beats - 1) }
+}
+
 // How an expedition stands after a beat, if the diver is still conscious.
 pub spec fn peaceful_ending(game: Game) -> Ending? {
   if every load in game.loads { load.is_aboard } { return :cleared }
@@ -354,6 +377,17 @@ pub spec fn peaceful_ending(game: Game) -> Ending? {
 pub spec fn reports_landings(events: [Event], before: [Load], after: [Load]) -> Bool {
   after.size == before.size and every at, load in before {
     events.has(:moved(load.find, :landed)) == (after[at].is_aboard and not load.is_aboard)
+  }
+}
+
+// Over beats of waiting, a load's bags are emptied only as it's landed or spills.
+pub spec fn reports_all_surfacing(events: [Event], before: [Load], after: [Load]) -> Bool {
+  after.size == before.size and every at, load in before {
+    if after[at].is_aboard {
+      load.is_aboard or events.has(:moved(load.find, :landed))
+    } else {
+      load.air == 0 or after[at].air > 0 or events.has(:moved(load.find, :spilled))
+    }
   }
 }
 

@@ -19,6 +19,7 @@ It wants a UTF-8 terminal of 80 by 24 or more. At 132 by 51 you see the whole of
 | `t`, `y` | Tether the load to the wreck or cast it off, and pay out a metre. You start with two lines of 8 m |
 | `h` | Swim one stroke of the cheapest way back to the surface |
 | `.` | Wait a beat |
+| `z` | Skip ahead while a load is adrift, by up to 50 beats |
 | `p` | Pause, so that time moves only when you do |
 | `m` | Show or hide this wreck's finds |
 | `?`, `q` | Help, and quit |
@@ -29,6 +30,10 @@ Capital letters work too.
 **A first lift.** Press `a` once and `s` twelve times, to reach the ship's bell. Press `b` for a
 bag, `g` to hold on, `l` for a block of lead and Space five times, and ride it up. Without the
 lead, it spills.
+
+**Skipping the wait.** `z` lets beats pass all at once, until no load is rising or sinking, or 50
+have gone by. You breathe as usual, and it stops early if the next beat would use the air that you
+need to swim back. That may leave none to spare, so heed the warning and press `h`.
 
 A load can be nudged, or landed, when it's within 12 kg of weightless. Surfacing refills your tank
 while the boat's air lasts, and a load stays as you rigged it, so a heavy find can take several
@@ -71,9 +76,14 @@ with numbers of its own, and the claims on `Game.play` and on `Season` hold the 
 - **Getting back.** If your tank holds the air to swim back, each `h` keeps you conscious, and
   either surfaces you or brings you nearer with just as much to spare. A beat that passes by itself
   always leaves you that air.
-- **The surface.** A beat that you begin at the surface never blacks you out. A key is refused for
-  lack of air only there, and just when the tank can't supply the breath where that beat would end.
-  `h` and letting go with `g` or `w` are never refused while the expedition lasts.
+- **Skipping.** `z` leaves the expedition just as one `.` for each of its beats would, and the pause
+  as it was. It stops just when 50 beats have passed, no load is adrift, or the next beat would be
+  refused, black you out or leave less than the air to swim back. It's refused just when that lets
+  no beat pass, and then nothing changes. Every find that it lands or spills is in its news. That
+  the lamp explores along the way is only tested.
+- **The surface.** A beat that you begin at the surface never blacks you out. Apart from `z`, a key
+  is refused for lack of air only there, and just when the tank can't supply the breath where that
+  beat would end. `h` and letting go with `g` or `w` are never refused while the expedition lasts.
 - **The wreck.** You, the finds and their bags are never inside a solid part of it, and never pass
   through one: every move has a way through open water. With empty hands, or as you let go, you
   swim a metre at most. While you hold a load, you move only if it does.
@@ -130,6 +140,8 @@ src/main.stet, which call those. In those two files only their own indexes and s
 - The other figures are right after each beat of four long games, on all three wrecks.
 - The screen tells of all of each beat's news, in full at 80 by 24, along with any warning about
   air or the end of the expedition. It keeps news for 5 s.
+- The screen after `z` names all of its landings and spills, and the same parts are explored as by
+  waiting, through random keys from six lifts. `z` does nothing on the other screens.
 - Each key that a hint names is accepted, through random keys from eight tight spots.
 - Each capital does what its small letter does, on every screen.
 - The keys, the words, the scene and the lamp. So are which reason a refusal gives, and just where a

@@ -69,50 +69,51 @@ with numbers of its own, and the claims on `Game.play` and on `Season` hold the 
   out only if the tank holds less than that, and it's topped up only at the surface.
 - **Floating.** A bag's volume follows Boyle's law, and the same air never lifts less higher up. A
   load rises only if its lift is more than its weight, and sinks only if it's less. Any difference
-  at all moves it along in every beat, at a speed in proportion up to 20 kg, unless the wreck or its
-  line holds it back or it spills.
+  keeps it drifting, unless the wreck or its line holds it back or it spills. Its speed is in
+  proportion to that difference, up to a metre a beat at 20 kg.
 - **Landing.** A load that drifts up to the surface is landed if it's on a line or pulls 12 kg or
   less, and otherwise spills.
 - **Getting back.** If your tank holds the air to swim back, each `h` keeps you conscious, and
   either surfaces you or brings you nearer with just as much to spare. A beat that passes by itself
   always leaves you that air.
-- **Skipping.** `z` leaves the expedition just as one `.` for each of its beats would, and the pause
-  as it was. It stops just when 50 beats have passed, no load is adrift, or the next beat would be
-  refused, black you out or leave less than the air to swim back. It's refused just when that lets
-  no beat pass, and then nothing changes. Every find that it lands or spills is in its news. That
-  the lamp explores along the way is only tested.
-- **The surface.** A beat that you begin at the surface never blacks you out. Apart from `z`, a key
-  is refused for lack of air only there, and just when the tank can't supply the breath where that
-  beat would end. `h` and letting go with `g` or `w` are never refused while the expedition lasts.
+- **Skipping.** `z` leaves the expedition as one `.` for each of its beats would, and the pause as
+  it was. It goes on for 50 beats, unless no load is adrift or the next beat would leave you without
+  the air to get back. If it can't pass even one beat, it's refused and nothing changes. Every find
+  that it lands or spills is in its news. That the lamp explores along the way is only tested.
+- **The surface.** A beat that you begin at the surface never blacks you out: a key that would do so
+  is refused. No other key is refused for lack of air, apart from `z`. `h` and letting go with `g`
+  or `w` are never refused while the expedition lasts.
 - **The wreck.** You, the finds and their bags are never inside a solid part of it, and never pass
   through one: every move has a way through open water. With empty hands, or as you let go, you
   swim a metre at most. While you hold a load, you move only if it does.
 - **Lines and kit.** A tethered load is never farther from its knot than its line is long, which is
   8 m at most. You never have more bags, lead or lines in use than you own.
-- **Actions.** An action is refused just when the rules say so, and then the expedition doesn't
+- **Actions.** An action is refused exactly when the rules say so, and then the expedition doesn't
   change. Otherwise it does just its job, to the load in hand or else the nearest. A load is nudged
-  only within 12 kg of weightless, and tears free only with no line, at 20 kg or more.
+  only within 12 kg of weightless, and tears free only with no line, at 20 kg or more. Nothing is
+  proved about which of two equally near loads you get, or that you can get back to one that you let
+  go. In fact, a load that's left on another find's tile can be stuck there with its bags (see
+  REVIEWS.md).
 - **Gold.** A wreck has one of each of its finds, and one that's aboard stays aboard and counts
-  once. The expedition ends just when you black out, the wreck is bare or the air is spent.
+  once. The expedition ends exactly when you black out, the wreck is bare or the air is spent.
 - **The purse.** It's always your takings less what you've spent, and is never negative. Each wreck
   pays once, as you leave it: the gold aboard, or after a blackout half of it, rounded down.
-- **Leaving.** You can leave just when the expedition is over or you're at the surface. You reach
-  port with your stored air and the kit that's on no find, made up to 2,000 litres and one bag. You
-  sail for the next wreck with just what you own, a full tank and nothing rigged.
-- **The port.** A purchase is refused just when you can't afford it or it would pass its limit, and
-  then nothing changes. Otherwise it costs just its price, and adds just that ware. Undoing takes
-  back this visit's latest purchase for a full refund, and is refused just when there's none.
-- **Saving.** The bytes of a save read back as the same season, with the same parts explored, and
-  it resumes with the clock stopped. The file is never written once loading it has failed. That
-  loading fails on a damaged or unreadable file, and that a save is made however you leave, are only
-  tested.
+- **Leaving.** You can leave exactly when the expedition is over or you're at the surface. You
+  reach port with your stored air and the kit that's on no find, made up to 2,000 litres and one
+  bag. You sail for the next wreck with just what you own, a full tank and nothing rigged.
+- **The port.** A purchase is refused exactly when you can't afford it or it would pass its limit,
+  and then nothing changes. Otherwise it costs just its price, and adds just that ware. Undoing
+  takes back this visit's latest purchase for a full refund, and is refused only if there's none.
+- **Saving.** A save reads back as the same season, with the same parts explored, and it resumes
+  with the clock stopped. A file that failed to load is never written to. It's only tested that
+  leaving saves the game as you left it, and that a damaged or unreadable file does fail to load.
 - **News.** Every find that's landed or spilled is in its beat's news, with no old refusal in its
   way. Putting the news on the screen is only tested.
-- **Hints.** The rules allow whatever the chosen hint advises doing now, and nudging is advised only
-  if the load, once held, could be nudged one way. The hints to dive, pay out and nudge get there by
-  trying the action on a copy of the game. The one about the last air is chosen just when you're at
-  the surface with less than a puff stored, and is the only one on the later wrecks. Their words,
-  and that the other hints appear when they should, are only tested.
+- **Hints.** Whatever a hint advises doing now is allowed, and nudging is advised only if the load,
+  once held, could be nudged one way. For diving, paying out and nudging, the game checks this each
+  time by trying the key first. The hint about the last air is chosen exactly when you're at the
+  surface with less than a puff stored, and is the only one on the later wrecks. The hints' words,
+  and that the others appear when they should, are only tested.
 - **No crashes.** No action can crash or hang a beat, and leaving, buying, undoing and sailing can't
   crash. Nothing can crash the drawing of the scene, the gauges, the lists or the messages, at any
   size of terminal.

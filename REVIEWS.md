@@ -55,3 +55,49 @@ Each of these is as NOTES.md or README.md says, but could hurt a player.
   and quit, and then press Ctrl-C in the other. The next start has no gold, and nothing warned of it.
 - **A kill loses everything since the start,** since the season is saved only on leaving. I lost a
   landed bell to SIGKILL, and it could as well be a whole season.
+
+## 2027-01-09, at 01721d5
+A second look at the same code, where the review above didn't go. Keys are written as they are
+there. I found nothing serious, and its two bugs are still open.
+
+**What I tried.** Four whole seasons in the built program, two of them with random keys mixed in,
+and a restart every 700 keys. Three raised all 24 finds. After each of about 12,500 keys, I compared
+the screen's figures and news with a model that I wrote from the code's rules. The running clock,
+across dialogs, refused keys, a stopped process, the port and a new season. Five saves from the
+build before `z`. Odd `--save` names, links to a missing file, and a folder that's renamed or
+removed during play. Function keys, control keys, pastes and bad UTF-8. Terminals with 16 colours,
+256 or none, and sizes from 1 by 1 to 500 by 200. Standing between two equally near loads. 96,000
+keys in one sitting, with no growth in memory. In the model alone, 150 endings with the air spent,
+of which a bounded search could land the bell from none. All but what follows was right.
+
+### Bugs
+**1. (Minor) The hint says that the bell lies on the deck when it doesn't.**
+- Input: `a`, `s`×12, `b`, `l`, Space×5, `h`×12. This is the ticket's case 4, up to its `z`.
+- Right: a hint that's true, or none. NOTES.md says that "if no advice fits, the line is blank".
+  The bell is on its way up, and all that's left to do is to wait.
+- What it did: right below "ship's bell  at 7 m  rising", it says "Dive! The ship's bell lies on the
+  deck below." It still does after `.`×13, with the bell within reach and one beat from landing.
+
+**2. (Minor) The hint advises `g` "to hold on" when `g` would let go.**
+- Input: `a`, `s`×12, `g`. The bell is in my hands, with no bag.
+- Right: it advises only `b`, since I'm holding on already.
+- What it did: it says "Press b to tie on a bag, and g to hold on", while the foot of the screen
+  says "g let go". Following it with `b`, `g` leaves my hands empty.
+
+### For the owner to decide
+None of these breaks a written rule, but each could hurt a player.
+- **A second Enter in port sails for good.** Enter closes the help, and it also sails without asking.
+  `a`, `s`×12, `b`, `g`, `l`, Space×5, `z`, `q`, `r`, `?`, Enter, Enter puts me over the Santa Lucia
+  with nothing bought, and there's no going back. Its richest find needs a fifth bag from that port.
+- **A second `n` unties a bag.** `n` answers the question about quitting, and it also takes a bag
+  off. `a`, `s`×12, `b`, `g`, `l`, Space×5, `q`, `n`, `n` vents all 100 L of the lift.
+- **Leaving doesn't warn of a find that's about to land.** After bug 1's keys, `.`×13, `q`, the
+  question names the kit that I'd leave, but not the bell, and it covers the line that says "rising".
+  `r` loses the bell, a bag and a block of lead. `n`, `.` would have landed it.
+- **A blackout in the beat that clears the wreck halves its pay.** Raise the Marigold's other seven
+  finds, and dive on a full tank from 10 m to the right of the bell: `a`×10, `s`×11, `b`, `l`,
+  `.`×388, Space×5, `.`×26. The screen says "8 of 8 finds", and pays 2,500 of 5,000. Neither
+  NOTES.md nor README.md says which ending wins when both come in one beat.
+- **The news of a spill can last just one beat.** A load that spills in my hands tears free in the
+  next beat, and that news replaces it. After `a`, `s`×12, `b`, `g`, `l`, Space×5, `.`×18, `v`, `k`,
+  `.`×8, `p`, "Too fast! The bags spill" shows for 0.7 s, and then only "You lose your grip".

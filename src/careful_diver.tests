@@ -24,7 +24,7 @@ pub fn distances(goals: [Spot], fits: fn(Spot) -> Bool) -> Map<Spot, Int> {
   steps
 }
 
-fn downhill(steps: Map<Spot, Int>, from: Spot) -> Direction {
+pub fn downhill(steps: Map<Spot, Int>, from: Spot) -> Direction {
   ways = [Direction.left, :right, :up, :down]
   ways.first_where(way => from.neighbor(way) is some(next) and steps.get(next) == steps[from] - 1)
     else panic("there's no way on")

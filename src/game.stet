@@ -144,9 +144,7 @@ pub fn Game.load_in_reach(self) -> Size? {
   } else {
     every other in @loads {
       if not other.is_aboard and rules.is_beside(other.spot, @diver) {
-        result is some(at)
-          and rules.metres_between(@loads[at].spot, @diver)
-            <= rules.metres_between(other.spot, @diver)
+        result is some(at) and not rules.comes_before(other, @loads[at], @diver)
       }
     }
   }
@@ -165,6 +163,19 @@ pub fn Game.load_in_reach(self) -> Size? {
   }
 
   nearest
+}
+
+// Kit is never stuck. While any is left on a tile, a diver who's there with empty hands can take a
+// piece of it off, whatever else lies there or nearby.
+pub proof fn kit_can_be_taken_off(game: Game, rigged: Load) {
+  require game.loads.has(rigged) and not rigged.is_aboard and rules.has_kit(rigged)
+  require game.diver == rigged.spot and game.held is none
+
+  claim game.load_in_reach() is some(at)
+    and game.loads[at].spot == rigged.spot
+    and (rules.is_allowed(game, :work(:untie_bag))
+      or rules.is_allowed(game, :work(:remove_lead))
+      or game.loads[at].tether is not none and rules.is_allowed(game, :work(:tie_or_cast_off)))
 }
 
 pub fn Game.is_surfaced(self) -> Bool { @diver.depth == 0 }

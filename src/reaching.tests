@@ -1,5 +1,8 @@
 // Which load the keys work on when several are within reach, as a player sees it.
 import ./app { App }
+import ./careful_diver
+import ./game { Game }
+import ./load { Load }
 import ./player { Player }
 
 const bell_shape = `Ω\`  // Its lead is drawn over its left side.
@@ -67,4 +70,71 @@ test "the bullion isn't stuck when it's let go on the silver plate" {
 
   screen = player.press("gg")
   expect screen.contains("gold bullion  weighs") and screen.contains("g let go")
+}
+
+type Presses = List<(u8, u8)> where it.size <= 8
+
+fn has_kit(tied: Load) -> Bool { tied.bags > 0 or tied.leads > 0 or tied.tether is not none }
+
+// None of these moves the chest or the bell off their tile.
+const rigging_keys = "gbnlkt"
+
+test "however two loads on a tile are rigged, the keys and the scene agree" (presses: Presses) {
+  set_time_limit(120s)
+  var player = Player.new()
+  player.press(each(chest_on_bare_bell, chest_on_leaded_bell) + "g")
+  for (key, times) in presses {
+    at = key % rigging_keys.size
+    screen = player.press(rigging_keys[at..at + 1].repeat(1 + times % 4))
+    game = player.game()
+    wants_chest = if game.held is some(held) {
+      game.loads[held].find == :sea_chest
+    } else {
+      has_kit(game.loads[1]) and not has_kit(game.loads[0])
+    }
+
+    expect if wants_chest { is_at_the_chest(screen) } else { is_at_the_bell(screen) }
+  }
+}
+
+// Fills the tank, and then swims to each load that has kit and takes off whatever comes to hand.
+fn fetch_all_kit(edit game: Game) {
+  while not game.is_surfaced() or game.held is not none { game.play(:head_back) }
+  while game.loads.first_where(tied => has_kit(tied))?.spot is some(goal) {
+    if game.diver != goal {
+      steps = careful_diver.distances([goal], spot => spot.is_open(game.ship))
+      game.play(:move(careful_diver.downhill(steps, game.diver)))
+      continue
+    }
+
+    target = game.loads[game.load_in_reach() else panic("no load is within reach")]
+    expect has_kit(target)
+    game.play(
+      :work(
+        if target.bags > 0 {
+          :untie_bag
+        } else if target.leads > 0 {
+          :remove_lead
+        } else {
+          :tie_or_cast_off
+        }
+      )
+    )
+  }
+}
+
+const playing_keys = "wasdbn vlktygh.z"
+
+test "wherever loads are let go, all of their kit can be fetched back" (presses: Presses) {
+  set_time_limit(120s)
+  var player = Player.new()
+  player.press(each(chest_on_bare_bell, chest_on_leaded_bell))
+  for (key, times) in presses {
+    at = key % playing_keys.size
+    player.press(playing_keys[at..at + 1].repeat(1 + times % 4))
+  }
+
+  var game = copy player.game()
+  fetch_all_kit(edit game)
+  expect game.spare_kit() == game.kit
 }

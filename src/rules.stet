@@ -255,6 +255,21 @@ pub spec fn metres_between(one: Spot, other: Spot) -> Int {
   (one.column - other.column).abs() + (one.depth - other.depth).abs()
 }
 
+pub spec fn has_kit(load: Load) -> Bool { load.bags + load.leads > 0 or load.tether is not none }
+
+// True if empty hands at this spot would go to one load sooner than to the other: to the nearer,
+// then to one with kit on it, and then to the lighter find.
+pub spec fn comes_before(one: Load, other: Load, from: Spot) -> Bool {
+  nearer_by = metres_between(other.spot, from) - metres_between(one.spot, from)
+  if nearer_by != 0 {
+    nearer_by > 0
+  } else if has_kit(one) != has_kit(other) {
+    has_kit(one)
+  } else {
+    one.find.kilograms < other.find.kilograms
+  }
+}
+
 // A load can be nudged if it's within 12 kg of weightless, and has the room and the line to move.
 spec fn Rig.can_be_nudged_to(self, column: Int) -> Bool {
   -120 <= @pull() <= 120 and fits(@find.ship(), column, @depth) and @line_reaches(column, @depth)

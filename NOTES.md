@@ -22,6 +22,7 @@ Those about diving hold on every wreck.
 15. Quitting and starting again changes no air, gold, kit or position.
 16. After `z`, all air, gold, kit and positions are just what one `.` for each of its beats would have left.
 17. A refused `z` takes no time and no air.
+18. Wherever I let a load go, I can get back to it and take its kit off, given the air.
 
 ## Other rules
 ### Diving
@@ -46,7 +47,8 @@ Those about diving hold on every wreck.
 - A load's bags take up the metre above it, even when it has none. Their volume is worked out at the load's own depth.
 - A diver who holds a drifting load goes with it, but one who's at the surface stays there as it's landed.
 - Only air and lead move a load up or down. Swimming up or down lets go of it.
-- Loads don't block the diver or each other. Of two within reach, the diver works on the one in hand, or else the nearer.
+- Loads don't block the diver or each other. The diver works on the one in hand, or else the nearest within reach. Of equally near loads, on one tile or not, one with kit on it (a bag, lead or a line) comes before a bare one, and then the lighter find, by its own weight. So a bare find that shares a tile with a lighter one waits until that's moved.
+- Where loads share a tile, the scene shows only the one that the diver would work on from that tile, with its own bags and lead. That's the one in hand, if it's there. Every line is still drawn, and bags never cover another find.
 - Whether a load lands or spills goes by its pull at 1 m, the last depth before the surface.
 - Air that a rising bag can't hold, that's lost with an untied bag, or that's in a bag at the surface counts as vented. Bags don't leak between dives.
 - A line is tied to the nearest solid tile within 2 m. Its length is measured along and then up or down, through walls too. It can't be hauled in, and never breaks. A tethered load is landed however hard it pulls.

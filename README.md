@@ -35,6 +35,9 @@ lead, it spills.
 have gone by. You breathe as usual, and it stops early if the next beat would use the air that you
 need to swim back. That may leave none to spare, so heed the warning and press `h`.
 
+You work on the load in hand, or else the nearest. Of equally near loads, you get one that has kit
+on it, and then the lighter find. Where loads share a tile, that's the one that you see.
+
 A load can be nudged, or landed, when it's within 12 kg of weightless. Surfacing refills your tank
 while the boat's air lasts, and a load stays as you rigged it, so a heavy find can take several
 dives. If your tank runs dry under water, the expedition is over. At the surface, a key that would
@@ -89,11 +92,11 @@ with numbers of its own, and the claims on `Game.play` and on `Season` hold the 
 - **Lines and kit.** A tethered load is never farther from its knot than its line is long, which is
   8 m at most. You never have more bags, lead or lines in use than you own.
 - **Actions.** An action is refused exactly when the rules say so, and then the expedition doesn't
-  change. Otherwise it does just its job, to the load in hand or else the nearest. A load is nudged
-  only within 12 kg of weightless, and tears free only with no line, at 20 kg or more. Nothing is
-  proved about which of two equally near loads you get, or that you can get back to one that you let
-  go. In fact, a load that's left on another find's tile can be stuck there with its bags (see
-  REVIEWS.md).
+  change. Otherwise it does just its job, to the load in hand or else the nearest. Of equally near
+  loads, that's one with kit on it before a bare one, and then the lighter find. A load is nudged
+  only within 12 kg of weightless, and tears free only with no line, at 20 kg or more.
+- **No stuck kit.** While any load on your tile has kit on it, and your hands are empty, you can take
+  a piece of kit off a load on that tile. That you can swim to every tile of water is only tested.
 - **Gold.** A wreck has one of each of its finds, and one that's aboard stays aboard and counts
   once. The expedition ends exactly when you black out, the wreck is bare or the air is spent.
 - **The purse.** It's always your takings less what you've spent, and is never negative. Each wreck
@@ -143,6 +146,8 @@ src/main.stet, which call those. In those two files only their own indexes and s
   air or the end of the expedition. It keeps news for 5 s.
 - The screen after `z` names all of its landings and spills, and the same parts are explored as by
   waiting, through random keys from six lifts. `z` does nothing on the other screens.
+- All kit can be fetched back after random keys, from two loads on one tile. The scene shows the one
+  that the keys work on, however they're rigged.
 - Each key that a hint names is accepted, through random keys from eight tight spots.
 - Each capital does what its small letter does, on every screen.
 - The keys, the words, the scene and the lamp. So are which reason a refusal gives, and just where a

@@ -135,7 +135,8 @@ pub fn Game.gold_aboard(self) -> Int {
 }
 
 // Returns the position in `loads` of the one that the diver would work on: the one that's held, or
-// else the nearest of those on the diver's tile or the eight around it.
+// else the nearest of those on the diver's tile or the eight around it. Of equally near ones,
+// that's one with kit on it, and then the lighter find.
 pub fn Game.load_in_reach(self) -> Size? {
   claim if result is some(at) { at < @loads.size and not @loads[at].is_aboard }
   claim if result is some(at) { rules.is_beside(@loads[at].spot, @diver) }
@@ -149,20 +150,37 @@ pub fn Game.load_in_reach(self) -> Size? {
     }
   }
 
-  if @held is some(at) { return at }
+  @held else @first_load_from(@diver)
+}
 
-  var nearest: Size? = none
-  for at, candidate in @loads {
-    if candidate.is_aboard or not candidate.spot.touches(@diver) { continue }
-    if nearest is some(other)
-        and @loads[other].spot.distance(@diver) <= candidate.spot.distance(@diver) {
-      continue
-    }
+// True if the diver would work on this load from its own tile, and not on another that's there.
+pub fn Game.is_foremost(self, at: Size) -> Bool {
+  require at < @loads.size
 
-    nearest = at
+  claim if @diver == @loads[at].spot and not (@held is some(held) and @loads[held].spot != @diver) {
+    result == (@load_in_reach() == at)
   }
 
-  nearest
+  spot = @loads[at].spot
+  if @held is some(held) and @loads[held].spot == spot { return held == at }
+  @first_load_from(spot) == at
+}
+
+// Returns the position of the load that empty hands would go to from this spot.
+fn Game.first_load_from(self, spot: Spot) -> Size? {
+  var first: Size? = none
+  for at, candidate in @loads {
+    if candidate.is_aboard or not candidate.spot.touches(spot) { continue }
+    if first is some(other) and rank(@loads[other], spot) <= rank(candidate, spot) { continue }
+    first = at
+  }
+
+  first
+}
+
+// The lowest comes first. Kit comes before weight so that no bare find can keep the diver from it.
+fn rank(target: Load, from: Spot) -> (Int, Bool, Int) {
+  (target.spot.distance(from), target.is_bare(), target.find.kilograms)
 }
 
 // Kit is never stuck. While any is left on a tile, a diver who's there with empty hands can take a

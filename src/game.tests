@@ -554,3 +554,32 @@ test "a beat can be skipped with just its breath to spare, and not with a tenth 
   expect watching_the_bell(diver, enough).refusal_to_skip() is none
   expect watching_the_bell(diver, enough - 1).refusal_to_skip() == :no_air_to_skip
 }
+
+test "between two loads, the diver works on one with any kit, and else on the lighter find" {
+  var game = holding(:bell, puffs: 3)
+  game.repeat(:move(:left), 5)
+  game.play(:work(:inflate))
+  while game.load_of(:bell).spot.depth > 11 { game.play(:wait) }
+  game.play(:work(:deflate))
+  game.repeat(:move(:left), 3)
+  game.repeat(:work(:untie_bag), 2)
+  game.play(:head_back)
+  expect game.load_of(:bell).spot == Spot { column: 8, depth: 12 }
+
+  between = Spot { column: 7, depth: 12 }
+  expect Game { ..game, diver: between }.load_in_reach() == Int(Find.bell)
+
+  game.diver = game.load_of(:sea_chest).spot
+  game.play(:work(each(Task.tie_bag, :add_lead, :tie_or_cast_off)))
+  expect Game { ..game, diver: between }.load_in_reach() == Int(Find.sea_chest)
+
+  // Lead makes the bell's load the heavier, but it's still the lighter find.
+  game.diver = game.load_of(:bell).spot
+  game.repeat(:work(:add_lead), 3)
+  expect Game { ..game, diver: between }.load_in_reach() == Int(Find.bell)
+}
+
+test "the finds of a wreck all differ in weight, so that settles every tie" {
+  weights = finds.in_wreck(each(Ship.all)).map(find => find.kilograms)
+  expect Set.of(weights).size == finds.per_wreck
+}

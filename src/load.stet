@@ -82,6 +82,8 @@ pub fn Load.lift(self) -> Int { volume(@air, @spot.depth) }
 // Positive for a load that tends to rise, and negative for one that tends to sink.
 pub fn Load.pull(self) -> Int { @lift() - @weight() }
 
+pub fn Load.is_bare(self) -> Bool { @bags == 0 and @leads == 0 and @tether is none }
+
 pub fn Load.is_gentle(self) -> Bool { @pull().abs() <= gentle }
 
 pub fn Load.is_pinned(self) -> Bool { @pull() > gentle and @is_blocked(:up) }

@@ -5,8 +5,9 @@ import ./game { Game }
 import ./load { Load }
 import ./player { Player }
 
-const bell_shape = `Ω\`  // Its lead is drawn over its left side.
-const chest_shape = "[≡]"
+// These leave out a find's left side, where any lead is drawn.
+const bell_shape = `Ω\`
+const chest_shape = "≡]"
 
 // From beside the captain's chest, this sets it down on the bell's tile with four bags, still in
 // hand.

@@ -55,11 +55,14 @@ pub fn draw(edit frame: Frame, app: App, game: Game) {
     if afloat.tether is some(line) { draw_line(edit frame, camera, afloat.spot, line.anchor) }
   }
 
-  for afloat in game.loads {
-    if not afloat.is_aboard and app.sight.has_seen(afloat.spot) {
-      draw_load(edit frame, camera, afloat)
-    }
+  var shown = List<Load>()
+  for at, afloat in game.loads {
+    if game.is_foremost(at) and app.sight.has_seen(afloat.spot) { shown.push(afloat) }
   }
+
+  // Bags come first, so that they never cover another find.
+  for afloat in shown { draw_bags(edit frame, camera, afloat) }
+  for afloat in shown { draw_find(edit frame, camera, afloat) }
 
   draw_sprite(
     edit frame,
@@ -185,7 +188,7 @@ fn draw_line(edit frame: Frame, camera: Camera, to: Spot, anchor: Spot) {
   frame.put(left + 1, row, "§", Style { color: rope, background: look(anchor.tile(camera.ship)).1 })
 }
 
-fn draw_load(edit frame: Frame, camera: Camera, afloat: Load) {
+fn draw_find(edit frame: Frame, camera: Camera, afloat: Load) {
   (shape, color) = find_look(afloat.find)
   draw_sprite(edit frame, camera, afloat.spot, shape, color)
   if afloat.leads > 0 {
@@ -193,7 +196,9 @@ fn draw_load(edit frame: Frame, camera: Camera, afloat: Load) {
     (left, row) = camera.cell_of(afloat.spot)
     frame.put(left, row, lead_shapes[afloat.leads - 1], style)
   }
+}
 
+fn draw_bags(edit frame: Frame, camera: Camera, afloat: Load) {
   if afloat.bags > 0 and afloat.spot.neighbor(:up) is some(above) {
     is_straining = afloat.pull() > load.gentle
     cloth: Color = if is_straining { :rgb(255, 95, 85) } else { :rgb(245, 240, 215) }

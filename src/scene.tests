@@ -47,3 +47,21 @@ test "each find has a shape of its own, a tile wide" {
   shapes = Find.all.map(find => copy find_look(find).0)
   expect Set.of(shapes).size == Find.all.size and shapes.all(shape => shape.char_count() == 3)
 }
+
+// The chest has four bags, and is in hand on the tile of the bell, which has a block of lead.
+const chest_on_bell = "{to_the_bell}lww{"a".repeat(11)}sgbbbb    ddd  .v.dddddddvz"
+
+test "of two loads on a tile, only the one that would be worked on is drawn" {
+  app = app_after(chest_on_bell + "g")
+  expect drawn_at(app, 16, 12) == `▂Ω\` and drawn_at(app, 16, 11) != "▗▆▖"
+
+  bare_bell = app_after(chest_on_bell + "gk")
+  expect drawn_at(bare_bell, 16, 12) == "[≡]" and drawn_at(bare_bell, 16, 11) == "▗▆▖"
+}
+
+test "a load's bags don't cover a find that's just above it" {
+  // One of the chest's bags goes to the bell, which then rises.
+  var app = app_after(chest_on_bell + "ngb     ")
+  while app.season.expedition().loads[0].spot.depth > 11 { app.play(:wait) }
+  expect drawn_at(app, 16, 12) == "[≡]" and drawn_at(app, 16, 11) == `▂Ω\`
+}

@@ -144,3 +144,23 @@ test "two copies that leave at once save one whole season or the other" with sce
     expect leave(next, :quit) == 0
   })
 }
+
+test "a missing folder is reported before any play, and will do once it's made" with scenarios {
+  scenarios.run(main.main, autostart: false, () => {
+    refused = start("--save nodir/x.save")
+    expect refused.wait_for_exit(1s) == 1 and not refused.terminal_output().contains("Depth")
+    expect refused.terminal_output().contains("can't save to nodir/x.save")
+    main_host().edit_disk(disk => {
+      expect not disk.is_folder("nodir")
+      disk.folders["nodir"] = true
+    })
+
+    first = start("--save nodir/x.save")
+    press(first, "pss", "Depth 2 m")
+    expect leave(first, :quit) == 0
+
+    second = start("--save nodir/x.save")
+    expect press(second, "", "PAUSED").contains("Depth 2 m")
+    expect leave(second, :quit) == 0
+  })
+}

@@ -1,4 +1,5 @@
 // These tests run the real main on a fake terminal. Time is simulated, so waiting takes no time.
+import file_details
 import sockets { FakeSignals }
 import system { FakeDisk, FakeEnv, FakeLog, FakeStdin, FakeStdout }
 import unix { FakeTerminal }
@@ -38,4 +39,52 @@ test "it says so if there's no terminal" {
   Terminal.attached = false
   expect main() == 1 and Log.lines.any(line => line.contains("can't use the terminal"))
   expect Fs.files.is_empty()
+}
+
+table Place        | can_be_saved_to: Bool {
+  usual            | true
+  missing_folder   | false
+  read_only_folder | false
+  read_only_file   | false
+}
+
+// Sets up real/x.save, with or without a season in it, and here.save as a link to it.
+fn prepare(place: Place, has_season: Bool) {
+  file_details.make_symlink("real/x.save", "here.save")
+  if place == :missing_folder { return }
+
+  io.make_folders("real")
+  if has_season or place == :read_only_file {
+    io.save("real/x.save", save.encode(App.new().to_save()))
+  }
+
+  if place == :read_only_folder { file_details.chmod("real", 0o555) }
+  if place == :read_only_file { file_details.chmod("real/x.save", 0o444) }
+}
+
+test "wherever the season is to go, it's either saved or never played" {
+  run_as_written()
+  place = each(Place.all)
+  name = each("real/x.save", "here.save")
+  prepare(place, has_season: each(false, true))
+  (files, folders) = (copy Fs.files, copy Fs.folders)
+  Env.arguments = ["--save", name]
+  Stdin.after(1s, "pssqy")
+  code = main()
+  if place.can_be_saved_to {
+    expect code == 0 and load_or_begin("real/x.save").season.expedition().diver.depth == 2
+  } else {
+    expect code == 1 and Stdout.out.is_empty()
+    expect Log.lines.any(line => line.contains("can't save to {name}"))
+    expect Fs.files == files and Fs.folders == folders
+  }
+}
+
+test "a start that ends before any play leaves the disk as it was" {
+  run_as_written()
+  prepare(:usual, has_season: each(false, true))
+  files = copy Fs.files
+  Env.arguments = ["--save", "real/x.save"]
+  Terminal.attached = false
+  expect main() == 1 and Fs.files == files
 }

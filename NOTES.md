@@ -69,4 +69,5 @@ Those about diving hold on every wreck.
 ### Saving
 - The season is saved whenever the player leaves the program, and only then. So a kill or a power cut goes back to the last save, and of two copies that share a file, the later to leave wins.
 - A saved season starts again paused, with the same parts explored, and with no dialog, news or refusal.
+- A read-only file is reported before any play, as a missing or read-only folder is. That check makes no folder and no file, and a full disk may still be found out only on leaving.
 - A save that fails exits with 1 even after Ctrl-C or a signal. If there's no terminal to play on, nothing is saved.

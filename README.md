@@ -61,7 +61,8 @@ third wreck, your purse is your score.
 **Putting it down.** However you leave (`q`, Ctrl-C, SIGTERM or a closed terminal), the season is
 saved to `gold.save` in the current folder, or where `--save FILE` says. The next start carries on
 just there, paused. To start afresh, remove the file. If it's damaged or unreadable, or saving
-fails, the program says so, leaves the file as it was and exits with 1.
+fails, the program says so, leaves the file as it was and exits with 1. If its folder is missing or
+can't be written to, that happens before any play.
 
 ## What's proved
 These hold for every beat on every wreck, whatever you press. src/rules.stet states the game's rules
@@ -110,6 +111,8 @@ with numbers of its own, and the claims on `Game.play` and on `Season` hold the 
 - **Saving.** A save reads back as the same season, with the same parts explored, and it resumes
   with the clock stopped. A file that failed to load is never written to. It's only tested that
   leaving saves the game as you left it, and that a damaged or unreadable file does fail to load.
+  Play begins only after a trial of saving to that file. That the trial changes nothing, and finds a
+  missing or read-only folder or a read-only file, is only tested.
 - **News.** Every find that's landed or spilled is in its beat's news, with no old refusal in its
   way. Putting the news on the screen is only tested.
 - **Hints.** Whatever a hint advises doing now is allowed, and nudging is advised only if the load,

@@ -37,6 +37,14 @@ fn load_or_begin(path: Path) -> App {
   App.resume(save.decode(contents) else fail Damaged {})
 }
 
+type Abandoned {}
+
+// Fails if a save couldn't be made there. It begins one and abandons it, so it meets the same
+// refusals as a real save would, and changes nothing.
+fn rehearse_saving(path: Path) {
+  io.save_with(path, fill: _ => fail Abandoned {}) catch Abandoned(_) {}
+}
+
 // Returns the error, if there is one. This works even once a signal has canceled the game.
 fn try_saving(app: App, path: Path) -> io.Error? {
   as_cleanup(() => io.save(path, save.encode(app.to_save()))) catch e { return e }
@@ -77,7 +85,11 @@ fn play(edit app: App, path: Path) -> u8 {
 fn main() -> u8 {
   // A file that couldn't be loaded is never written to.
   claim before io.save(written, _) { load_or_begin(written) returned _ }
-  claim never uses files except [files.read, io.save]
+  claim before io.save_with(written) { load_or_begin(written) returned _ }
+  claim never uses files except [files.read, io.save, io.save_with]
+
+  // Nothing is played until a save to its file has been rehearsed.
+  claim before play(_, kept_in) { rehearse_saving(kept_in) returned _ }
 
   options = cli.read<Options>("gold") catch e { return cli.report(e) }
   path: Path = if options.save is some(file) { file.path() } else { "gold.save" }
@@ -86,6 +98,10 @@ fn main() -> u8 {
       Damaged(_) => io.report(1, "gold: can't read the saved season: {path}: it's damaged")
       io.Error(reason) => io.report(1, "gold: can't read the saved season: {reason}")
     }
+  }
+
+  rehearse_saving(path) catch e {
+    return io.report(1, "gold: can't save to {path}: {e.reason}")
   }
 
   play(edit app, path)

@@ -164,3 +164,18 @@ test "a missing folder is reported before any play, and will do once it's made" 
     expect leave(second, :quit) == 0
   })
 }
+
+test "leaving at the question about a new season saves the finished one" with scenarios {
+  how = each(Exit.ctrl_c, :sigterm, :hangup)
+  scenarios.run(main.main, autostart: false, () => {
+    first = start()
+    account = press(first, mid_lift + "zqr\rqr\rqr", "r new season")
+    press(first, "r", "Start a new season?")
+    expect leave(first, how) is some(code) and code != 1
+
+    second = start()
+    expect press(second, "", "r new season") == account
+    second.type_text("q")
+    expect second.wait_for_exit(1s) == 0
+  })
+}

@@ -1,0 +1,32 @@
+// The season's account, and starting a new season from it.
+import ./app { App }
+import ./player { Player }
+
+// The bell is aboard, and the player has been asked about leaving the third wreck.
+const about_to_finish = "pa" + "s".repeat(12) + "bgl     zqr\rqr\rq"
+
+const score = "Purse, which is your score         100 gold"
+const question = "Start a new season?"
+
+test "a second r asks about a new season, with the score still in view" {
+  var player = Player.new()
+  screen = player.press(about_to_finish + "rr")
+  expect screen.contains(score) and screen.contains(question) and not screen.contains("…")
+  expect player.press(each("r", "\r")) == screen
+}
+
+test "n or Esc closes the question, and without it y does nothing" {
+  var player = Player.new()
+  account = player.press(about_to_finish + "r")
+  expect account.contains(score) and not account.contains(question)
+  expect player.press("y") == account
+  expect player.press("r" + each("n", "N", "\x1b")) == account
+  expect player.press("y") == account
+}
+
+test "r and y start over the Marigold, with the clock running" {
+  var player = Player.new()
+  screen = player.press(about_to_finish + "r" + each("ry", "RY"))
+  expect screen.contains("stored 8000.0") and player.app.is_clock_running()
+  expect player.app == App.new()
+}

@@ -30,3 +30,35 @@ test "r and y start over the Marigold, with the clock running" {
   expect screen.contains("stored 8000.0") and player.app.is_clock_running()
   expect player.app == App.new()
 }
+
+// Every character of ASCII, and some keys that arrive as several.
+fn all_keys() -> List<Text> {
+  List.filled_by(128, code => "{Char(u8(code))}") + ["\x1b[A", "\x1b[B", "\x1b[3~", "\x1bOP", "é"]
+}
+
+test "no key that's held down loses the score, but y when the screen has asked" {
+  set_time_limit(120s)
+  var finished = Player.new()
+  finished.press(about_to_finish + "r")
+  season = copy finished.app.season
+  is_asked = finished.press(each("", "r")).contains(question)
+  for key in all_keys() {
+    var player = copy finished
+    screen = player.press(key.repeat(3))
+    if is_asked and key.lower_ascii() == "y" {
+      expect player.app.season == App.new().season
+    } else {
+      expect player.app.season == season and screen.contains(score)
+    }
+  }
+}
+
+test "at the question, every key but y, n, Esc and Ctrl-C does nothing" {
+  set_time_limit(120s)
+  var player = Player.new()
+  asking = player.press(about_to_finish + "rr")
+  expect asking.contains(question)
+  for key in all_keys().filter(key => not "yYnN\x1b\x03".contains(key)) {
+    expect player.press(key) == asking and not player.session.has_quit()
+  }
+}

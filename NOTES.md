@@ -64,6 +64,7 @@ Those about diving hold on every wreck.
 - A purchase that's both too dear and past the limit is refused for the limit. Air comes only by the whole 1,000 L.
 - A visit's purchases can still be undone after quitting and starting again.
 - In port `q` asks first, as it does while diving. It quits at once when an expedition or the season is over.
+- The question about a new season shows below the account. `n` or Esc closes it, and no other key but `y` does anything there, not even `q`. Ctrl-C and signals still save the finished season.
 - A pause lasts through the port to the next wreck. A new season begins with the clock running.
 
 ### Saving

@@ -47,7 +47,8 @@ take you under with too little air for that beat is refused.
 (10,000), with no going back. Each has eight finds. When you leave one, the gold aboard goes into
 your purse, or half of it after a blackout. You keep your stored air, and all but the kit that's on
 finds still in the water. The harbour makes that up to 2,000 litres and one bag, free. After the
-third wreck, your purse is your score.
+third wreck, your purse is your score. On that account, `r` asks about a new season, and `y` starts
+it.
 
 | Key in port | Buys | Gold | Most you can own |
 |-|-|-|-|
@@ -136,6 +137,7 @@ src/main.stet, which call those. In those two files only their own indexes and s
 - The season is saved at `q`, Ctrl-C, SIGTERM and a closed terminal, and a full disk keeps the
   earlier save. A file that's cut short or changed in one bit of any byte is refused. Starting again
   after every key plays just as if you'd stayed.
+- No key on the account loses your score, but `y` once you've been asked.
 - What the port, the list of finds, the question about quitting, the account and the help show, and
   that they fit 80 by 24.
 - The air isn't called spent while a find could still be landed. This is tried on the bell, rigged

@@ -16,7 +16,7 @@ import ./wreck { Spot }
 pub const max_skip = 50
 
 // The question about quitting holds the reason why the wreck can't be left, once that's been tried.
-pub type Dialog = help | finds | confirm_quit(Text?)
+pub type Dialog = help | finds | confirm_quit(Text?) | confirm_new_season
 
 // All that happened in one beat.
 pub data News { events: List<Event>, beat: u32 }

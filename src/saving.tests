@@ -78,7 +78,7 @@ test "a new start shows the same port, where purchases can still be undone" with
   })
 }
 
-test "a new start shows the same account, and r begins a new season" with scenarios {
+test "a new start shows the same account, and r and y begin a new season" with scenarios {
   scenarios.run(main.main, autostart: false, () => {
     first = start()
     before = press(first, mid_lift + ".".repeat(16) + "qr2\rqr\rqr", "r new season")
@@ -87,7 +87,7 @@ test "a new start shows the same account, and r begins a new season" with scenar
 
     second = start()
     expect press(second, "", "r new season") == before
-    shown = press(second, "r", "The ship's bell lies")
+    shown = press(second, "ry", "The ship's bell lies")
     expect ["stored 8000.0", "bag ×4", "lead ×4", "tether ×2"].all(words => shown.contains(words))
     expect leave(second, :quit) == 0
   })

@@ -67,7 +67,7 @@ fn show_wreck(edit app: App, game: Game) {
       (some(ending), _) => show_ending(edit app, game, ending)
       (none, some(:help)) => show_help(edit app)
       (none, some(:confirm_quit(refusal))) => show_quit_question(edit app, game, refusal)
-      (none, none) => show_controls(edit app, game)
+      (none, none | some(:confirm_new_season)) => show_controls(edit app, game)
     }
   })
 }
@@ -180,10 +180,25 @@ fn show_port_question(edit app: App) {
 }
 
 fn show_account(edit app: App) {
+  is_asking = app.dialog == :confirm_new_season
   ui.panel("The season's account", () => {
     show_rows(lists.of_takings(app.season))
-    if is_letter_pressed('r', help: "new season") { app = App.new() }
+    if is_asking { return }
+
+    if is_letter_pressed('r', help: "new season") { app.dialog = :confirm_new_season }
     if is_letter_pressed('q', help: "quit") { ui.quit() }
+    ui.key_help()
+  })
+
+  if is_asking { show_new_season_question(edit app) }
+}
+
+fn show_new_season_question(edit app: App) {
+  ui.panel("Start a new season?", () => {
+    ui.text("This season's score won't be kept.")
+    if is_letter_pressed('y', help: "new season") { app = App.new() }
+    if is_letter_pressed('n', help: "keep this one") or ui.is_pressed(:escape) { app.dialog = none }
+
     ui.key_help()
   })
 }

@@ -531,6 +531,7 @@ test "on every screen, each capital does just what its small letter does" {
     (bell_landing(0) + ".hhhhhhhhhhhh", "qr2"),
     ("", "qrq"),
     ("", "qr\rqr\rqr"),
+    ("", "qr\rqr\rqrr"),
   )
 
   player.skip_through(actions)
@@ -754,7 +755,7 @@ test "in port, nothing is bought behind the help or the question about quitting"
   expect player.session.has_quit()
 }
 
-test "a whole season ends in its account, and r starts another" {
+test "a whole season ends in its account, and r and y start another" {
   set_time_limit(120s)
   var player = in_port_with_5000()
   for _ in 0..2 {
@@ -772,7 +773,7 @@ test "a whole season ends in its account, and r starts another" {
     "Purse, which is your score 18100 gold",
   ]
 
-  expect player.press("r") == screen_after("") and player.app == App.new()
+  expect player.press("ry") == screen_after("") and player.app == App.new()
 }
 
 const bell_aboard = to_the_bell + "bgl     " + ".".repeat(26)

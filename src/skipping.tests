@@ -101,6 +101,25 @@ test "z does nothing behind a dialog, after a blackout or on the account" {
 // The bell rises by itself, and the diver stays at 12 m, where the way back takes 17.6 litres.
 fn watching_the_bell(waits: Int) -> Text { "{to_the_bell}bl{".".repeat(waits)}     " }
 
+// The cannon rises by itself, and the diver stays at 27 m.
+const watching_the_cannon = "{"d".repeat(25)}{"s".repeat(27)}aaabbblg{" ".repeat(25)}dddg   "
+
+test "z stops when the warning of low air comes on, in good time to head back" {
+  var player = paused_after(watching_the_cannon)
+  expect not player.screen().contains("Low air!")
+  expect shows(player.skip(21), ["Low air!", "Tank  146.7 L", "bronze cannon  at 18 m"])
+
+  var bolder = copy player
+  expect bolder.skip(20).contains("Tank   70.7 L")
+  expect player.press("." + "h".repeat(29)).contains("Depth 0 m") and player.game().ending is none
+}
+
+test "after z has stopped at the warning, another lands the bell" {
+  var player = paused_after(watching_the_bell(340))
+  expect shows(player.skip(9), ["Low air!", "Tank   97.0 L", "ship's bell  at 9 m"])
+  expect shows(player.skip(17), ["ship's bell aboard", "Tank   59.6 L"])
+}
+
 test "the warning of low air doesn't stop z, or hide its landing" {
   var player = paused_after(watching_the_bell(358))
   expect player.screen().contains("Low air!")

@@ -133,7 +133,7 @@ pub fn App.skip_ahead(edit self) {
 
   // It's just so many beats of waiting, and stops only where the rules say.
   claim if old @season.stage is :at_sea(before) {
-    @season.stage is :at_sea(after) and after == rules.skipped(before, 50)
+    @season.stage is :at_sea(after) and after == rules.skipped(before, 50, rules.is_warned(before))
   }
 
   // It's refused just when no beat can be skipped, and then it takes no time and no air.
@@ -142,6 +142,11 @@ pub fn App.skip_ahead(edit self) {
 
   // It never drowns the diver, or uses air that's needed to swim back.
   claim if @refusal is none and @season.stage is :at_sea(after) { rules.can_get_back(after) }
+
+  // A diver who hadn't been warned is left at the surface, or with 60 litres to spare at least.
+  claim if old @season.stage is :at_sea(before) and not rules.is_warned(before) {
+    @season.stage is :at_sea(after) and (after.is_surfaced() or after.spare_air() >= 600)
+  }
 
   // Every find that's landed or spilled is in the news, whichever beat that was in.
   claim if old @season.stage is :at_sea(before) and @season.stage is :at_sea(after) {
@@ -161,9 +166,11 @@ pub fn App.skip_ahead(edit self) {
 
   var events = List<Event>()
   spec first = game
+  spec was_warned = rules.is_warned(game)
   for beat in 0..max_skip {
     invariant @season.stage is :at_sea(_) and @refusal is none
-    invariant rules.skipped(@season.expedition(), 50 - beat) == rules.skipped(first, 50)
+    invariant rules.skipped(@season.expedition(), 50 - beat, was_warned)
+      == rules.skipped(first, 50, was_warned)
     invariant if beat == 0 {
       @season.expedition() == first
     } else {
@@ -175,7 +182,8 @@ pub fn App.skip_ahead(edit self) {
     if @season.expedition().refusal_to_skip() is not none { break }
     spec now = @season.expedition()
     prove rules.can_skip(now)
-    prove rules.skipped(now, 50 - beat) == rules.skipped(now.after_waiting(), 50 - (beat + 1))
+    prove rules.skipped(now, 50 - beat, was_warned)
+      == rules.skipped(now.after_waiting(), 50 - (beat + 1), was_warned)
     events.append(@advance(:wait))
     prove identical(@season.expedition(), now.after_waiting())
   }

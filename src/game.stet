@@ -210,6 +210,8 @@ pub fn Game.spare_air(self) -> Int {
 
 // A diver at the surface is safe, unless a load in hand is sinking.
 pub fn Game.is_low_on_air(self) -> Bool {
+  claim result == rules.is_warned(self)
+
   is_pulled_under = @held is some(at) and @loads[at].heading() == :down
   (not @is_surfaced() or is_pulled_under) and @spare_air() < low_air
 }

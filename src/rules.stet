@@ -371,9 +371,22 @@ pub spec fn can_skip(game: Game) -> Bool {
     and can_get_back(game.after_waiting())
 }
 
-// The game after waiting for as long as beats can be skipped, and for this many at most.
-pub spec fn skipped(game: Game, beats: Int) -> Game {
-  if beats <= 0 or not can_skip(game) { game } else { skipped(game.after_waiting(), beats - 1) }
+// The diver is warned with less than 80 litres to spare, under water or holding a sinking load.
+pub spec fn is_warned(game: Game) -> Bool {
+  is_pulled_down =
+    game.held is some(at) and rig(game.loads[at]).is_adrift() and rig(game.loads[at]).pull() < 0
+  (game.diver.depth > 0 or is_pulled_down)
+    and game.air.tank - route.way_back(game.ship, game.diver).air < 800
+}
+
+// The game after waiting for as long as beats can be skipped, and for this many at most. Unless the
+// diver was warned before the first of them, the warning stops it too.
+pub spec fn skipped(game: Game, beats: Int, was_warned: Bool) -> Game {
+  if beats <= 0 or not can_skip(game) or is_warned(game) and not was_warned {
+    game
+  } else {
+    skipped(game.after_waiting(), beats - 1, was_warned)
+  }
 }
 
 // How an expedition stands after a beat, if the diver is still conscious.

@@ -1,5 +1,6 @@
 // Skipping ahead with z, as a player sees it.
 import ./app { App }
+import ./messages
 import ./player { Player }
 
 const to_the_bell = "a" + "s".repeat(12)
@@ -120,7 +121,17 @@ test "after z has stopped at the warning, another lands the bell" {
   expect shows(player.skip(17), ["ship's bell aboard", "Tank   59.6 L"])
 }
 
-test "the warning of low air doesn't stop z, or hide its landing" {
+// The bell takes 26 beats to land, and the warning comes on after 349 waits in all.
+test "wherever in a z the warning falls, z stops in that beat" {
+  set_time_limit(120s)
+  waits = each(320..=352)
+  var player = paused_after(watching_the_bell(waits))
+  until_warned = 349 - waits
+  screen = player.skip(if 0 < until_warned < 26 { until_warned } else { 26 })
+  expect screen.contains("Low air!") == (until_warned <= 26)
+}
+
+test "a warning that shows already doesn't stop z, or hide its landing" {
   var player = paused_after(watching_the_bell(358))
   expect player.screen().contains("Low air!")
   expect shows(player.skip(26), ["Tank   20.0 L", "Low air!", "ship's bell aboard: 100 gold!"])
@@ -185,10 +196,15 @@ test "finds that land in different beats are all named" {
   expect shows(screen, ["captain's chest aboard: 200 gold!", "ship's bell aboard: 100 gold!"])
 }
 
+fn is_warned(app: App) -> Bool {
+  messages.notices(app, app.season.expedition()).any(((words, _)) => words.starts_with("Low air!"))
+}
+
 // A slow model of z, which presses . and looks at what came of it. Returns how many beats z takes,
 // and the words for each landing and spill in them.
 fn by_waiting(take app: App) -> (Int, List<Text>) {
   var beats = 0, told = List<Text>()
+  was_warned = is_warned(app)
   while beats < 50 {
     before = copy app.season.expedition()
     app.play(:wait)
@@ -203,6 +219,8 @@ fn by_waiting(take app: App) -> (Int, List<Text>) {
       title = tied.find.title
       told.push(if tied.is_aboard { "haul the {title} aboard" } else { "down goes the {title}" })
     }
+
+    if is_warned(app) and not was_warned { break }
   }
 
   (beats, told)
@@ -213,6 +231,8 @@ const starts: List<Text> = [
   riding_the_cannon,
   two_rising,
   to_the_bell + "bgltyyy     ",
+  watching_the_cannon,
+  watching_the_bell(340),
   watching_the_bell(370),
   above_the_bell(390) + "lll",
 ]

@@ -1,7 +1,7 @@
 # Notes
 
 ## Open questions
-- Should `z` be able to drown me? Its ticket stops it only after 50 beats or when no load is adrift, but its beats pass by themselves, so rule 8 covers them. The rule wins: `z` stops before a beat that would use the air to swim back. It keeps no margin beyond that, so it can leave less than a breath to spare. Should it stop at the warning of low air instead, as the clock does?
+None.
 
 ## Rules that must always hold
 Those about diving hold on every wreck.
@@ -23,6 +23,7 @@ Those about diving hold on every wreck.
 16. After `z`, all air, gold, kit and positions are just what one `.` for each of its beats would have left.
 17. A refused `z` takes no time and no air.
 18. Wherever I let a load go, I can get back to it and take its kit off, given the air.
+19. A `z` that begins with no warning of low air never goes past the beat that brings one.
 
 ## Other rules
 ### Diving
@@ -35,7 +36,7 @@ Those about diving hold on every wreck.
 - At the surface, a key is refused if the diver would black out in that same beat, whether by swimming down, nudging or being pulled under. Letting go and `h` never are, but `s` counts as swimming down even with a load in hand. The air for that one beat is enough to go under.
 - With no key, a beat passes every 0.7 s. That stops while less than 80 litres are spare beyond the swim back, unless the diver is at the surface with no sinking load in hand. It also stops behind the help, the list of finds or the question about quitting.
 - `z` lets up to 50 beats pass at once, and stops as soon as no load is adrift. A load is adrift while its pull is moving it up or down, however slowly, and wherever it is. With none adrift, `z` is refused, and says that nothing is drifting.
-- `z` also stops before a beat that would black the diver out, or leave less than the air to swim back. If that's its first beat, it's refused with the reason, and `.` still waits. The warning of low air doesn't stop it.
+- `z` also stops before a beat that would black the diver out, or leave less than the air to swim back. If that's its first beat, it's refused with the reason, and `.` still waits. The warning of low air stops it only if that wasn't showing when `z` was pressed.
 - `z` leaves the pause as it was. It does nothing in port, on the account, behind a dialog or once the expedition is over.
 - The news of all of a `z`'s beats is shown together, in order, as if it were one beat's.
 - Each thing that happens in a beat gets a line of news, even in the beat that ends the expedition. News stays for 5 s, unless later news or a refusal replaces it. The reason for a refusal stays until the next key, or until a beat brings news or low air.

@@ -32,7 +32,8 @@ bag, `g` to hold on, `l` for a block of lead and Space five times, and ride it u
 lead, it spills.
 
 **Skipping the wait.** `z` lets beats pass all at once, until no load is rising or sinking, or 50
-have gone by. You breathe as usual, and it stops early if the next beat would use the air that you
+have gone by. You breathe as usual, and it stops after the beat that brings the warning of low air.
+If you press it while that warning shows, it goes on until the next beat would use the air that you
 need to swim back. That may leave none to spare, so heed the warning and press `h`.
 
 You work on the load in hand, or else the nearest. Of equally near loads, you get one that has kit
@@ -83,8 +84,11 @@ with numbers of its own, and the claims on `Game.play` and on `Season` hold the 
   always leaves you that air.
 - **Skipping.** `z` leaves the expedition as one `.` for each of its beats would, and the pause as
   it was. It goes on for 50 beats, unless no load is adrift or the next beat would leave you without
-  the air to get back. If it can't pass even one beat, it's refused and nothing changes. Every find
-  that it lands or spills is in its news. That the lamp explores along the way is only tested.
+  the air to get back. If air wasn't low when you pressed it, it also stops as soon as it is, and
+  leaves you at the surface or with 60 litres to spare at least. Air is low when less than 80 litres
+  are spare, and you're under water or holding a sinking load. If `z` can't pass even one beat, it's
+  refused and nothing changes. Every find that it lands or spills is in its news. That the lamp
+  explores along the way, and that the warning is drawn when air is low, are only tested.
 - **The surface.** A beat that you begin at the surface never blacks you out: a key that would do so
   is refused. No other key is refused for lack of air, apart from `z`. `h` and letting go with `g`
   or `w` are never refused while the expedition lasts.
@@ -150,7 +154,7 @@ src/main.stet, which call those. In those two files only their own indexes and s
 - The screen tells of all of each beat's news, in full at 80 by 24, along with any warning about
   air or the end of the expedition. It keeps news for 5 s.
 - The screen after `z` names all of its landings and spills, and the same parts are explored as by
-  waiting, through random keys from six lifts. `z` does nothing on the other screens.
+  waiting, through random keys from eight lifts. `z` does nothing on the other screens.
 - All kit can be fetched back after random keys, from two loads on one tile. The scene shows the one
   that the keys work on, however they're rigged.
 - Each key that a hint names is accepted, through random keys from eight tight spots.

@@ -124,8 +124,8 @@ pub fn App.idle(edit self) {
   @advance(:wait)
 }
 
-// Lets beats pass all at once, while a load is adrift. Only the last of them is drawn, so its news
-// has the events of them all.
+// Lets beats pass all at once, while a load is adrift and until a warning of low air comes on. Only
+// the last of them is drawn, so its news has the events of them all.
 pub fn App.skip_ahead(edit self) {
   claim terminates
   claim @is_clock_on == old @is_clock_on
@@ -166,7 +166,7 @@ pub fn App.skip_ahead(edit self) {
 
   var events = List<Event>()
   spec first = game
-  spec was_warned = rules.is_warned(game)
+  was_warned = game.is_low_on_air()
   for beat in 0..max_skip {
     invariant @season.stage is :at_sea(_) and @refusal is none
     invariant rules.skipped(@season.expedition(), 50 - beat, was_warned)
@@ -177,9 +177,13 @@ pub fn App.skip_ahead(edit self) {
       rules.can_get_back(@season.expedition())
     }
 
+    invariant was_warned
+      or @season.expedition().is_surfaced()
+      or @season.expedition().spare_air() >= 600
     invariant rules.reports_all_surfacing(events, first.loads, @season.expedition().loads)
 
     if @season.expedition().refusal_to_skip() is not none { break }
+    if @season.expedition().is_low_on_air() and not was_warned { break }
     spec now = @season.expedition()
     prove rules.can_skip(now)
     prove rules.skipped(now, 50 - beat, was_warned)

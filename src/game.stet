@@ -245,9 +245,9 @@ pub fn Game.play(edit self, action: Action) -> ignorable List<Event> {
         or @spare_air() == old @spare_air() and @air_to_swim_back() < old @air_to_swim_back())
   }
 
-  // A diver who hasn't been warned can wait a beat, and still swim back.
+  // A diver who hasn't been warned can wait a beat, and still swim back with 60 litres to spare.
   claim if action is :wait and old @ending is none and not old @is_low_on_air() {
-    succeeds and @ending != :blacked_out and @spare_air() >= 0
+    succeeds and @ending != :blacked_out and @spare_air() >= if @is_surfaced() { 0 } else { 600 }
   }
 
   // Whatever the diver does, a beat takes just the breath of the depth at which it ends.

@@ -58,8 +58,8 @@ pub const help = """
   Surface  A load that arrives pulling over {gentle_kilograms} kg spills, unless it's tethered.
   Lead     Each block weighs {load.lead_weight / load.kilogram} kg, to duck under a beam or to tame full bags.
   Tethers  Tie off to the wreck, and pay out up to {tether.max_length} m, a metre at a time.
-  Time     Each key is a beat and a breath, even while paused. Unpaused, beats
-           also pass by themselves. z skips up to {app.max_skip} while a load drifts.
+  Time     Each key is a beat and a breath. Unpaused, beats pass by themselves.
+           z skips up to {app.max_skip} while a load drifts. A new air warning stops it.
   Season   Three wrecks, with no going back. Your final purse is your score.
   Leaving  Press r when an expedition is over, or q and r at the surface. You
            keep your stored air and the gold aboard (half, after a blackout),

@@ -104,7 +104,7 @@ test "the help fits on the screen, and the game waits behind it" {
   var player = Player.new()
   screen = player.press("s?s")
   expect messages.help.lines().all(line => screen.contains(line))
-  expect screen.contains("z skips up to 50 while a load drifts.")
+  expect screen.contains("z skips up to 50 while a load drifts. A new air warning stops it.")
   expect player.look_away(3).contains("breathed 1.1")
   expect player.press("?s").contains("Depth 2 m")
 }

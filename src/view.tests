@@ -651,6 +651,29 @@ test "there's no hint for a load that can neither be nudged nor let up" {
   expect hint_after(to_the_plate + "bbg" + " ".repeat(11) + ".....t").is_blank()
 }
 
+test "the bell is said to lie on the deck only while it rests where it started" {
+  expect hint_after("") == "Dive! The ship's bell lies on the deck below. Press ? for help."
+  expect hint_after(to_the_bell + "bl " + "h".repeat(12)) == hint_after("")
+
+  rising = to_the_bell + "bl     " + "h".repeat(12)
+  expect screen_after("p" + rising).contains("ship's bell  at 7 m  rising")
+  moved = to_the_bell + "bg   dd" + "h".repeat(12)
+  straining = to_the_bell + "bt     " + "h".repeat(12)
+  expect hint_after(each(rising, rising + ".".repeat(13), moved, straining)).is_blank()
+}
+
+test "g is advised to hold on only if it would, and b is advised all the same" {
+  expect hint_after(to_the_bell) == "Press b to tie on a bag, and g to hold on."
+
+  // With its bag off, the bell falls too fast to hold.
+  falling = to_the_bell + "bgl     " + ".".repeat(12) + "n"
+  expect hint_after(each(to_the_bell + "g", falling)) == "Press b to tie on a bag."
+}
+
+test "with no air in any bag, no find is said to be able to come up" {
+  expect hint_after(out_of_air + "n") == "The air is all but gone, and q sails for home."
+}
+
 const last_air = "The air is all but gone. A find may still come up, or q sails for home."
 
 test "at the surface with less than a puff, the screen says why the expedition goes on" {

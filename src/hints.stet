@@ -39,9 +39,39 @@ spec fn can_follow(game: Game, advice: Hint) -> Bool {
   }
 }
 
+// True if what a hint says of the finds, and of what its keys would do, is so.
+spec fn is_true(game: Game, advice: Hint) -> Bool {
+  match advice {
+    :last_air => any tied in game.loads { rules.has_a_chance(game, tied) }
+    :dive => any tied in game.loads {
+      tied.find == :bell and tied.spot.column == 16 and tied.spot.depth == 12 and rules.rig(tied).pull() <= 0
+    }
+    :find_a_load => game.load_in_reach() is none
+    else => game.load_in_reach() is some(at) and is_true_of(game, at, rules.rig(game.loads[at]), advice)
+  }
+}
+
+// The same, for the hints about the load within reach. A full bag lifts 50 kg.
+spec fn is_true_of(game: Game, at: Size, target: rules.Rig, advice: Hint) -> Bool {
+  pull_when_full = 500 * target.bags - 10 * Int(target.find.kilograms) - 100 * target.leads
+  match advice {
+    :first_bag => target.bags == 0 and rules.still_in_hand(game, :grip) == at
+    :another_bag => target.bags > 0 and pull_when_full <= 0
+    :out_of_bags => pull_when_full <= 0 and not rules.is_possible(game, :work(:tie_bag))
+    :add_lead | :vent => pull_when_full > 120 and target.line is none
+    :add_puffs => target.pull() <= 0 and pull_when_full > 0
+    :pay_out => target.pull() > 0 and not target.line_reaches(target.column, target.depth - 1)
+    :nudge => target.pull() > 0
+    :last_air | :dive | :find_a_load => false
+  }
+}
+
 pub fn hint(game: Game) -> Hint? {
   // A hint never advises a key that would be refused.
   claim if result is some(advice) { can_follow(game, advice) }
+
+  // Whatever it says is true.
+  claim if result is some(advice) { is_true(game, advice) }
 
   // The hints for a first lift belong to the first wreck alone.
   claim if game.ship != :marigold { result is none or result == :last_air }

@@ -389,6 +389,14 @@ pub spec fn skipped(game: Game, beats: Int, was_warned: Bool) -> Game {
   }
 }
 
+// Less than a puff floats no find by itself. So with no more than that, a load can come up only if
+// it has air already, and is adrift or within a swim.
+pub spec fn has_a_chance(game: Game, load: Load) -> Bool {
+  load.air > 0
+    and (rig(load).is_adrift()
+      or route.way_back(game.ship, load.spot).air <= game.air.tank + game.air.bank)
+}
+
 // How an expedition stands after a beat, if the diver is still conscious.
 pub spec fn peaceful_ending(game: Game) -> Ending? {
   if every load in game.loads { load.is_aboard } { return :cleared }

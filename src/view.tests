@@ -573,11 +573,23 @@ table keys_advised_by(word: Str) -> Str {
   else    => ""
 }
 
-// Tries whatever the hint advises, each on its own copy of the game.
+// Checks what the hint says, and tries whatever it advises, each on its own copy of the game.
 fn Player.check_hint(edit self) {
   @app.news = none
   hint = copy @screen().lines()[21]
   if @app.refusal is not none or not @app.is_playing() { return }
+
+  bell = @game().loads[Int(Find.bell)]
+  if hint.contains("lies on the deck") {
+    expect bell.spot == Load.new(:bell).spot and bell.pull() <= 0
+  }
+
+  if hint.contains("may still come up") { expect @game().air.bagged > 0 }
+  if hint.contains("g to hold on") {
+    var gripping = copy self
+    gripping.skip_through("g")
+    expect gripping.game().held is not none
+  }
 
   for word in hint.words() {
     keys = keys_advised_by(word.trim_chars(ascii_set(".,!")))
@@ -611,7 +623,9 @@ const tight_spots: List<Text> = [
 
 type Presses = List<(u8, u8)> where it.size <= 8
 
-test "whatever was pressed before, the hint's keys aren't refused" (presses: Presses) {
+test "whatever was pressed before, the hint is true and its keys aren't refused" (
+  presses: Presses,
+) {
   set_time_limit(120s)
   var player = Player.new()
   player.skip_through(tight_spots[each(0..tight_spots.size)])

@@ -24,6 +24,7 @@ Those about diving hold on every wreck.
 17. A refused `z` takes no time and no air.
 18. Wherever I let a load go, I can get back to it and take its kit off, given the air.
 19. A `z` that begins with no warning of low air never goes past the beat that brings one.
+20. Whatever a hint says of a find or a key is true when it's shown.
 
 ## Other rules
 ### Diving
@@ -41,8 +42,9 @@ Those about diving hold on every wreck.
 - The news of all of a `z`'s beats is shown together, in order, as if it were one beat's.
 - Each thing that happens in a beat gets a line of news, even in the beat that ends the expedition. News stays for 5 s, unless later news or a refusal replaces it. The reason for a refusal stays until the next key, or until a beat brings news or low air.
 - While air is low, or too short to swim back, that warning has a line of its own above any news or refusal. The scene gives up a row for each line after the first, and at 80 by 24 every line can be read in full.
-- On the first wreck alone, a hint shows until the first find is aboard, when there's no warning, refusal or news. For a load that only its line holds down, however lightly, it advises `y` while there's more to pay out, even at the surface. It advises nudging only if the load could be nudged one way, after the beat that it takes to grip it. If no advice fits, the line is blank. "Be ready to vent" is about later, so it may show while the bags are empty.
-- At the surface with less than a puff stored, on any wreck and with or without gold aboard, the hint's place goes to a line that says that the air is all but gone, that a find may still come up, and that `q` sails for home.
+- On the first wreck alone, a hint shows until the first find is aboard, when there's no warning, refusal or news. For a load that only its line holds down, however lightly, it advises `y` while there's more to pay out, even at the surface. It advises nudging only if the load could be nudged one way, after the beat that it takes to grip it. If no advice fits, the line is blank. "Swollen" means full, and "be ready to vent" is about later, so those may show while the bags are empty.
+- The hint that the bell lies on the deck shows only while it's on its starting tile, and isn't lifting off or straining at a line. `g` is advised "to hold on" only if the load would then be in hand, so not when it's held already or is falling too fast. `b` is advised all the same.
+- At the surface with less than a puff stored, on any wreck and with or without gold aboard, the hint's place goes to a line that says that the air is all but gone, and that `q` sails for home. It adds that a find may still come up only while a load with air in its bags is adrift or within a one-way swim.
 - The air to swim back allows for no waiting, and its way may lead through parts of the wreck that are still dark.
 - A load drifts a metre in each beat at a pull of 20 kg or more, and in proportion below that. At that speed it tears out of the diver's hands, unless it's tethered.
 - A load's bags take up the metre above it, even when it has none. Their volume is worked out at the load's own depth.

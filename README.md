@@ -122,9 +122,12 @@ with numbers of its own, and the claims on `Game.play` and on `Season` hold the 
   way. Putting the news on the screen is only tested.
 - **Hints.** Whatever a hint advises doing now is allowed, and nudging is advised only if the load,
   once held, could be nudged one way. For diving, paying out and nudging, the game checks this each
-  time by trying the key first. The hint about the last air is chosen exactly when you're at the
-  surface with less than a puff stored, and is the only one on the later wrecks. The hints' words,
-  and that the others appear when they should, are only tested.
+  time by trying the key first. A hint is chosen only if what it says is so: the bell is said to lie
+  on the deck only while it rests where it started, and `g` is advised to hold on only if the load
+  would then be in hand, which the game also checks by trying. A hint about the last air is chosen
+  exactly when you're at the surface with less than a puff stored, and no other shows on the later
+  wrecks. It says that a find may still come up just when a load with air is adrift or within a
+  swim. The hints' words, and that the others appear when they should, are only tested.
 - **No crashes.** No action can crash or hang a beat, and leaving, buying, undoing and sailing can't
   crash. Nothing can crash the drawing of the scene, the gauges, the lists or the messages, at any
   size of terminal.

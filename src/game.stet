@@ -557,7 +557,7 @@ fn Game.breathe(edit self) {
 // True if a load may yet be landed, though less than a puff is left. So little air floats no find
 // by itself, but a load that has some already may need only its line paid out or its lead taken
 // off.
-fn Game.may_still_rise(self, target: Load) -> Bool {
+pub fn Game.may_still_rise(self, target: Load) -> Bool {
   is_in_range = route.way_back(@ship, target.spot).air <= @air.stored()
   target.heading() is not none or target.air > 0 and is_in_range
 }

@@ -1,7 +1,7 @@
 # Notes
 
 ## Open questions
-None.
+- Are two hints true enough for rule 20? "Left and right nudge it along" shows when just one way is free. "Swollen, its bags would lift too hard" shows when full bags would, even if the air that's in them couldn't fill them on the way up. I read both as general advice, and kept them.
 
 ## Rules that must always hold
 Those about diving hold on every wreck.

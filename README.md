@@ -101,8 +101,8 @@ with numbers of its own, and the claims on `Game.play` and on `Season` hold the 
   change. Otherwise it does just its job, to the load in hand or else the nearest. Of equally near
   loads, that's one with kit on it before a bare one, and then the lighter find. A load is nudged
   only within 12 kg of weightless, and tears free only with no line, at 20 kg or more.
-- **No stuck kit.** While any load on your tile has kit on it, and your hands are empty, you can take
-  a piece of kit off a load on that tile. That you can swim to every tile of water is only tested.
+- **No stuck kit.** While any load on your tile has kit on it, and your hands are empty, you can
+  take a piece off a load on that tile. That you can swim to every tile of water is only tested.
 - **Gold.** A wreck has one of each of its finds, and one that's aboard stays aboard and counts
   once. The expedition ends exactly when you black out, the wreck is bare or the air is spent.
 - **The purse.** It's always your takings less what you've spent, and is never negative. Each wreck
@@ -122,12 +122,13 @@ with numbers of its own, and the claims on `Game.play` and on `Season` hold the 
   way. Putting the news on the screen is only tested.
 - **Hints.** Whatever a hint advises doing now is allowed, and nudging is advised only if the load,
   once held, could be nudged one way. For diving, paying out and nudging, the game checks this each
-  time by trying the key first. A hint is chosen only if what it says is so: the bell is said to lie
-  on the deck only while it rests where it started, and `g` is advised to hold on only if the load
-  would then be in hand, which the game also checks by trying. A hint about the last air is chosen
-  exactly when you're at the surface with less than a puff stored, and no other shows on the later
-  wrecks. It says that a find may still come up just when a load with air is adrift or within a
-  swim. The hints' words, and that the others appear when they should, are only tested.
+  time by trying the key first. What a hint says of a find is so, where "swollen" means full. The
+  bell is said to lie on the deck only while it rests where it started. `g` is advised to hold on
+  only if the load would then be in hand, which the game also checks by trying. A hint about the
+  last air is chosen exactly when you're at the surface with less than a puff stored, and no other
+  shows on the later wrecks. It says that a find may still come up just when a load with air is
+  adrift or within a swim. The hints' words, and that the others appear when they should, are only
+  tested.
 - **No crashes.** No action can crash or hang a beat, and leaving, buying, undoing and sailing can't
   crash. Nothing can crash the drawing of the scene, the gauges, the lists or the messages, at any
   size of terminal.

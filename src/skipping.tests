@@ -102,7 +102,7 @@ test "z does nothing behind a dialog, after a blackout or on the account" {
 // The bell rises by itself, and the diver stays at 12 m, where the way back takes 17.6 litres.
 fn watching_the_bell(waits: Int) -> Text { "{to_the_bell}bl{".".repeat(waits)}     " }
 
-// The cannon rises by itself, and the diver stays at 27 m.
+// The cannon rises by itself, and the diver stays at 28 m.
 const watching_the_cannon = "{"d".repeat(25)}{"s".repeat(27)}aaabbblg{" ".repeat(25)}dddg   "
 
 test "z stops when the warning of low air comes on, in good time to head back" {

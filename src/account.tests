@@ -1,9 +1,10 @@
 // The season's account, and starting a new season from it.
 import ./app { App }
+import ./openings { riding_the_bell }
 import ./player { Player }
 
 // The bell is aboard, and the player has been asked about leaving the third wreck.
-const about_to_finish = "pa" + "s".repeat(12) + "bgl     zqr\rqr\rq"
+const about_to_finish = "p{riding_the_bell}zqr\rqr\rq"
 
 const score = "Purse, which is your score         100 gold"
 const question = "Start a new season?"

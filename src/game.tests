@@ -332,12 +332,18 @@ test "a load can't be tethered in open water" {
   expect game.play(:work(:tie_or_cast_off)) fails :no_anchor
 }
 
-test "of two loads within reach, the diver works on the one in hand, or else the nearer" {
+// A game in which the diver holds the bell, just high enough to clear the crate before the chest.
+fn bell_bound_for_the_chest() -> Game {
   var game = holding(:bell, puffs: 3)
   game.repeat(:move(:left), 5)
   game.play(:work(:inflate))
   while game.load_of(:bell).spot.depth > 11 { game.play(:wait) }
   game.play(:work(:deflate))
+  game
+}
+
+test "of two loads within reach, the diver works on the one in hand, or else the nearer" {
+  var game = bell_bound_for_the_chest()
   game.repeat(:move(:left), 4)
   while game.load_of(:bell).heading() is not none { game.play(:wait) }
   expect game.load_of(:bell).spot == Spot { column: 7, depth: 12 }
@@ -359,7 +365,7 @@ test "a pull of 1.6 kg lifts a load a metre in 13 beats, whatever the diver is d
 
 // A game in which the diver is at the surface, holding the bell just below, with this much air
 // left.
-fn above_the_bell(stored: Int) -> Game {
+fn handing_up_the_bell(stored: Int) -> Game {
   var game = beside(:bell)
   game.play(:move(:up))
   for task in [Task.tie_bag, :add_lead] { game.play(:work(task)) }
@@ -371,7 +377,7 @@ fn above_the_bell(stored: Int) -> Game {
 }
 
 test "a diver who's at the surface stays there as the load in hand is landed" {
-  var game = above_the_bell(stored: each(air.starting_supply, 0))
+  var game = handing_up_the_bell(stored: each(air.starting_supply, 0))
   expect game.wait_for_event() == :moved(:bell, :landed)
   expect game.is_surfaced() and game.dives == 0 and game.ending != :blacked_out
 }
@@ -387,7 +393,7 @@ test "air is low from the first beat with less than 80 litres to spare" {
 }
 
 test "air is low at the surface only if a load in hand is about to pull the diver under" {
-  var game = above_the_bell(stored: 0)
+  var game = handing_up_the_bell(stored: 0)
   expect not game.is_low_on_air()
   game.play(:work(:deflate))
   expect game.load_of(:bell).heading() == :down and game.is_low_on_air()
@@ -489,7 +495,7 @@ test "one breath is enough to leave the surface, and a tenth of a litre less isn
 }
 
 test "a nudge on an empty tank is allowed if the load brings the diver straight back up" {
-  var game = above_the_bell(stored: 0)
+  var game = handing_up_the_bell(stored: 0)
   while game.load_of(:bell).drift + game.load_of(:bell).pull() < load.full_speed {
     expect game.play(:move(:left)) fails :no_air_to_dive
     game.play(:wait)
@@ -526,7 +532,7 @@ test "the tank is filled from the air that the boat sails with" {
 }
 
 // The bell is rising, very slowly, and the diver has been left at this spot with this much air.
-fn watching_the_bell(diver: Spot, tank: Amount) -> Game {
+fn with_the_bell_rising(diver: Spot, tank: Amount) -> Game {
   var game = beside(:bell)
   game.play(:work(:tie_bag))
   game.play(:work(:add_lead))
@@ -540,7 +546,7 @@ fn watching_the_bell(diver: Spot, tank: Amount) -> Game {
 test "a beat can be skipped only while a load is adrift, however far off it is" {
   expect Game.new().refusal_to_skip() == :nothing_adrift
 
-  var game = watching_the_bell(Spot { column: 0, depth: 0 }, 5000)
+  var game = with_the_bell_rising(Spot { column: 0, depth: 0 }, 5000)
   expect game.refusal_to_skip() is none
   expect game.wait_for_event() == :moved(:bell, :landed)
   expect game.refusal_to_skip() == :nothing_adrift
@@ -551,16 +557,12 @@ test "a beat can be skipped only while a load is adrift, however far off it is" 
 test "a beat can be skipped with just its breath to spare, and not with a tenth of a litre less" {
   (depth, enough) = each((10, 135 + 20), (1, 11))
   diver = Spot { column: 0, depth }
-  expect watching_the_bell(diver, enough).refusal_to_skip() is none
-  expect watching_the_bell(diver, enough - 1).refusal_to_skip() == :no_air_to_skip
+  expect with_the_bell_rising(diver, enough).refusal_to_skip() is none
+  expect with_the_bell_rising(diver, enough - 1).refusal_to_skip() == :no_air_to_skip
 }
 
 test "between two loads, the diver works on one with any kit, and else on the lighter find" {
-  var game = holding(:bell, puffs: 3)
-  game.repeat(:move(:left), 5)
-  game.play(:work(:inflate))
-  while game.load_of(:bell).spot.depth > 11 { game.play(:wait) }
-  game.play(:work(:deflate))
+  var game = bell_bound_for_the_chest()
   game.repeat(:move(:left), 3)
   game.repeat(:work(:untie_bag), 2)
   game.play(:head_back)

@@ -2,6 +2,7 @@
 import ./careful_diver
 import ./finds { Find }
 import ./game { Action }
+import ./openings { to_the_bell, to_the_plate }
 import ./player { Player }
 import ./wreck { Spot }
 
@@ -136,7 +137,7 @@ test "every figure is right on the later wrecks, with six bags and nearly the mo
 test "every figure is right while a diver bags and vents most of the supply" {
   set_time_limit(120s)
   var player = Player.new()
-  player.press("a" + "s".repeat(12) + "bbbbllllt")
+  player.press(to_the_bell + "bbbbllllt")
   for _ in 0..15 {
     for _ in 0..19 { player.play_and_check(:work(:inflate)) }
     for _ in 0..19 { player.play_and_check(:work(:deflate)) }
@@ -155,8 +156,6 @@ test "the tank's bar shows what the swim back takes, what's spare and what's gon
   expect player.press(".".repeat(120)).contains("475.4 L ▒▒██████········  ")
   expect player.press(".".repeat(115)).contains("38.4 L ▒···············  ")
 }
-
-const to_the_plate = "d".repeat(8) + "s".repeat(15) + "a".repeat(8) + "s"
 
 // Returns the silver plate's pull and the words for it, after some puffs and then these keys.
 fn plate_after(puffs: Int, keys: Str) -> Text {

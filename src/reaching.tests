@@ -3,17 +3,12 @@ import ./app { App }
 import ./careful_diver
 import ./game { Game }
 import ./load { Load }
+import ./openings { chest_on_bare_bell, chest_on_leaded_bell }
 import ./player { Player }
 
 // These leave out a find's left side, where any lead is drawn.
 const bell_shape = `Ω\`
 const chest_shape = "≡]"
-
-// From beside the captain's chest, this sets it down on the bell's tile with four bags, still in
-// hand.
-const carry = "sgbbbb    ddd  .v.dddddddvz"
-const chest_on_bare_bell = "paaaa{"s".repeat(10)}{"a".repeat(8)}{carry}"
-const chest_on_leaded_bell = "pa{"s".repeat(12)}lww{"a".repeat(11)}{carry}"
 
 // True if the line of figures is about the chest, and the scene shows it and not the bell.
 fn is_at_the_chest(screen: Str) -> Bool {
@@ -30,7 +25,7 @@ fn is_at_the_bell(screen: Str) -> Bool {
 
 test "a load that's let go on a bare find can be gripped again, even after starting again" {
   var player = Player.new()
-  player.press(chest_on_bare_bell + "g")
+  player.press("p" + chest_on_bare_bell + "g")
   if each(false, true) {
     player = Player { ..Player.new(), app: App.resume(player.app.to_save()) }
   }
@@ -42,7 +37,7 @@ test "a load that's let go on a bare find can be gripped again, even after start
 
 test "the keys stay on a load until its kit is off, and then go to the lighter find" {
   var player = Player.new()
-  var screen = player.press(chest_on_bare_bell + "gggnnn")
+  var screen = player.press("p" + chest_on_bare_bell + "gggnnn")
   expect is_at_the_chest(screen) and screen.contains("/50 kg")
   expect is_at_the_bell(player.press("n"))
 
@@ -53,7 +48,7 @@ test "the keys stay on a load until its kit is off, and then go to the lighter f
 
 test "of two loads with kit on one tile, the lighter find comes first" {
   var player = Player.new()
-  expect is_at_the_chest(player.press(chest_on_leaded_bell))
+  expect is_at_the_chest(player.press("p" + chest_on_leaded_bell))
 
   var screen = player.press("gg")
   expect is_at_the_bell(screen) and screen.contains("g let go")
@@ -83,7 +78,7 @@ const rigging_keys = "gbnlkt"
 test "however two loads on a tile are rigged, the keys and the scene agree" (presses: Presses) {
   set_time_limit(120s)
   var player = Player.new()
-  player.press(each(chest_on_bare_bell, chest_on_leaded_bell) + "g")
+  player.press("p" + each(chest_on_bare_bell, chest_on_leaded_bell) + "g")
   for (key, times) in presses {
     at = key % rigging_keys.size
     screen = player.press(rigging_keys[at..at + 1].repeat(1 + times % 4))
@@ -129,7 +124,7 @@ const playing_keys = "wasdbn vlktygh.z"
 test "wherever loads are let go, all of their kit can be fetched back" (presses: Presses) {
   set_time_limit(120s)
   var player = Player.new()
-  player.press(each(chest_on_bare_bell, chest_on_leaded_bell))
+  player.press("p" + each(chest_on_bare_bell, chest_on_leaded_bell))
   for (key, times) in presses {
     at = key % playing_keys.size
     player.press(playing_keys[at..at + 1].repeat(1 + times % 4))

@@ -1,7 +1,6 @@
 import ./app { App }
+import ./openings { bell_aboard, mid_lift, to_the_bell }
 import ./player { Player }
-
-const mid_lift = "pa" + "s".repeat(12) + "bgl     " + ".".repeat(10)
 
 fn saved_after(keys: Str) -> Saved {
   var player = Player.new()
@@ -17,10 +16,10 @@ fn Player.restarted(self) -> Player {
 // In mid-lift, on a line, blacked out, in port with a purchase, on the last wreck and at the
 // account.
 const starts: List<Text> = [
-  mid_lift,
-  "pa" + "s".repeat(12) + "bbgtl      yy",
+  "p" + mid_lift,
+  "p{to_the_bell}bbgtl      yy",
   "p" + "s".repeat(500),
-  mid_lift + ".".repeat(16) + "qr2",
+  "p{bell_aboard}qr2",
   "pqr\rqr\r" + "s".repeat(15) + "bg     ",
   "pqr\rqr\rqr",
 ]
@@ -46,7 +45,7 @@ test "starting again after every key plays just as if nobody had quit" (presses:
 
 test "a lift that's resumed looks just as it did, down to the waves and the bubbles" {
   var player = Player.new()
-  before = player.press(mid_lift + ".")
+  before = player.press("p{mid_lift}.")
   var resumed = player.restarted()
   expect resumed.screen() == before
 }
@@ -61,7 +60,7 @@ test "a visit's purchases can all be undone after starting again" {
 }
 
 test "a save that's cut short, made longer or changed in any byte is damaged" {
-  contents = encode(saved_after(mid_lift))
+  contents = encode(saved_after("p" + mid_lift))
   expect decode(contents + [0]) is none
   for at in 0..contents.size {
     expect decode(contents[..at]) is none
@@ -74,7 +73,7 @@ test "a save that's cut short, made longer or changed in any byte is damaged" {
 // Only an edit by hand could do this, since the checksum is right.
 test "no record that decodes can crash the game" (at: u16, byte: u8) {
   set_time_limit(120s)
-  var record = bytes.encode(saved_after(each(mid_lift, mid_lift + ".".repeat(16) + "qr2")))
+  var record = bytes.encode(saved_after("p" + each(mid_lift, bell_aboard + "qr2")))
   record[at % record.size] = byte
   saved = bytes.try_decode<Saved>(record) else return
   var player = Player { ..Player.new(), app: App.resume(saved) }

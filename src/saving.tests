@@ -4,8 +4,7 @@ import server/scenarios {
   HostProcess, becomes_true, main_host, read_file_bytes, start_command, write_file,
 }
 import ./main
-
-const mid_lift = "pa" + "s".repeat(12) + "bgl     " + ".".repeat(10)
+import ./openings { bell_aboard, mid_lift }
 
 fn screen(run: HostProcess) -> Text {
   var pane = tui.Pane.new(80, 24, 0)
@@ -39,7 +38,7 @@ fn leave(run: HostProcess, how: Exit) -> Int? {
 // Plays into the middle of a lift, quits, and returns the saved file.
 fn save_mid_lift() -> List<u8> {
   run = start()
-  press(run, mid_lift, "Depth 8 m")
+  press(run, "p" + mid_lift, "Depth 8 m")
   expect leave(run, :quit) == 0
   read_file_bytes("gold.save") else panic("nothing was saved")
 }
@@ -50,7 +49,7 @@ test "however the player leaves in mid-lift, a new start carries on just there" 
   arguments = each("", "--save other.save")
   scenarios.run(main.main, autostart: false, () => {
     first = start(arguments)
-    press(first, mid_lift, "breathed 57.7")
+    press(first, "p" + mid_lift, "breathed 57.7")
     expect leave(first, how) is some(code) and code != 1
     expect (read_file_bytes("gold.save") is none) == (arguments != "")
 
@@ -68,7 +67,7 @@ test "however the player leaves in mid-lift, a new start carries on just there" 
 test "a new start shows the same port, where purchases can still be undone" with scenarios {
   scenarios.run(main.main, autostart: false, () => {
     first = start()
-    before = press(first, mid_lift + ".".repeat(16) + "qr2", "Purse 0")
+    before = press(first, "p{bell_aboard}qr2", "Purse 0")
     expect leave(first, :quit) == 0
 
     second = start()
@@ -81,7 +80,7 @@ test "a new start shows the same port, where purchases can still be undone" with
 test "a new start shows the same account, and r and y begin a new season" with scenarios {
   scenarios.run(main.main, autostart: false, () => {
     first = start()
-    before = press(first, mid_lift + ".".repeat(16) + "qr2\rqr\rqr", "r new season")
+    before = press(first, "p{bell_aboard}qr2\rqr\rqr", "r new season")
     first.type_text("q")
     expect first.wait_for_exit(1s) == 0
 
@@ -169,7 +168,7 @@ test "leaving at the question about a new season saves the finished one" with sc
   how = each(Exit.ctrl_c, :sigterm, :hangup)
   scenarios.run(main.main, autostart: false, () => {
     first = start()
-    account = press(first, mid_lift + "zqr\rqr\rqr", "r new season")
+    account = press(first, "p{mid_lift}zqr\rqr\rqr", "r new season")
     press(first, "r", "Start a new season?")
     expect leave(first, how) is some(code) and code != 1
 

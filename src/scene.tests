@@ -1,3 +1,4 @@
+import ./openings { bell_landing, chest_on_leaded_bell, to_the_bell }
 import ./player { Player }
 
 // Returns what's drawn for a tile, in a frame that just holds the whole world.
@@ -13,8 +14,6 @@ fn app_after(keys: Str) -> App {
   player.press(keys)
   player.app
 }
-
-const to_the_bell = "a" + "s".repeat(12)
 
 test "the diver and a find are drawn where they are" {
   app = app_after(to_the_bell)
@@ -33,7 +32,7 @@ test "a bag is drawn larger as it rises, and a landed find isn't drawn" {
   while app.season.expedition().loads[0].spot.depth > 7 { app.play(:wait) }
   expect drawn_at(app, 16, 6) == "▗█▖"
 
-  app = app_after(to_the_bell + "bl     " + ".".repeat(26))
+  app = app_after(bell_landing(0) + ".")
   expect app.season.expedition().gold_aboard() == 100 and not drawn_at(app, 16, 0).contains("Ω")
 }
 
@@ -48,20 +47,17 @@ test "each find has a shape of its own, a tile wide" {
   expect Set.of(shapes).size == Find.all.size and shapes.all(shape => shape.char_count() == 3)
 }
 
-// The chest has four bags, and is in hand on the tile of the bell, which has a block of lead.
-const chest_on_bell = "{to_the_bell}lww{"a".repeat(11)}sgbbbb    ddd  .v.dddddddvz"
-
 test "of two loads on a tile, only the one that would be worked on is drawn" {
-  app = app_after(chest_on_bell + "g")
+  app = app_after(chest_on_leaded_bell + "g")
   expect drawn_at(app, 16, 12) == `▂Ω\` and drawn_at(app, 16, 11) != "▗▆▖"
 
-  bare_bell = app_after(chest_on_bell + "gk")
+  bare_bell = app_after(chest_on_leaded_bell + "gk")
   expect drawn_at(bare_bell, 16, 12) == "[≡]" and drawn_at(bare_bell, 16, 11) == "▗▆▖"
 }
 
 test "a load's bags don't cover a find that's just above it" {
   // One of the chest's bags goes to the bell, which then rises.
-  var app = app_after(chest_on_bell + "ngb     ")
+  var app = app_after(chest_on_leaded_bell + "ngb     ")
   while app.season.expedition().loads[0].spot.depth > 11 { app.play(:wait) }
   expect drawn_at(app, 16, 12) == "[≡]" and drawn_at(app, 16, 11) == `▂Ω\`
 }

@@ -1,11 +1,15 @@
 // Skipping ahead with z, as a player sees it.
 import ./app { App }
 import ./messages
+import ./openings {
+  after_wasting, mid_lift, out_of_air, riding_the_bell, to_the_bell, two_rising, watching_the_bell,
+}
 import ./player { Player }
 
-const to_the_bell = "a" + "s".repeat(12)
-const riding_the_bell = to_the_bell + "bgl     "
-const riding_the_cannon = "{"d".repeat(25)}{"s".repeat(27)}aaabbblg{" ".repeat(25)}ddd   "
+// The diver holds the cannon at 28 m, in open water, and three more puffs will lift it.
+const cannon_rigged = "{"d".repeat(25)}{"s".repeat(27)}aaabbblg{" ".repeat(25)}ddd"
+const riding_the_cannon = cannon_rigged + "   "
+const watching_the_cannon = cannon_rigged + "g   "
 
 fn paused_after(keys: Str) -> Player {
   var player = Player.new()
@@ -55,14 +59,14 @@ test "z stops when a line holds the load, and when it has sunk to the deck" {
 }
 
 test "at the surface, z lands a load that's out of reach, and takes no air" {
-  var player = paused_after(to_the_bell + "bl     " + "h".repeat(12))
+  var player = paused_after(watching_the_bell(0) + "h".repeat(12))
   account = "stored 7847.2  breathed 52.8"
   expect player.screen().contains(account)
   expect shows(player.skip(14), [account, "ship's bell aboard", "Depth 0 m"])
 }
 
 test "a weightless load isn't adrift" {
-  var player = paused_after(riding_the_bell + ".".repeat(10) + "l")
+  var player = paused_after(mid_lift + "l")
   expect shows(player.skip(0), ["Nothing is drifting", "+0.0 light", "Tank  840.5 L"])
   expect player.game().loads[0].spot.depth == 8
 
@@ -88,7 +92,7 @@ test "z does nothing behind a dialog, after a blackout or on the account" {
       riding_the_bell + "?",
       riding_the_bell + "m",
       riding_the_bell + "q",
-      to_the_bell + "bl" + ".".repeat(380) + "     " + ".".repeat(20),
+      watching_the_bell(380) + ".".repeat(20),
       "qr\rqr\rqr",
     )
   )
@@ -98,12 +102,6 @@ test "z does nothing behind a dialog, after a blackout or on the account" {
   before = copy player.app
   expect player.press(each("z", "Z")) == screen and player.app == before
 }
-
-// The bell rises by itself, and the diver stays at 12 m, where the way back takes 17.6 litres.
-fn watching_the_bell(waits: Int) -> Text { "{to_the_bell}bl{".".repeat(waits)}     " }
-
-// The cannon rises by itself, and the diver stays at 28 m.
-const watching_the_cannon = "{"d".repeat(25)}{"s".repeat(27)}aaabbblg{" ".repeat(25)}dddg   "
 
 test "z stops when the warning of low air comes on, in good time to head back" {
   var player = paused_after(watching_the_cannon)
@@ -150,13 +148,8 @@ test "z is refused once it's too late to swim back, though . still waits" {
   expect player.press(".").contains("Tank   13.4 L")
 }
 
-// The diver is at the surface, holding the bell on a line at 1 m. Each `v ` wasted a puff.
-fn above_the_bell(wasted: Int) -> Text {
-  "{riding_the_bell}dddd{".".repeat(10)}tyyyyy.....wk{"v ".repeat(wasted)}g"
-}
-
 test "from the surface, z doesn't let a sinking load drown the diver" {
-  var player = paused_after(above_the_bell(390) + "lll")
+  var player = paused_after(after_wasting(390) + "glll")
   expect shows(player.screen(), ["Depth 0 m", "Tank   20.4 L", "-10.0 sinking"])
   player.press("z")
   expect not player.game().is_surfaced() and player.game().loads[0].heading() == :down
@@ -166,7 +159,7 @@ test "from the surface, z doesn't let a sinking load drown the diver" {
 }
 
 test "with an empty tank, z stops before a sinking load would pull the diver under" {
-  var player = paused_after(above_the_bell(392) + "l")
+  var player = paused_after(out_of_air + "gl")
   expect player.skip(1).contains("Depth 0 m")
   expect player.skip(0).contains("no air to dive on")
 }
@@ -184,13 +177,8 @@ test "a slip and a spill in different beats are both told, and stay for 5 s" {
   expect not player.screen().contains("The bags spill")
 }
 
-// The chest and the bell are both on their way up, and the chest will land first.
-const two_rising = "aaaa{"s".repeat(10)}{"a".repeat(8)}sgb    ddd {".".repeat(52)}dddddgdddbl"
-  + ".".repeat(10)
-  + "     "
-
 test "finds that land in different beats are all named" {
-  var player = paused_after(two_rising)
+  var player = paused_after(two_rising(head_start: 52))
   expect player.screen().contains("Gold 0")
   screen = player.skip(26)
   expect shows(screen, ["captain's chest aboard: 200 gold!", "ship's bell aboard: 100 gold!"])
@@ -229,12 +217,12 @@ fn by_waiting(take app: App) -> (Int, List<Text>) {
 const starts: List<Text> = [
   riding_the_bell,
   riding_the_cannon,
-  two_rising,
+  two_rising(head_start: 52),
   to_the_bell + "bgltyyy     ",
   watching_the_cannon,
   watching_the_bell(340),
   watching_the_bell(370),
-  above_the_bell(390) + "lll",
+  after_wasting(390) + "glll",
 ]
 
 const playing_keys = "wasdbn vlktygh."

@@ -4,6 +4,11 @@ import ./careful_diver
 import ./finds { Find }
 import ./game { Event, Game }
 import ./load { Outcome }
+import ./openings {
+  after_wasting, bell_aboard, bell_landing, bell_on_the_mast, bell_spill, bell_to_chest,
+  double_landing, out_of_air, plate_rising_fast, riding_the_bell, to_the_bell, to_the_hatch,
+  to_the_plate, watching_the_bell,
+}
 import ./player { Player }
 
 // Returns the text on the screen after this many beats' time with no key.
@@ -48,8 +53,6 @@ test "the screen shows the air to swim back, and h takes that way" {
   expect screen_after("sssh").contains("Swim back   1.1 L ↑")
 }
 
-const to_the_bell = "a" + "s".repeat(12)
-
 test "the screen shows the load within reach, and its bag" {
   screen = screen_after(to_the_bell + "b  ")
   expect screen.contains("ship's bell") and screen.contains("weighs 30  lift 18.1")
@@ -61,7 +64,6 @@ test "the screen says why a key did nothing" {
 }
 
 test "a find below deck is hidden until the lamp reaches it" {
-  to_the_hatch = "d".repeat(8) + "s".repeat(15)
   expect not screen_after(to_the_hatch).contains("(o)")
   expect screen_after(to_the_hatch + "a".repeat(6)).contains("(o)")
 }
@@ -240,7 +242,7 @@ test "the diver is told that it's too late only once it is" {
 test "when the air is spent, the screen says so, and q quits" {
   set_time_limit(120s)
   var player = Player.new()
-  player.press(to_the_bell + "bgl     " + ".".repeat(26))
+  player.press(bell_aboard)
   while player.game().ending is none {
     player.app.play(:move(if player.game().is_surfaced() { :down } else { :up }))
   }
@@ -264,7 +266,7 @@ test "a load that tears free is reported, and so is a spill in the same beat" {
 
 test "an old refusal doesn't hide a landing, a spill or the warning of low air" {
   (keys, beats, words) = each(
-    (to_the_bell + "bgl     y", 26, "aboard: 100 gold!"),
+    (riding_the_bell + "y", 26, "aboard: 100 gold!"),
     (to_the_bell + "b" + " ".repeat(8), 13, "The bags spill"),
     ("a".repeat(17) + "s".repeat(27) + "g", 300, "Low air!"),
   )
@@ -284,13 +286,11 @@ fn words_for(event: Event) -> Text {
   }
 }
 
-const to_the_plate = "d".repeat(8) + "s".repeat(15) + "a".repeat(8) + "s"
-
 // After each of these, a few beats bring a landing, a spill, a pinned load or low air.
 const brinks: List<Text> = [
-  to_the_bell + "bgl     " + ".".repeat(16),
+  riding_the_bell + ".".repeat(16),
   to_the_bell + "bg     ",
-  to_the_plate + "bbg" + " ".repeat(11),
+  plate_rising_fast,
   "s".repeat(10) + ".".repeat(440),
 ]
 
@@ -317,10 +317,9 @@ test "whatever was pressed before, the screen tells what a beat brought" (moves:
 }
 
 test "a landing is reported though another load is pinned in the same beat" {
-  to_the_chest = "w" + "a".repeat(11)
   var player = Player.new()
-  player.press(to_the_bell + to_the_chest + "btb" + " ".repeat(8))
-  player.press("d".repeat(11) + "sbl     " + to_the_chest + ".".repeat(12) + "t")
+  player.press(to_the_bell + bell_to_chest + "btb" + " ".repeat(8))
+  player.press("d".repeat(11) + "sbl     " + bell_to_chest + ".".repeat(12) + "t")
   while player.game().gold_aboard() == 0 {
     expect not player.game().loads[Int(Find.sea_chest)].is_pinned()
     player.press(".")
@@ -335,7 +334,7 @@ const dip = "lll..kkk"
 
 test "news that comes a second time gets its full time again" {
   var player = Player.new()
-  expect player.press(to_the_plate + "pbbg" + " ".repeat(11) + "..").contains("Thud!")
+  expect player.press("p" + plate_rising_fast + "..").contains("Thud!")
   player.look_away(7)
   expect player.press(dip).contains("+23.0 pinned") and player.screen().contains("Thud!")
   expect player.look_away(7).contains("Thud!")
@@ -347,7 +346,7 @@ type Pauses = List<(Bool, u8)> where it.size <= 6
 test "news stays for 5 s from when it happens, whatever came before" (pauses: Pauses) {
   set_time_limit(120s)
   var player = Player.new(), age = 0ms
-  player.press(to_the_plate + "pbbg" + " ".repeat(11) + "..")
+  player.press("p" + plate_rising_fast + "..")
   for (is_pinned_again, tenths) in pauses {
     player.press(if is_pinned_again { dip } else { "." })
     if is_pinned_again { age = 0ms }
@@ -364,16 +363,6 @@ fn paused_after(keys: Str) -> Player {
   var player = Player.new()
   player.press("p" + keys)
   player
-}
-
-// Each of these waits under water for a while, and stops a beat before its loads surface.
-fn bell_landing(waits: Int) -> Text { "{to_the_bell}bl{".".repeat(waits)}     {".".repeat(25)}" }
-
-fn bell_spill(waits: Int) -> Text { "{to_the_bell}b{".".repeat(waits)}     {".".repeat(11)}" }
-
-fn double_landing(waits: Int) -> Text {
-  to_the_chest = "aaaa{"s".repeat(10)}{".".repeat(waits)}{"a".repeat(8)}s"
-  "{to_the_chest}gb    ddd {".".repeat(49)}dddddgdddbl{".".repeat(10)}     {".".repeat(25)}"
 }
 
 test "a landing is reported along with the warning of low air" {
@@ -463,12 +452,6 @@ test "later news replaces the news, and the warning of low air stays" {
   expect not screen.contains("You lose your grip")
 }
 
-// This leaves the diver at the surface, with the bell 1 m down on a taut line from the mast.
-const above_the_bell = to_the_bell + "bgl     dddd" + ".".repeat(10) + "tyyyyy.....wk"
-
-// The same, with every last puff vented.
-const out_of_air = above_the_bell + "v ".repeat(392)
-
 fn with_no_air() -> Player {
   var player = paused_after("")
   player.skip_through(out_of_air)
@@ -507,7 +490,7 @@ test "a sinking load can't pull a diver with an empty tank under, and can be let
 
 test "with Caps Lock on, the letters still swim, rig, pause and quit" {
   var player = Player.new()
-  screen = player.press("PA" + "S".repeat(12) + "BGL     ")
+  screen = player.press("p{riding_the_bell}".upper_ascii())
   expect screen.contains("Depth 12 m") and screen.contains("Tank  862.6 L")
   expect screen.contains("+5.4 rising") and screen.contains("PAUSED")
   expect player.press("Q").contains("Sail for home?")
@@ -553,8 +536,6 @@ test "the hint isn't to dive when there's no air" {
   var player = with_no_air()
   expect not player.screen().contains("Dive!")
 }
-
-const bell_to_chest = "w" + "a".repeat(11)
 
 test "the hint isn't to add a bag or lead when none is spare" {
   (on_the_bell, on_the_chest, advice) =
@@ -616,8 +597,8 @@ const tight_spots: List<Text> = [
   to_the_bell + "bgt      yyyyyy",
   to_the_bell + "bgt   ",
   to_the_plate + "bbl" + " ".repeat(10),
-  to_the_bell + "bl     " + "h.".repeat(11),
-  above_the_bell,
+  watching_the_bell(0) + "h.".repeat(11),
+  bell_on_the_mast,
   out_of_air,
 ]
 
@@ -654,7 +635,7 @@ test "the hint moves on to what can still be done" {
     (to_the_bell + "llll" + bell_to_chest + "bb     ", "vent with v"),
     (to_the_bell + "bgt    ", "Pay out a metre"),
     (to_the_bell + "bgt    y", "nudge it along"),
-    (above_the_bell, "Pay out a metre"),
+    (bell_on_the_mast, "Pay out a metre"),
   )
 
   expect hint_after(keys).contains(words)
@@ -662,14 +643,14 @@ test "the hint moves on to what can still be done" {
 
 test "there's no hint for a load that can neither be nudged nor let up" {
   expect hint_after(to_the_bell + "bgt      yyyyyyy").is_blank()
-  expect hint_after(to_the_plate + "bbg" + " ".repeat(11) + ".....t").is_blank()
+  expect hint_after(plate_rising_fast + ".....t").is_blank()
 }
 
 test "the bell is said to lie on the deck only while it rests where it started" {
   expect hint_after("") == "Dive! The ship's bell lies on the deck below. Press ? for help."
   expect hint_after(to_the_bell + "bl " + "h".repeat(12)) == hint_after("")
 
-  rising = to_the_bell + "bl     " + "h".repeat(12)
+  rising = watching_the_bell(0) + "h".repeat(12)
   expect screen_after("p" + rising).contains("ship's bell  at 7 m  rising")
   moved = to_the_bell + "bg   dd" + "h".repeat(12)
   straining = to_the_bell + "bt     " + "h".repeat(12)
@@ -680,7 +661,7 @@ test "g is advised to hold on only if it would, and b is advised all the same" {
   expect hint_after(to_the_bell) == "Press b to tie on a bag, and g to hold on."
 
   // With its bag off, the bell falls too fast to hold.
-  falling = to_the_bell + "bgl     " + ".".repeat(12) + "n"
+  falling = riding_the_bell + ".".repeat(12) + "n"
   expect hint_after(each(to_the_bell + "g", falling)) == "Press b to tie on a bag."
 }
 
@@ -693,15 +674,15 @@ const last_air = "The air is all but gone. A find may still come up, or q sails 
 test "at the surface with less than a puff, the screen says why the expedition goes on" {
   var player = with_no_air()
   expect player.screen().lines().has(last_air)
-  expect hint_after(above_the_bell + "v ".repeat(391)) == last_air
-  expect hint_after(above_the_bell + "v ".repeat(390)) != last_air
+  expect hint_after(after_wasting(391)) == last_air
+  expect hint_after(after_wasting(390)) != last_air
 }
 
 test "the air is called all but gone with gold aboard too" {
   var planned = Game.new(), actions = List<Action>(), player = paused_after("")
   careful_diver.raise(edit planned, :sea_chest, edit actions)
   for action in actions { player.app.play(action) }
-  player.skip_through("d".repeat(18 - planned.diver.column) + above_the_bell)
+  player.skip_through("d".repeat(18 - planned.diver.column) + bell_on_the_mast)
   expect player.game().gold_aboard() == 200 and player.game().is_surfaced()
   while player.game().air.stored() >= 20 * air.litre { player.skip_through("v ") }
 
@@ -812,8 +793,6 @@ test "a whole season ends in its account, and r and y start another" {
 
   expect player.press("ry") == screen_after("") and player.app == App.new()
 }
-
-const bell_aboard = to_the_bell + "bgl     " + ".".repeat(26)
 
 test "q and r leave from the surface, and what's bought in port comes along" {
   var player = paused_after(bell_aboard)

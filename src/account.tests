@@ -39,8 +39,7 @@ fn all_keys() -> List<Text> {
 
 test "no key that's held down loses the score, but y when the screen has asked" {
   set_time_limit(120s)
-  var finished = Player.new()
-  finished.press(about_to_finish + "r")
+  var finished = Player.after(about_to_finish + "r")
   season = copy finished.app.season
   is_asked = finished.press(each("", "r")).contains(question)
   for key in all_keys() {

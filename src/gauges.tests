@@ -3,7 +3,7 @@ import ./careful_diver
 import ./finds { Find }
 import ./game { Action }
 import ./openings { to_the_bell, to_the_plate }
-import ./player { Player }
+import ./player { Player, screen_after }
 import ./wreck { Spot }
 
 // Returns the words that follow a label, to the end of its line.
@@ -136,8 +136,7 @@ test "every figure is right on the later wrecks, with six bags and nearly the mo
 
 test "every figure is right while a diver bags and vents most of the supply" {
   set_time_limit(120s)
-  var player = Player.new()
-  player.press(to_the_bell + "bbbbllllt")
+  var player = Player.after(to_the_bell + "bbbbllllt")
   for _ in 0..15 {
     for _ in 0..19 { player.play_and_check(:work(:inflate)) }
     for _ in 0..19 { player.play_and_check(:work(:deflate)) }
@@ -159,8 +158,7 @@ test "the tank's bar shows what the swim back takes, what's spare and what's gon
 
 // Returns the silver plate's pull and the words for it, after some puffs and then these keys.
 fn plate_after(puffs: Int, keys: Str) -> Text {
-  var player = Player.new()
-  words_after(player.press(to_the_plate + "bbg" + " ".repeat(puffs) + keys), " kg  ").join(" ")
+  words_after(screen_after(to_the_plate + "bbg" + " ".repeat(puffs) + keys), " kg  ").join(" ")
 }
 
 test plate_after {

@@ -3,6 +3,7 @@ import extra/term_ui as ui
 import ./app { App }
 import ./careful_diver
 import ./game { Game }
+import ./save
 import ./view
 import ./wreck { Ship }
 
@@ -10,6 +11,24 @@ pub data Player { app: App, session: ui.Session }
 
 pub fn Player.new(size: (Int, Int) = (80, 24)) -> Player {
   Player { app: App.new(), session: ui.Session.new(size) }
+}
+
+pub fn Player.after(keys: Str) -> Player {
+  var player = Player.new()
+  player.press(keys)
+  player
+}
+
+// The game is paused first, so that a beat passes only at a key.
+pub fn Player.paused_after(keys: Str) -> Player { Player.after("p" + keys) }
+
+// A player who has left the earlier wrecks untouched.
+pub fn Player.over(ship: Ship) -> Player { Player.after("qr\r".repeat(Int(ship))) }
+
+// The player who quits now, and starts again from the save.
+pub fn Player.restarted(self) -> Player {
+  saved = save.decode(save.encode(@app.to_save())) else panic("the save doesn't read back")
+  Player { ..Player.new(), app: App.resume(saved) }
 }
 
 pub fn Player.game(self) -> read Game { @app.season.expedition() }
@@ -24,14 +43,34 @@ pub fn Player.press(edit self, keys: Str) -> ignorable Text {
   @screen()
 }
 
+// Returns the text on the screen after this many beats' time with no key.
+pub fn Player.look_away(edit self, beats: Int) -> ignorable Text {
+  for _ in 0..beats {
+    @session.advance(700ms)
+    _ = @screen()
+  }
+
+  @screen()
+}
+
+// Plays keys that each take a beat, without drawing the screen for each, which is much quicker.
+pub fn Player.play_undrawn(edit self, keys: Str) {
+  for action in view.actions_for(keys) { @app.play(action) }
+}
+
 // Has the careful diver raise every find, without drawing each beat.
 pub fn Player.clear_wreck(edit self) {
   for action in careful_diver.plan(@game()) { @app.play(action) }
 }
 
-// A player who has left the earlier wrecks untouched.
-pub fn Player.over(ship: Ship) -> Player {
+pub fn screen_after(keys: Str) -> Text {
   var player = Player.new()
-  player.press("qr\r".repeat(Int(ship)))
-  player
+  player.press(keys)
+}
+
+pub fn shows(screen: Str, phrases: [Str]) -> Bool { phrases.all(words => screen.contains(words)) }
+
+// Returns the screen's lines with no side borders, and with one space between their words.
+pub fn rows_of(screen: Str) -> List<Text> {
+  screen.lines().map(line => line.replace("│", " ").words().list().join(" "))
 }

@@ -1,5 +1,4 @@
 // Which load the keys work on when several are within reach, as a player sees it.
-import ./app { App }
 import ./careful_diver
 import ./game { Game }
 import ./load { Load }
@@ -24,11 +23,8 @@ fn is_at_the_bell(screen: Str) -> Bool {
 }
 
 test "a load that's let go on a bare find can be gripped again, even after starting again" {
-  var player = Player.new()
-  player.press("p" + chest_on_bare_bell + "g")
-  if each(false, true) {
-    player = Player { ..Player.new(), app: App.resume(player.app.to_save()) }
-  }
+  var player = Player.paused_after(chest_on_bare_bell + "g")
+  if each(false, true) { player = player.restarted() }
 
   screen = player.press("g")
   expect is_at_the_chest(screen) and screen.contains("g let go")
@@ -59,8 +55,7 @@ test "of two loads with kit on one tile, the lighter find comes first" {
 test "the bullion isn't stuck when it's let go on the silver plate" {
   down = "{"s".repeat(16)}ddd{"s".repeat(6)}aaaaasss{"a".repeat(10)}s{"a".repeat(7)}s"
   up = "ddddddw{"d".repeat(9)}wwdddwwwddddwwwwwwaaaa{"w".repeat(15)}"
-  var player = Player.new()
-  player.press("p{"d".repeat(10)}{down}bbbbg{" ".repeat(28)}g{up}d{down}")
+  var player = Player.after("p{"d".repeat(10)}{down}bbbbg{" ".repeat(28)}g{up}d{down}")
   player.press("g  dddd  .........l........l...a.a.aaaa.....ddddddvv...kdddd....")
   expect player.game().loads[2].spot == player.game().loads[7].spot
 
@@ -77,8 +72,7 @@ const rigging_keys = "gbnlkt"
 
 test "however two loads on a tile are rigged, the keys and the scene agree" (presses: Presses) {
   set_time_limit(120s)
-  var player = Player.new()
-  player.press("p" + each(chest_on_bare_bell, chest_on_leaded_bell) + "g")
+  var player = Player.paused_after(each(chest_on_bare_bell, chest_on_leaded_bell) + "g")
   for (key, times) in presses {
     at = key % rigging_keys.size
     screen = player.press(rigging_keys[at..at + 1].repeat(1 + times % 4))
@@ -123,8 +117,7 @@ const playing_keys = "wasdbn vlktygh.z"
 
 test "wherever loads are let go, all of their kit can be fetched back" (presses: Presses) {
   set_time_limit(120s)
-  var player = Player.new()
-  player.press("p" + each(chest_on_bare_bell, chest_on_leaded_bell))
+  var player = Player.paused_after(each(chest_on_bare_bell, chest_on_leaded_bell))
   for (key, times) in presses {
     at = key % playing_keys.size
     player.press(playing_keys[at..at + 1].repeat(1 + times % 4))

@@ -2,17 +2,6 @@ import ./app { App }
 import ./openings { bell_aboard, mid_lift, to_the_bell }
 import ./player { Player }
 
-fn saved_after(keys: Str) -> Saved {
-  var player = Player.new()
-  player.press(keys)
-  player.app.to_save()
-}
-
-fn Player.restarted(self) -> Player {
-  saved = decode(encode(@app.to_save())) else panic("the save doesn't read back")
-  Player { ..Player.new(), app: App.resume(saved) }
-}
-
 // In mid-lift, on a line, blacked out, in port with a purchase, on the last wreck and at the
 // account.
 const starts: List<Text> = [
@@ -30,8 +19,7 @@ const known_keys = "wasdbn vlktygh.z1234u\r"
 
 test "starting again after every key plays just as if nobody had quit" (presses: Presses) {
   set_time_limit(120s)
-  var stayer = Player.new()
-  stayer.press(starts[each(0..starts.size)])
+  var stayer = Player.after(starts[each(0..starts.size)])
   var quitter = stayer.restarted()
   for press in presses {
     at = press % known_keys.size
@@ -60,7 +48,7 @@ test "a visit's purchases can all be undone after starting again" {
 }
 
 test "a save that's cut short, made longer or changed in any byte is damaged" {
-  contents = encode(saved_after("p" + mid_lift))
+  contents = encode(Player.paused_after(mid_lift).app.to_save())
   expect decode(contents + [0]) is none
   for at in 0..contents.size {
     expect decode(contents[..at]) is none
@@ -73,7 +61,8 @@ test "a save that's cut short, made longer or changed in any byte is damaged" {
 // Only an edit by hand could do this, since the checksum is right.
 test "no record that decodes can crash the game" (at: u16, byte: u8) {
   set_time_limit(120s)
-  var record = bytes.encode(saved_after("p" + each(mid_lift, bell_aboard + "qr2")))
+  honest = Player.paused_after(each(mid_lift, bell_aboard + "qr2")).app.to_save()
+  var record = bytes.encode(honest)
   record[at % record.size] = byte
   saved = bytes.try_decode<Saved>(record) else return
   var player = Player { ..Player.new(), app: App.resume(saved) }

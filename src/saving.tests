@@ -5,6 +5,7 @@ import server/scenarios {
 }
 import ./main
 import ./openings { bell_aboard, mid_lift }
+import ./player { shows }
 
 fn screen(run: HostProcess) -> Text {
   var pane = tui.Pane.new(80, 24, 0)
@@ -55,9 +56,7 @@ test "however the player leaves in mid-lift, a new start carries on just there" 
 
     second = start(arguments)
     shown = press(second, "", "PAUSED")
-    expect ["Depth 8 m  Dive 1", "+10.0 rising", "g let go", "Tank  842.3 L"].all(
-      words => shown.contains(words)
-    )
+    expect shows(shown, ["Depth 8 m  Dive 1", "+10.0 rising", "g let go", "Tank  842.3 L"])
     expect shown.contains("stored 7842.3  breathed 57.7  bagged 90.0  vented 10.0")
     expect press(second, ".".repeat(16), "Gold 100").contains("stored 7820.9")
     expect leave(second, :quit) == 0
@@ -87,7 +86,7 @@ test "a new start shows the same account, and r and y begin a new season" with s
     second = start()
     expect press(second, "", "r new season") == before
     shown = press(second, "ry", "The ship's bell lies")
-    expect ["stored 8000.0", "bag ×4", "lead ×4", "tether ×2"].all(words => shown.contains(words))
+    expect shows(shown, ["stored 8000.0", "bag ×4", "lead ×4", "tether ×2"])
     expect leave(second, :quit) == 0
   })
 }

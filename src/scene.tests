@@ -9,14 +9,8 @@ fn drawn_at(app: App, column: Int, depth: Int) -> Text {
   cells[3 * column..3 * column + 3].map(cell => "{cell}").join("")
 }
 
-fn app_after(keys: Str) -> App {
-  var player = Player.new()
-  player.press(keys)
-  player.app
-}
-
 test "the diver and a find are drawn where they are" {
-  app = app_after(to_the_bell)
+  app = Player.after(to_the_bell).app
   expect drawn_at(app, 17, 12).starts_with("☻■")
   expect drawn_at(app, 16, 12) == `/Ω\`
 }
@@ -27,17 +21,17 @@ test "whatever is solid looks it" {
 }
 
 test "a bag is drawn larger as it rises, and a landed find isn't drawn" {
-  var app = app_after(to_the_bell + "b    ")
+  var app = Player.after(to_the_bell + "b    ").app
   expect drawn_at(app, 16, 11) == "▗▆▖"  // 80 litres fill 36 at 12 m, and 47 at 7 m.
   while app.season.expedition().loads[0].spot.depth > 7 { app.play(:wait) }
   expect drawn_at(app, 16, 6) == "▗█▖"
 
-  app = app_after(bell_landing(0) + ".")
+  app = Player.after(bell_landing(0) + ".").app
   expect app.season.expedition().gold_aboard() == 100 and not drawn_at(app, 16, 0).contains("Ω")
 }
 
 test "a line runs up from its knot, and then along to the load" {
-  app = app_after(to_the_bell + "bg   tyyyddd")
+  app = Player.after(to_the_bell + "bg   tyyyddd").app
   expect drawn_at(app, 16, 13) == "▓§▓" and drawn_at(app, 16, 12) == " · "
   expect drawn_at(app, 17, 12) == "┄┄┄" and drawn_at(app, 19, 12) == `/Ω\`
 }
@@ -48,16 +42,16 @@ test "each find has a shape of its own, a tile wide" {
 }
 
 test "of two loads on a tile, only the one that would be worked on is drawn" {
-  app = app_after(chest_on_leaded_bell + "g")
+  app = Player.after(chest_on_leaded_bell + "g").app
   expect drawn_at(app, 16, 12) == `▂Ω\` and drawn_at(app, 16, 11) != "▗▆▖"
 
-  bare_bell = app_after(chest_on_leaded_bell + "gk")
+  bare_bell = Player.after(chest_on_leaded_bell + "gk").app
   expect drawn_at(bare_bell, 16, 12) == "[≡]" and drawn_at(bare_bell, 16, 11) == "▗▆▖"
 }
 
 test "a load's bags don't cover a find that's just above it" {
   // One of the chest's bags goes to the bell, which then rises.
-  var app = app_after(chest_on_leaded_bell + "ngb     ")
+  var app = Player.after(chest_on_leaded_bell + "ngb     ").app
   while app.season.expedition().loads[0].spot.depth > 11 { app.play(:wait) }
   expect drawn_at(app, 16, 12) == "[≡]" and drawn_at(app, 16, 11) == `▂Ω\`
 }

@@ -1,15 +1,12 @@
 import ./air
 import ./careful_diver
-import ./game { Task }
 import ./kit { Kit }
+import ./openings { riding_the_bell }
+import ./view
 
 fn Season.stores(self) -> Stores {
   :in_port(visit) = @stage else panic("the boat isn't in port")
   visit.stores()
-}
-
-fn Season.repeat(edit self, action: Action, times: Int) {
-  for _ in 0..times { @play(action) }
 }
 
 // Has the careful diver raise this many of the wreck's finds.
@@ -55,11 +52,7 @@ test "a blackout pays half of that wreck's gold, and leaves the purse alone" {
 
 test "kit on a find that's still on its way up is lost, with its air" {
   var season = Season.new()
-  season.play(:move(:left))
-  season.repeat(:move(:down), 12)
-  for task in [Task.tie_bag, :add_lead] { season.play(:work(task)) }
-  season.play(:grip)
-  season.repeat(:work(:inflate), 5)
+  for action in view.actions_for(riding_the_bell) { season.play(action) }
   while not season.expedition().is_surfaced() { season.play(:head_back) }
   before = copy season.expedition()
   expect before.air.bagged > 0 and before.loads[0].heading() == :up

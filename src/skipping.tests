@@ -4,20 +4,12 @@ import ./messages
 import ./openings {
   after_wasting, mid_lift, out_of_air, riding_the_bell, to_the_bell, two_rising, watching_the_bell,
 }
-import ./player { Player }
+import ./player { Player, shows }
 
 // The diver holds the cannon at 28 m, in open water, and three more puffs will lift it.
 const cannon_rigged = "{"d".repeat(25)}{"s".repeat(27)}aaabbblg{" ".repeat(25)}ddd"
 const riding_the_cannon = cannon_rigged + "   "
 const watching_the_cannon = cannon_rigged + "g   "
-
-fn paused_after(keys: Str) -> Player {
-  var player = Player.new()
-  player.press("p" + keys)
-  player
-}
-
-fn shows(screen: Str, phrases: [Str]) -> Bool { phrases.all(words => screen.contains(words)) }
 
 // Presses z, checks that it did just what this many presses of . do, and returns the screen.
 fn Player.skip(edit self, beats: Int, key: Str = "z") -> ignorable Text {
@@ -30,14 +22,14 @@ fn Player.skip(edit self, beats: Int, key: Str = "z") -> ignorable Text {
 }
 
 test "z or Z rides the bell up, and the screen says that it's aboard" {
-  var player = paused_after(riding_the_bell)
+  var player = Player.paused_after(riding_the_bell)
   screen = player.skip(26, each("z", "Z"))
   expect shows(screen, ["ship's bell aboard: 100 gold!", "Depth 0 m", "PAUSED"])
   expect screen.contains("stored 7820.9  breathed 79.1  bagged 0.0  vented 100.0")
 }
 
 test "z is refused while nothing drifts, and does nothing in port" {
-  var player = paused_after("")
+  var player = Player.paused_after("")
   expect player.skip(0).contains("Nothing is drifting")
   player.press(to_the_bell)
   expect shows(player.skip(0), ["Nothing is drifting", "Tank  980.2 L"])
@@ -48,7 +40,7 @@ test "z is refused while nothing drifts, and does nothing in port" {
 }
 
 test "z stops when a line holds the load, and when it has sunk to the deck" {
-  var player = paused_after(to_the_bell + "bgltyyy     ")
+  var player = Player.paused_after(to_the_bell + "bgltyyy     ")
   expect shows(player.skip(8), ["+10.0 light", "g let go", "Tank  837.2 L"])
   expect player.game().loads[0].spot.depth == 9
   expect player.skip(0).contains("Nothing is drifting")
@@ -59,14 +51,14 @@ test "z stops when a line holds the load, and when it has sunk to the deck" {
 }
 
 test "at the surface, z lands a load that's out of reach, and takes no air" {
-  var player = paused_after(watching_the_bell(0) + "h".repeat(12))
+  var player = Player.paused_after(watching_the_bell(0) + "h".repeat(12))
   account = "stored 7847.2  breathed 52.8"
   expect player.screen().contains(account)
   expect shows(player.skip(14), [account, "ship's bell aboard", "Depth 0 m"])
 }
 
 test "a weightless load isn't adrift" {
-  var player = paused_after(mid_lift + "l")
+  var player = Player.paused_after(mid_lift + "l")
   expect shows(player.skip(0), ["Nothing is drifting", "+0.0 light", "Tank  840.5 L"])
   expect player.game().loads[0].spot.depth == 8
 
@@ -75,19 +67,18 @@ test "a weightless load isn't adrift" {
 }
 
 test "z stops after 50 beats, and another carries on" {
-  var player = paused_after(riding_the_cannon)
+  var player = Player.paused_after(riding_the_cannon)
   expect shows(player.skip(50), ["+10.0 rising", "g let go", "Depth 4 m", "Tank  100.7 L"])
   expect shows(player.skip(6), ["Gold 500", "Depth 1 m", "Tank   93.2 L"])
 }
 
 test "with the clock running, z leaves it running" {
-  var player = Player.new()
-  player.press(riding_the_bell)
+  var player = Player.after(riding_the_bell)
   expect shows(player.skip(26), ["Gold 100", "p pause"]) and player.app.is_clock_running()
 }
 
 test "z does nothing behind a dialog, after a blackout or on the account" {
-  var player = paused_after(
+  var player = Player.paused_after(
     each(
       riding_the_bell + "?",
       riding_the_bell + "m",
@@ -104,7 +95,7 @@ test "z does nothing behind a dialog, after a blackout or on the account" {
 }
 
 test "z stops when the warning of low air comes on, in good time to head back" {
-  var player = paused_after(watching_the_cannon)
+  var player = Player.paused_after(watching_the_cannon)
   expect not player.screen().contains("Low air!")
   expect shows(player.skip(21), ["Low air!", "Tank  146.7 L", "bronze cannon  at 18 m"])
 
@@ -114,7 +105,7 @@ test "z stops when the warning of low air comes on, in good time to head back" {
 }
 
 test "after z has stopped at the warning, another lands the bell" {
-  var player = paused_after(watching_the_bell(340))
+  var player = Player.paused_after(watching_the_bell(340))
   expect shows(player.skip(9), ["Low air!", "Tank   97.0 L", "ship's bell  at 9 m"])
   expect shows(player.skip(17), ["ship's bell aboard", "Tank   59.6 L"])
 }
@@ -123,33 +114,33 @@ test "after z has stopped at the warning, another lands the bell" {
 test "wherever in a z the warning falls, z stops in that beat" {
   set_time_limit(120s)
   waits = each(320..=352)
-  var player = paused_after(watching_the_bell(waits))
+  var player = Player.paused_after(watching_the_bell(waits))
   until_warned = 349 - waits
   screen = player.skip(if 0 < until_warned < 26 { until_warned } else { 26 })
   expect screen.contains("Low air!") == (until_warned <= 26)
 }
 
 test "a warning that shows already doesn't stop z, or hide its landing" {
-  var player = paused_after(watching_the_bell(358))
+  var player = Player.paused_after(watching_the_bell(358))
   expect player.screen().contains("Low air!")
   expect shows(player.skip(26), ["Tank   20.0 L", "Low air!", "ship's bell aboard: 100 gold!"])
 }
 
 test "z stops short of the air to swim back, and is then refused" {
-  var player = paused_after(watching_the_bell(375))
+  var player = Player.paused_after(watching_the_bell(375))
   expect shows(player.skip(10), ["Swim back  17.6 L", "Tank   17.8 L", "Low air!", "rising"])
   expect shows(player.skip(0), ["You need it to swim back.", "Low air!"])
   expect player.press("h".repeat(12)).contains("Depth 0 m") and player.game().ending is none
 }
 
 test "z is refused once it's too late to swim back, though . still waits" {
-  var player = paused_after(watching_the_bell(375) + ".".repeat(11))
+  var player = Player.paused_after(watching_the_bell(375) + ".".repeat(11))
   expect shows(player.skip(0), ["You need it to swim back.", "Tank   15.6 L"])
   expect player.press(".").contains("Tank   13.4 L")
 }
 
 test "from the surface, z doesn't let a sinking load drown the diver" {
-  var player = paused_after(after_wasting(390) + "glll")
+  var player = Player.paused_after(after_wasting(390) + "glll")
   expect shows(player.screen(), ["Depth 0 m", "Tank   20.4 L", "-10.0 sinking"])
   player.press("z")
   expect not player.game().is_surfaced() and player.game().loads[0].heading() == :down
@@ -159,13 +150,13 @@ test "from the surface, z doesn't let a sinking load drown the diver" {
 }
 
 test "with an empty tank, z stops before a sinking load would pull the diver under" {
-  var player = paused_after(out_of_air + "gl")
+  var player = Player.paused_after(out_of_air + "gl")
   expect player.skip(1).contains("Depth 0 m")
   expect player.skip(0).contains("no air to dive on")
 }
 
 test "a slip and a spill in different beats are both told, and stay for 5 s" {
-  var player = paused_after(to_the_bell + "bg     ")
+  var player = Player.paused_after(to_the_bell + "bg     ")
   news = [
     "You lose your grip on the ship's bell!",
     "The bags spill, and down goes the ship's bell.",
@@ -178,7 +169,7 @@ test "a slip and a spill in different beats are both told, and stay for 5 s" {
 }
 
 test "finds that land in different beats are all named" {
-  var player = paused_after(two_rising(head_start: 52))
+  var player = Player.paused_after(two_rising(head_start: 52))
   expect player.screen().contains("Gold 0")
   screen = player.skip(26)
   expect shows(screen, ["captain's chest aboard: 200 gold!", "ship's bell aboard: 100 gold!"])
@@ -231,7 +222,7 @@ type Turns = List<(u8, u8)> where it.size <= 5
 
 test "whatever was pressed before, z is just so many waits, and tells all" (turns: Turns) {
   set_time_limit(120s)
-  var player = paused_after(starts[each(0..starts.size)])
+  var player = Player.paused_after(starts[each(0..starts.size)])
   for (key, times) in turns {
     at = key % playing_keys.size
     player.press(playing_keys[at..at + 1].repeat(times % 4))

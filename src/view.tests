@@ -9,28 +9,10 @@ import ./openings {
   double_landing, out_of_air, plate_rising_fast, riding_the_bell, to_the_bell, to_the_hatch,
   to_the_plate, watching_the_bell,
 }
-import ./player { Player }
+import ./player { Player, rows_of, screen_after, shows }
 
-// Returns the text on the screen after this many beats' time with no key.
-fn Player.look_away(edit self, beats: Int) -> ignorable Text {
-  for _ in 0..beats {
-    @session.advance(idle_beat)
-    _ = @screen()
-  }
-
-  @screen()
-}
-
-// Plays these keys without drawing the screen for each, which is much quicker.
-fn Player.skip_through(edit self, keys: Str) {
-  for key in keys.chars {
-    @app.play(action_for(:char(key)) else panic("{key} does nothing"))
-  }
-}
-
-fn screen_after(keys: Str) -> Text {
-  var player = Player.new()
-  player.press(keys)
+pub fn actions_for(keys: Str) -> List<Action> {
+  keys.char_list().map(key => action_for(:char(key)) else panic("{key} does nothing"))
 }
 
 test "arrows and letters both swim" {
@@ -69,8 +51,7 @@ test "a find below deck is hidden until the lamp reaches it" {
 }
 
 test "beats pass by themselves, unless the game is paused" {
-  var player = Player.new()
-  player.press("s")
+  var player = Player.after("s")
   expect player.look_away(3).contains("breathed 4.4")
   expect player.press("p").contains("PAUSED")
   expect player.look_away(3).contains("breathed 4.4")
@@ -78,8 +59,7 @@ test "beats pass by themselves, unless the game is paused" {
 }
 
 test "a diver who's left alone still has the air to get back" {
-  var player = Player.new()
-  player.press("a".repeat(17) + "s".repeat(27))
+  var player = Player.after("a".repeat(17) + "s".repeat(27))
   expect player.look_away(300).contains("Low air!")
   expect player.press("h".repeat(27)).contains("Depth 0 m") and player.game().ending is none
 }
@@ -220,8 +200,7 @@ test action_for {
 }
 
 test "the game waits behind the question about quitting" {
-  var player = Player.new()
-  player.press("sqs")
+  var player = Player.after("sqs")
   expect player.look_away(3).contains("breathed 1.1")
   player.press("n")
   expect player.look_away(1).contains("breathed 2.2")
@@ -241,8 +220,7 @@ test "the diver is told that it's too late only once it is" {
 
 test "when the air is spent, the screen says so, and q quits" {
   set_time_limit(120s)
-  var player = Player.new()
-  player.press(bell_aboard)
+  var player = Player.after(bell_aboard)
   while player.game().ending is none {
     player.app.play(:move(if player.game().is_surfaced() { :down } else { :up }))
   }
@@ -258,8 +236,7 @@ test "a load that tears free is reported, and so is a spill in the same beat" {
   expect screen_after(to_the_bell + "bg      ...")
     .contains("You lose your grip on the ship's bell!")
 
-  var player = Player.new()
-  player.press("a" + "s".repeat(11) + "bgl     ")
+  var player = Player.after("a" + "s".repeat(11) + "bgl     ")
   while not player.game().is_surfaced() { player.press(".") }
   expect player.press("k").contains("The bags spill")
 }
@@ -271,8 +248,7 @@ test "an old refusal doesn't hide a landing, a spill or the warning of low air" 
     ("a".repeat(17) + "s".repeat(27) + "g", 300, "Low air!"),
   )
 
-  var player = Player.new()
-  player.press(keys)
+  var player = Player.after(keys)
   expect player.app.refusal is not none and player.look_away(beats).contains(words)
 }
 
@@ -301,7 +277,7 @@ const playing_keys = "wasdbn vlktygh."
 test "whatever was pressed before, the screen tells what a beat brought" (moves: Moves) {
   set_time_limit(120s)
   var player = Player.new()
-  player.skip_through(brinks[each(0..brinks.size)])
+  player.play_undrawn(brinks[each(0..brinks.size)])
   for (key, beats) in moves {
     at = key % playing_keys.size
     player.press(playing_keys[at..at + 1])
@@ -317,8 +293,7 @@ test "whatever was pressed before, the screen tells what a beat brought" (moves:
 }
 
 test "a landing is reported though another load is pinned in the same beat" {
-  var player = Player.new()
-  player.press(to_the_bell + bell_to_chest + "btb" + " ".repeat(8))
+  var player = Player.after(to_the_bell + bell_to_chest + "btb" + " ".repeat(8))
   player.press("d".repeat(11) + "sbl     " + bell_to_chest + ".".repeat(12) + "t")
   while player.game().gold_aboard() == 0 {
     expect not player.game().loads[Int(Find.sea_chest)].is_pinned()
@@ -358,13 +333,6 @@ test "news stays for 5 s from when it happens, whatever came before" (pauses: Pa
   }
 }
 
-// A paused game, in which a beat passes only at a key.
-fn paused_after(keys: Str) -> Player {
-  var player = Player.new()
-  player.press("p" + keys)
-  player
-}
-
 test "a landing is reported along with the warning of low air" {
   screen = screen_after("p{bell_landing(350)}.")
   expect screen.contains("Tank   37.6 L") and screen.contains("Gold 100")
@@ -379,7 +347,7 @@ test "a spill is reported along with the warning of low air" {
 }
 
 test "two finds that land in one beat are both reported" {
-  var player = paused_after(double_landing(0))
+  var player = Player.paused_after(double_landing(0))
   expect player.screen().contains("Gold 0")
   screen = player.press(".")
   expect screen.contains("Gold 300")
@@ -406,7 +374,7 @@ test "all that surfaces is told in full, however little air is left" (beats_in_h
   )
 
   var player = Player.new()
-  player.skip_through(keys)
+  player.play_undrawn(keys)
   screen = player.press(".")
   game = player.game()
   expect screen.lines().has(news) and not screen.contains("…")
@@ -426,17 +394,15 @@ test "the most news that a beat can bring fits on the screen, with the warning a
   outcome = each(Outcome.all)
   first = each(0, 6, 12, 18)
   for find in Find.all[first..first + 6] { events.push(:moved(find, outcome)) }
-  player.skip_through(bell_spill(350))
+  player.play_undrawn(bell_spill(350))
   player.app.news = News { events, beat: 0 }
   screen = player.screen()
   expect events.all(event => screen.contains(words_for(event))) and not screen.contains("…")
-  expect ["Swim back", "Gold", "☻", "Low air!", "y pay out", "q quit"].all(
-    words => screen.contains(words)
-  )
+  expect shows(screen, ["Swim back", "Gold", "☻", "Low air!", "y pay out", "q quit"])
 }
 
 test "a refusal replaces the news, and the warning of low air stays" {
-  var player = paused_after(to_the_plate + ".".repeat(226) + "bbg" + " ".repeat(11) + "..")
+  var player = Player.paused_after(to_the_plate + ".".repeat(226) + "bbg" + " ".repeat(11) + "..")
   expect player.screen().contains("Thud!")
   screen = player.press("y")
   expect screen.contains("It has no line") and screen.contains("Low air!")
@@ -444,7 +410,7 @@ test "a refusal replaces the news, and the warning of low air stays" {
 }
 
 test "later news replaces the news, and the warning of low air stays" {
-  var player = paused_after(to_the_bell + ".".repeat(350) + "bg      ...")
+  var player = Player.paused_after(to_the_bell + ".".repeat(350) + "bg      ...")
   expect player.screen().contains("You lose your grip")
   while player.game().loads[Int(Find.bell)].air > 0 { player.press(".") }
   screen = player.screen()
@@ -453,8 +419,8 @@ test "later news replaces the news, and the warning of low air stays" {
 }
 
 fn with_no_air() -> Player {
-  var player = paused_after("")
-  player.skip_through(out_of_air)
+  var player = Player.paused_after("")
+  player.play_undrawn(out_of_air)
   player
 }
 
@@ -517,7 +483,7 @@ test "on every screen, each capital does just what its small letter does" {
     ("", "qr\rqr\rqrr"),
   )
 
-  player.skip_through(actions)
+  player.play_undrawn(actions)
   player.press(keys)
   for letter in "abcdefghijklmnopqrstuvwxyz".chars {
     var small = copy player, capital = copy player
@@ -568,7 +534,7 @@ fn Player.check_hint(edit self) {
   if hint.contains("may still come up") { expect @game().air.bagged > 0 }
   if hint.contains("g to hold on") {
     var gripping = copy self
-    gripping.skip_through("g")
+    gripping.play_undrawn("g")
     expect gripping.game().held is not none
   }
 
@@ -578,13 +544,13 @@ fn Player.check_hint(edit self) {
 
     var follower = copy self
     if keys == "ad" {
-      if follower.game().held is none { follower.skip_through("g") }
+      if follower.game().held is none { follower.play_undrawn("g") }
       expect follower.game().held is not none
     }
 
     expect keys.char_list().any(key => {
       var trying = copy follower
-      trying.skip_through("{key}")
+      trying.play_undrawn("{key}")
       trying.app.refusal is none
     })
   }
@@ -609,12 +575,12 @@ test "whatever was pressed before, the hint is true and its keys aren't refused"
 ) {
   set_time_limit(120s)
   var player = Player.new()
-  player.skip_through(tight_spots[each(0..tight_spots.size)])
+  player.play_undrawn(tight_spots[each(0..tight_spots.size)])
   player.check_hint()
   for (key, times) in presses {
     at = key % playing_keys.size
     for _ in 0..=times % 4 {
-      player.skip_through(playing_keys[at..at + 1])
+      player.play_undrawn(playing_keys[at..at + 1])
       player.check_hint()
     }
   }
@@ -623,7 +589,7 @@ test "whatever was pressed before, the hint is true and its keys aren't refused"
 // Returns the words on the line for hints.
 fn hint_after(keys: Str) -> Text {
   var player = Player.new()
-  player.skip_through(keys)
+  player.play_undrawn(keys)
   player.app.news = none
   player.screen().lines()[21]
 }
@@ -679,12 +645,12 @@ test "at the surface with less than a puff, the screen says why the expedition g
 }
 
 test "the air is called all but gone with gold aboard too" {
-  var planned = Game.new(), actions = List<Action>(), player = paused_after("")
+  var planned = Game.new(), actions = List<Action>(), player = Player.paused_after("")
   careful_diver.raise(edit planned, :sea_chest, edit actions)
   for action in actions { player.app.play(action) }
-  player.skip_through("d".repeat(18 - planned.diver.column) + bell_on_the_mast)
+  player.play_undrawn("d".repeat(18 - planned.diver.column) + bell_on_the_mast)
   expect player.game().gold_aboard() == 200 and player.game().is_surfaced()
-  while player.game().air.stored() >= 20 * air.litre { player.skip_through("v ") }
+  while player.game().air.stored() >= 20 * air.litre { player.play_undrawn("v ") }
 
   // No time has passed, so the chest's landing is still news.
   expect player.screen().contains("aboard: 200 gold!")
@@ -716,7 +682,7 @@ test "every key is named in full, in the longest that the line gets" {
 const starting_kit = "Kit 4 bags, 4 blocks of lead and 2 lines"
 
 test "after a blackout, the port pays half and the boat's air is kept" {
-  var player = paused_after(bell_landing(350) + ".")
+  var player = Player.paused_after(bell_landing(350) + ".")
   expect player.press(".".repeat(18)).contains("half, so 50 gold goes into your purse.")
   expect player.press("r").contains("Purse 50  Air 7000.0 L  {starting_kit}")
 }
@@ -750,7 +716,7 @@ test "the port sells up to the limits, and takes it all back" {
 test "the port shows the prices and the next wreck's finds, and no time passes there" {
   var player = in_port_with_5000()
   screen = player.press("222")
-  rows = screen.lines().map(line => line.replace("│", " ").words().list().join(" "))
+  rows = rows_of(screen)
   expect rows.has("1 a bag 800 6 bags") and rows.has("2 a block of lead 100 6 blocks of lead")
   expect rows.has("3 a line 100 2 lines") and rows.has("4 1,000 L of air 200 16,000 L of air")
   expect screen.contains("Next wreck: the Santa Lucia")
@@ -782,7 +748,7 @@ test "a whole season ends in its account, and r and y start another" {
     player.press("r")
   }
 
-  rows = player.screen().lines().map(line => line.replace("│", " ").words().list().join(" "))
+  rows = rows_of(player.screen())
   expect rows[1..6] == [
     "Takings from the Marigold 5000 gold",
     "Takings from the Santa Lucia 7500 gold",
@@ -795,7 +761,7 @@ test "a whole season ends in its account, and r and y start another" {
 }
 
 test "q and r leave from the surface, and what's bought in port comes along" {
-  var player = paused_after(bell_aboard)
+  var player = Player.paused_after(bell_aboard)
   expect player.press("m").count("aboard") == 1 and not player.press("m").contains("gold bullion")
   expect player.press("q").contains("you'd leave no kit behind.")
   expect player.press("r").contains("Purse 100  Air 7820.9 L  {starting_kit}")
@@ -815,7 +781,7 @@ test "q and r leave from the surface, and what's bought in port comes along" {
 }
 
 test "kit that's left on a find is named first, and then lost" {
-  var player = paused_after(to_the_bell + "bbbblt " + "h".repeat(12))
+  var player = Player.paused_after(to_the_bell + "bbbblt " + "h".repeat(12))
   expect player.press("q").contains("you'd leave 4 bags, 1 block of lead and 1 line behind.")
   expect player.press("r").contains("Purse 0  Air 7927.2 L  Kit 1 bag, 3 blocks of lead and 1 line")
   expect player.press("u").contains("There's nothing to undo.")
@@ -824,7 +790,7 @@ test "kit that's left on a find is named first, and then lost" {
 }
 
 test "under water, r is refused with the reason, and the question stays" {
-  var player = paused_after(bell_landing(350) + ".")
+  var player = Player.paused_after(bell_landing(350) + ".")
   before = copy player.app.season
   expect not player.press("q").contains("under water")
   screen = player.press("r")
@@ -834,7 +800,7 @@ test "under water, r is refused with the reason, and the question stays" {
 }
 
 test "leaving the third wreck shows the account, with wrecks that paid nothing" {
-  var player = paused_after(bell_aboard + "qr2\rqr\r")
+  var player = Player.paused_after(bell_aboard + "qr2\rqr\r")
   expect player.press("q").contains("r end the season")
   figures = player.press("r").words().filter_map(word => word.to_int())
   expect figures == [100, 0, 0, 100, 0]
@@ -843,8 +809,7 @@ test "leaving the third wreck shows the account, with wrecks that paid nothing" 
 }
 
 test "the inside of each wreck is dark on arrival, whatever was seen of the last" {
-  var player = Player.new()
-  player.press(to_the_plate + "h".repeat(30) + "qr\r")
+  var player = Player.after(to_the_plate + "h".repeat(30) + "qr\r")
   expect player.app.sight == Player.over(:santa_lucia).app.sight
   expect not player.app.sight.has_seen(Load.new(:swivel_gun).spot)
 }
@@ -852,17 +817,17 @@ test "the inside of each wreck is dark on arrival, whatever was seen of the last
 test "the line about the last air shows on a later wreck too" {
   // The lantern is left on a line from the mast, where it could still be reached.
   var player = Player.over(:santa_lucia)
-  player.skip_through("d" + "s".repeat(17) + "bg     dd ")
-  while player.game().diver.depth > 7 { player.skip_through(".") }
-  player.skip_through("t" + "h".repeat(7))
-  while player.game().air.stored() >= 200 { player.skip_through("sw") }
+  player.play_undrawn("d" + "s".repeat(17) + "bg     dd ")
+  while player.game().diver.depth > 7 { player.play_undrawn(".") }
+  player.play_undrawn("t" + "h".repeat(7))
+  while player.game().air.stored() >= 200 { player.play_undrawn("sw") }
   expect player.look_away(8).lines().has(last_air)
 }
 
 test "the help explains the season in full, at sea and in port" {
   screen = screen_after(each("?", "qr?"))
   expect messages.help.lines().all(line => screen.contains(line)) and not screen.contains("…")
-  expect ["m lists", "blackout", "u undoes", "2,000 L", "score", "gold.save", "--save FILE"].all(
-    words => screen.contains(words)
-  )
+  expect shows(screen, [
+    "m lists", "blackout", "u undoes", "2,000 L", "score", "gold.save", "--save FILE",
+  ])
 }

@@ -4,6 +4,7 @@ import ./game { Game }
 import ./load { Load }
 import ./openings { chest_on_bare_bell, chest_on_leaded_bell }
 import ./player { Player }
+import ./presses { Presses, playing_keys }
 
 // These leave out a find's left side, where any lead is drawn.
 const bell_shape = `Ω\`
@@ -63,19 +64,16 @@ test "the bullion isn't stuck when it's let go on the silver plate" {
   expect screen.contains("gold bullion  weighs") and screen.contains("g let go")
 }
 
-type Presses = List<(u8, u8)> where it.size <= 8
-
 fn has_kit(tied: Load) -> Bool { tied.bags > 0 or tied.leads > 0 or tied.tether is not none }
 
 // None of these moves the chest or the bell off their tile.
 const rigging_keys = "gbnlkt"
 
-test "however two loads on a tile are rigged, the keys and the scene agree" (presses: Presses) {
+test "however two loads on a tile are rigged, the keys and the scene agree" (presses: Presses<8>) {
   set_time_limit(120s)
   var player = Player.paused_after(each(chest_on_bare_bell, chest_on_leaded_bell) + "g")
-  for (key, times) in presses {
-    at = key % rigging_keys.size
-    screen = player.press(rigging_keys[at..at + 1].repeat(1 + times % 4))
+  for press in presses {
+    screen = player.press(press.key(among: rigging_keys).repeat(1 + press.times % 4))
     game = player.game()
     wants_chest = if game.held is some(held) {
       game.loads[held].find == :sea_chest
@@ -113,14 +111,11 @@ fn fetch_all_kit(edit game: Game) {
   }
 }
 
-const playing_keys = "wasdbn vlktygh.z"
-
-test "wherever loads are let go, all of their kit can be fetched back" (presses: Presses) {
+test "wherever loads are let go, all of their kit can be fetched back" (presses: Presses<8>) {
   set_time_limit(120s)
   var player = Player.paused_after(each(chest_on_bare_bell, chest_on_leaded_bell))
-  for (key, times) in presses {
-    at = key % playing_keys.size
-    player.press(playing_keys[at..at + 1].repeat(1 + times % 4))
+  for press in presses {
+    player.press(press.key(among: playing_keys + "z").repeat(1 + press.times % 4))
   }
 
   var game = copy player.game()

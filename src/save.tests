@@ -1,6 +1,7 @@
 import ./app { App }
 import ./openings { bell_aboard, mid_lift, to_the_bell }
 import ./player { Player }
+import ./presses { Presses, playing_keys }
 
 // In mid-lift, on a line, blacked out, in port with a purchase, on the last wreck and at the
 // account.
@@ -13,18 +14,17 @@ const starts: List<Text> = [
   "pqr\rqr\rqr",
 ]
 
-type Presses = List<u8> where it.size <= 16
+// No dialog is saved, so this leaves out the keys that open one.
+const keys_at_sea_and_in_port = playing_keys + "z1234u\r"
 
-const known_keys = "wasdbn vlktygh.z1234u\r"
-
-test "starting again after every key plays just as if nobody had quit" (presses: Presses) {
+test "starting again after every key plays just as if nobody had quit" (presses: Presses<16>) {
   set_time_limit(120s)
   var stayer = Player.after(starts[each(0..starts.size)])
   var quitter = stayer.restarted()
   for press in presses {
-    at = press % known_keys.size
-    stayer.press(known_keys[at..at + 1])
-    quitter.press(known_keys[at..at + 1])
+    key = press.key(among: keys_at_sea_and_in_port)
+    stayer.press(key)
+    quitter.press(key)
     quitter = quitter.restarted()
     expect quitter.app.season == stayer.app.season and quitter.app.sight == stayer.app.sight
     expect not quitter.app.is_clock_running()

@@ -5,6 +5,7 @@ import ./openings {
   after_wasting, mid_lift, out_of_air, riding_the_bell, to_the_bell, two_rising, watching_the_bell,
 }
 import ./player { Player, shows }
+import ./presses { Presses, playing_keys }
 
 // The diver holds the cannon at 28 m, in open water, and three more puffs will lift it.
 const cannon_rigged = "{"d".repeat(25)}{"s".repeat(27)}aaabbblg{" ".repeat(25)}ddd"
@@ -216,16 +217,11 @@ const starts: List<Text> = [
   after_wasting(390) + "glll",
 ]
 
-const playing_keys = "wasdbn vlktygh."
-
-type Turns = List<(u8, u8)> where it.size <= 5
-
-test "whatever was pressed before, z is just so many waits, and tells all" (turns: Turns) {
+test "whatever was pressed before, z is just so many waits, and tells all" (presses: Presses<5>) {
   set_time_limit(120s)
   var player = Player.paused_after(starts[each(0..starts.size)])
-  for (key, times) in turns {
-    at = key % playing_keys.size
-    player.press(playing_keys[at..at + 1].repeat(times % 4))
+  for press in presses {
+    player.press(press.key(among: playing_keys).repeat(press.times % 4))
     if not player.app.is_playing() { return }
 
     (beats, told) = by_waiting(player.app)

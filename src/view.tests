@@ -10,6 +10,7 @@ import ./openings {
   to_the_plate, watching_the_bell,
 }
 import ./player { Player, rows_of, screen_after, shows }
+import ./presses { Press, Presses, playing_keys }
 
 pub fn actions_for(keys: Str) -> List<Action> {
   keys.char_list().map(key => action_for(:char(key)) else panic("{key} does nothing"))
@@ -122,7 +123,7 @@ test "a load that has drifted out of reach is still reported" {
 }
 
 fn key_for(action: Action) -> Char {
-  "wasdbn vlktygh.".chars.first_where(key => action_for(:char(key)) == action) else panic("no key")
+  playing_keys.chars.first_where(key => action_for(:char(key)) == action) else panic("no key")
 }
 
 test "a whole expedition can be played from the keyboard" {
@@ -141,10 +142,10 @@ test "a tether is drawn from its knot to the load" {
     and screen.count("┊") == 3
 }
 
-type Step = press(key: u8, times: u8) | type_byte(u8) | look_away(u8) | resize(u8, u8)
+type Step = press(Press) | type_byte(u8) | look_away(u8) | resize(u8, u8)
 type Steps = List<Step> where it.size <= 24
 
-const known_keys = "wasdbn vlktygh.zpm?qr1234u\r\x1b"
+const keys_of_every_screen = playing_keys + "zpm?qr1234u\r\x1b"
 
 // The proof that nothing panics stops at term_ui, so this goes through it.
 test "no keys, waits or resizes crash the game or hide the air to swim back" (steps: Steps) {
@@ -153,10 +154,8 @@ test "no keys, waits or resizes crash the game or hide the air to swim back" (st
   player.press(each(to_the_bell + "bg", "qr", "qr\rqr\r" + "s".repeat(15) + "bg"))
   for step in steps {
     match step {
-      :press(key, times) => {
-        at = key % known_keys.size
-        player.press(known_keys[at..at + 1].repeat(1 + times % 8))
-      }
+      :press(press) =>
+        player.press(press.key(among: keys_of_every_screen).repeat(1 + press.times % 8))
       :type_byte(byte) => player.press("{Char(byte)}")
       :look_away(beats) => player.look_away(beats % 4)
       :resize(columns, rows) => {
@@ -270,18 +269,13 @@ const brinks: List<Text> = [
   "s".repeat(10) + ".".repeat(440),
 ]
 
-type Moves = List<(u8, u8)> where it.size <= 5
-
-const playing_keys = "wasdbn vlktygh."
-
-test "whatever was pressed before, the screen tells what a beat brought" (moves: Moves) {
+test "whatever was pressed before, the screen tells what a beat brought" (presses: Presses<5>) {
   set_time_limit(120s)
   var player = Player.new()
   player.play_undrawn(brinks[each(0..brinks.size)])
-  for (key, beats) in moves {
-    at = key % playing_keys.size
-    player.press(playing_keys[at..at + 1])
-    for _ in 0..=beats % 12 {
+  for press in presses {
+    player.press(press.key(among: playing_keys))
+    for _ in 0..=press.times % 12 {
       if not player.app.is_clock_running() { break }
       var game = copy player.game()
       events = game.play(:wait)
@@ -568,19 +562,16 @@ const tight_spots: List<Text> = [
   out_of_air,
 ]
 
-type Presses = List<(u8, u8)> where it.size <= 8
-
 test "whatever was pressed before, the hint is true and its keys aren't refused" (
-  presses: Presses,
+  presses: Presses<8>,
 ) {
   set_time_limit(120s)
   var player = Player.new()
   player.play_undrawn(tight_spots[each(0..tight_spots.size)])
   player.check_hint()
-  for (key, times) in presses {
-    at = key % playing_keys.size
-    for _ in 0..=times % 4 {
-      player.play_undrawn(playing_keys[at..at + 1])
+  for press in presses {
+    for _ in 0..=press.times % 4 {
+      player.play_undrawn(press.key(among: playing_keys))
       player.check_hint()
     }
   }

@@ -66,7 +66,7 @@ fn prepare_ascent(target: Load) -> Action? {
 }
 
 // Plays until the find is aboard or the game ends, and adds what it did to `actions`.
-pub fn raise(edit game: Game, find: Find, edit actions: List<Action>) {
+fn raise_one(edit game: Game, find: Find, edit actions: List<Action>) {
   exits = wreck.all_spots().filter(spot => has_open_sky(game.ship, spot))
   to_open_water = distances(exits, spot => load.has_room(game.ship, spot))
   var to_load = Map<Spot, Int>(), needs_air = false
@@ -98,9 +98,15 @@ pub fn raise(edit game: Game, find: Find, edit actions: List<Action>) {
   }
 }
 
-// Returns the actions that raise the wreck's first few finds.
-pub fn plan(take game: Game, count: Int = finds.per_wreck) -> List<Action> {
+// Raises those of the wanted finds that are in this wreck, in turn, and returns what it did.
+pub fn raise(edit game: Game, wanted: [Find] = Find.all) -> ignorable List<Action> {
   var actions = List<Action>()
-  for find in finds.in_wreck(game.ship).first_items(count) { raise(edit game, find, edit actions) }
+  for find in wanted {
+    if find.ship() == game.ship { raise_one(edit game, find, edit actions) }
+  }
+
   actions
 }
+
+// Returns the actions that would raise them, for a season or a player to play.
+pub fn plan(take game: Game, wanted: [Find] = Find.all) -> List<Action> { raise(edit game, wanted) }

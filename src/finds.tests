@@ -1,7 +1,7 @@
 // What the wrecks and their finds have to be like.
 import ./air
 import ./careful_diver
-import ./game { Action, Game }
+import ./game { Game }
 import ./kit { Kit }
 import ./load { Load }
 import ./wreck { Spot }
@@ -43,8 +43,7 @@ test "the harbour's air and one bag are enough to raise a find from any wreck" {
   var game = Game.new(ship, Kit { bags: 1, leads: 0, lines: 0 }, 2000 * air.litre)
   expect in_wreck(ship).any(find => {
     if not 38 <= find.kilograms < 50 or not can_get_out(find, find.depth) { return false }
-    var actions = List<Action>()
-    careful_diver.raise(edit game, find, edit actions)
+    careful_diver.raise(edit game, [find])
     game.loads[find.place()].is_aboard
   })
 }
@@ -54,7 +53,7 @@ test "no find is as light as a puff" { expect each(Find.all).kilograms > 20 }
 
 test "a careful diver clears each later wreck, with just the bags that its richest find needs" {
   (ship, gold, _, bags) = later_wrecks[each(0..later_wrecks.size)]
-  var game = Game.new(ship, Kit { ..kit.starting, bags }, air.max_supply), actions = List<Action>()
-  for find in in_wreck(ship) { careful_diver.raise(edit game, find, edit actions) }
+  var game = Game.new(ship, Kit { ..kit.starting, bags }, air.max_supply)
+  careful_diver.raise(edit game)
   expect game.ending == :cleared and game.gold_aboard() == gold
 }

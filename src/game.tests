@@ -260,10 +260,10 @@ test "there are only two lines" {
 }
 
 test "a careful diver raises every find, first to last or last to first, with air to spare" {
-  var game = Game.new(), actions = List<Action>()
+  var game = Game.new()
   all = finds.in_wreck(:marigold)
   order = if each(true, false) { all } else { all.reversed() }
-  for find in order { careful_diver.raise(edit game, find, edit actions) }
+  careful_diver.raise(edit game, order)
   expect game.ending == :cleared and game.gold_aboard() == 5000
   expect game.air.stored() >= air.starting_supply / 4
 }

@@ -1,6 +1,5 @@
 // These tests read the figures back from the whole screen, as a player would.
 import ./careful_diver
-import ./finds { Find }
 import ./game { Action }
 import ./openings { to_the_bell, to_the_plate }
 import ./player { Player, screen_after }
@@ -119,9 +118,8 @@ fn check_balance(screen: Str, target: Load) {
 
 test "every figure is right after every beat of a whole expedition" {
   set_time_limit(120s)
-  var planned = Game.new(), actions = List<Action>(), player = Player.new()
-  for find in finds.in_wreck(:marigold) { careful_diver.raise(edit planned, find, edit actions) }
-  for action in actions { player.play_and_check(action) }
+  var player = Player.new()
+  for action in careful_diver.plan(player.game()) { player.play_and_check(action) }
   expect player.game().ending == :cleared
 }
 

@@ -2,6 +2,7 @@
 import extra/term_ui as ui
 import ./app { App }
 import ./careful_diver
+import ./finds { Find }
 import ./game { Game }
 import ./save
 import ./view
@@ -58,10 +59,12 @@ pub fn Player.play_undrawn(edit self, keys: Str) {
   for action in view.actions_for(keys) { @app.play(action) }
 }
 
-// Has the careful diver raise every find, without drawing each beat.
-pub fn Player.clear_wreck(edit self) {
-  for action in careful_diver.plan(@game()) { @app.play(action) }
+// Has the careful diver raise these finds, without drawing each beat.
+pub fn Player.raise(edit self, wanted: [Find]) {
+  for action in careful_diver.plan(@game(), wanted) { @app.play(action) }
 }
+
+pub fn Player.clear_wreck(edit self) { @raise(Find.all) }
 
 pub fn screen_after(keys: Str) -> Text {
   var player = Player.new()

@@ -1,5 +1,6 @@
 import ./air
 import ./careful_diver
+import ./finds
 import ./kit { Kit }
 import ./openings { riding_the_bell }
 import ./view
@@ -11,7 +12,8 @@ fn Season.stores(self) -> Stores {
 
 // Has the careful diver raise this many of the wreck's finds.
 fn Season.raise(edit self, count: Int) {
-  for action in careful_diver.plan(@expedition(), count) { @play(action) }
+  wanted = finds.in_wreck(@expedition().ship).first_items(count)
+  for action in careful_diver.plan(@expedition(), wanted) { @play(action) }
 }
 
 test "all 24 finds can be raised in one season, with what its own gold buys" {

@@ -128,10 +128,9 @@ fn key_for(action: Action) -> Char {
 
 test "a whole expedition can be played from the keyboard" {
   set_time_limit(120s)
-  var planned = Game.new(), actions = List<Action>(), keys = "", player = Player.new()
-  for find in finds.in_wreck(:marigold) { careful_diver.raise(edit planned, find, edit actions) }
-  for action in actions { keys.push_char(key_for(action)) }
-  screen = player.press(keys)
+  var keys = ""
+  for action in careful_diver.plan(Game.new()) { keys.push_char(key_for(action)) }
+  screen = screen_after(keys)
   expect screen.contains("The wreck is bare") and screen.contains("5000 of 5000 gold")
 }
 
@@ -636,10 +635,9 @@ test "at the surface with less than a puff, the screen says why the expedition g
 }
 
 test "the air is called all but gone with gold aboard too" {
-  var planned = Game.new(), actions = List<Action>(), player = Player.paused_after("")
-  careful_diver.raise(edit planned, :sea_chest, edit actions)
-  for action in actions { player.app.play(action) }
-  player.play_undrawn("d".repeat(18 - planned.diver.column) + bell_on_the_mast)
+  var player = Player.paused_after("")
+  player.raise([:sea_chest])
+  player.play_undrawn("d".repeat(18 - player.game().diver.column) + bell_on_the_mast)
   expect player.game().gold_aboard() == 200 and player.game().is_surfaced()
   while player.game().air.stored() >= 20 * air.litre { player.play_undrawn("v ") }
 

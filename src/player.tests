@@ -4,6 +4,7 @@ import ./app { App }
 import ./careful_diver
 import ./finds { Find }
 import ./game { Game }
+import ./openings
 import ./save
 import ./view
 import ./wreck { Ship }
@@ -25,6 +26,13 @@ pub fn Player.paused_after(keys: Str) -> Player { Player.after("p" + keys) }
 
 // A player who has left the earlier wrecks untouched.
 pub fn Player.over(ship: Ship) -> Player { Player.after("qr\r".repeat(Int(ship))) }
+
+// At the surface with an empty tank, and paused. The bell is just below, on a line.
+pub fn Player.with_no_air() -> Player {
+  var player = Player.paused_after("")
+  player.play_undrawn(openings.out_of_air)
+  player
+}
 
 // The player who quits now, and starts again from the save.
 pub fn Player.restarted(self) -> Player {

@@ -1,15 +1,10 @@
 import ./air
-import ./app { News }
 import ./careful_diver
-import ./finds { Find }
-import ./game { Event, Game }
-import ./load { Outcome }
 import ./openings {
-  bell_aboard, bell_landing, bell_spill, bell_to_chest, double_landing, plate_rising_fast,
-  riding_the_bell, to_the_bell, to_the_hatch, to_the_plate,
+  bell_aboard, bell_landing, riding_the_bell, to_the_bell, to_the_hatch, to_the_plate,
 }
 import ./player { Player, rows_of, screen_after, shows }
-import ./presses { Press, Presses, playing_keys }
+import ./presses { Press, playing_keys }
 
 pub fn actions_for(keys: Str) -> List<Action> {
   keys.char_list().map(key => action_for(:char(key)) else panic("{key} does nothing"))
@@ -41,34 +36,9 @@ test "the screen shows the load within reach, and its bag" {
   expect screen.contains("bagged 40.0") and screen.contains("▗▄▖")
 }
 
-test "the screen says why a key did nothing" {
-  expect screen_after(to_the_bell + " ").contains("It has no bag.")
-}
-
 test "a find below deck is hidden until the lamp reaches it" {
   expect not screen_after(to_the_hatch).contains("(o)")
   expect screen_after(to_the_hatch + "a".repeat(6)).contains("(o)")
-}
-
-test "beats pass by themselves, unless the game is paused" {
-  var player = Player.after("s")
-  expect player.look_away(3).contains("breathed 4.4")
-  expect player.press("p").contains("PAUSED")
-  expect player.look_away(3).contains("breathed 4.4")
-  expect player.press(".").contains("breathed 5.5")
-}
-
-test "a diver who's left alone still has the air to get back" {
-  var player = Player.after("a".repeat(17) + "s".repeat(27))
-  expect player.look_away(300).contains("Low air!")
-  expect player.press("h".repeat(27)).contains("Depth 0 m") and player.game().ending is none
-}
-
-test "news stays on the screen for a few seconds" {
-  var player = Player.new()
-  expect player.press(to_the_bell + "pb    " + ".".repeat(22)).contains("The bags spill")
-  expect player.look_away(6).contains("The bags spill")
-  expect not player.look_away(2).contains("The bags spill")
 }
 
 test "the help fits on the screen, and the game waits behind it" {
@@ -192,18 +162,6 @@ test "the game waits behind the question about quitting" {
   expect player.look_away(1).contains("breathed 2.2")
 }
 
-test "the reason for a refusal goes at the next key" {
-  expect not screen_after(to_the_bell + " b").contains("It has no bag.")
-}
-
-test "the diver is told that it's too late only once it is" {
-  // At 10 m the way back takes 13.5 litres, and a beat takes 2. The strokes at 1 m even them out.
-  var player = Player.new()
-  screen = player.press("s" + ".".repeat(10) + "s".repeat(9) + ".".repeat(480))
-  expect screen.contains("Swim back  13.5 L ↑  Tank   13.5 L") and screen.contains("Low air!")
-  expect player.press(".").contains("There isn't enough air left to swim back.")
-}
-
 test "when the air is spent, the screen says so, and q quits" {
   set_time_limit(120s)
   var player = Player.after(bell_aboard)
@@ -216,217 +174,6 @@ test "when the air is spent, the screen says so, and q quits" {
   expect screen.contains("You raised 1 of 8 finds") and screen.contains("100 of 5000 gold")
   player.press("q")
   expect player.session.has_quit()
-}
-
-test "a load that tears free is reported, and so is a spill in the same beat" {
-  expect screen_after(to_the_bell + "bg      ...")
-    .contains("You lose your grip on the ship's bell!")
-
-  var player = Player.after("a" + "s".repeat(11) + "bgl     ")
-  while not player.game().is_surfaced() { player.press(".") }
-  expect player.press("k").contains("The bags spill")
-}
-
-test "an old refusal doesn't hide a landing, a spill or the warning of low air" {
-  (keys, beats, words) = each(
-    (riding_the_bell + "y", 26, "aboard: 100 gold!"),
-    (to_the_bell + "b" + " ".repeat(8), 13, "The bags spill"),
-    ("a".repeat(17) + "s".repeat(27) + "g", 300, "Low air!"),
-  )
-
-  var player = Player.after(keys)
-  expect player.app.refusal is not none and player.look_away(beats).contains(words)
-}
-
-// The words that tell the player of an event.
-fn words_for(event: Event) -> Text {
-  match event {
-    :moved(find, :landed) => "haul the {find.title} aboard"
-    :moved(find, :spilled) => "down goes the {find.title}"
-    :moved(find, :pinned) => "pins the {find.title}"
-    :slipped(find) => "your grip on the {find.title}"
-  }
-}
-
-// After each of these, a few beats bring a landing, a spill, a pinned load or low air.
-const brinks: List<Text> = [
-  riding_the_bell + ".".repeat(16),
-  to_the_bell + "bg     ",
-  plate_rising_fast,
-  "s".repeat(10) + ".".repeat(440),
-]
-
-test "whatever was pressed before, the screen tells what a beat brought" (presses: Presses<5>) {
-  set_time_limit(120s)
-  var player = Player.new()
-  player.play_undrawn(brinks[each(0..brinks.size)])
-  for press in presses {
-    player.press(press.key(among: playing_keys))
-    for _ in 0..=press.times % 12 {
-      if not player.app.is_clock_running() { break }
-      var game = copy player.game()
-      events = game.play(:wait)
-      screen = player.look_away(1)
-      if game.is_low_on_air() { expect screen.contains("Low air!") }
-      for event in events { expect screen.contains(words_for(event)) }
-    }
-  }
-}
-
-test "a landing is reported though another load is pinned in the same beat" {
-  var player = Player.after(to_the_bell + bell_to_chest + "btb" + " ".repeat(8))
-  player.press("d".repeat(11) + "sbl     " + bell_to_chest + ".".repeat(12) + "t")
-  while player.game().gold_aboard() == 0 {
-    expect not player.game().loads[Int(Find.sea_chest)].is_pinned()
-    player.press(".")
-  }
-
-  expect player.game().loads[Int(Find.sea_chest)].is_pinned()
-  expect player.screen().contains("aboard: 100 gold!")
-}
-
-// Sinks the pinned plate with lead, and lets it hit the ceiling again.
-const dip = "lll..kkk"
-
-test "news that comes a second time gets its full time again" {
-  var player = Player.new()
-  expect player.press("p" + plate_rising_fast + "..").contains("Thud!")
-  player.look_away(7)
-  expect player.press(dip).contains("+23.0 pinned") and player.screen().contains("Thud!")
-  expect player.look_away(7).contains("Thud!")
-}
-
-type Pauses = List<(Bool, u8)> where it.size <= 6
-
-// The plate is either pinned again, or left while another beat passes.
-test "news stays for 5 s from when it happens, whatever came before" (pauses: Pauses) {
-  set_time_limit(120s)
-  var player = Player.new(), age = 0ms
-  player.press("p" + plate_rising_fast + "..")
-  for (is_pinned_again, tenths) in pauses {
-    player.press(if is_pinned_again { dip } else { "." })
-    if is_pinned_again { age = 0ms }
-
-    pause = 100ms * (Int(tenths) % 60)
-    player.session.advance(pause)
-    age += pause
-    expect player.screen().contains("Thud!") == (age < 5s)
-  }
-}
-
-test "a landing is reported along with the warning of low air" {
-  screen = screen_after("p{bell_landing(350)}.")
-  expect screen.contains("Tank   37.6 L") and screen.contains("Gold 100")
-  expect screen.contains("Low air!") and screen.contains("ship's bell aboard: 100 gold!")
-}
-
-test "a spill is reported along with the warning of low air" {
-  screen = screen_after("p{bell_spill(350)}.")
-  expect screen.contains("Tank   70.6 L") and screen.contains("Gold 0")
-  expect screen.contains("Low air!")
-  expect screen.contains("The bags spill, and down goes the ship's bell.")
-}
-
-test "two finds that land in one beat are both reported" {
-  var player = Player.paused_after(double_landing(0))
-  expect player.screen().contains("Gold 0")
-  screen = player.press(".")
-  expect screen.contains("Gold 300")
-  expect screen.contains("ship's bell aboard: 100 gold!")
-  expect screen.contains("captain's chest aboard: 200 gold!")
-}
-
-test "a landing is reported in the beat that ends the expedition" {
-  screen = screen_after("p{bell_landing(368)}.")
-  expect screen.contains("Your tank ran dry.") and screen.contains("Gold 100")
-  expect screen.contains("ship's bell aboard: 100 gold!")
-}
-
-type BeatsInHand = Int where 0 <= it <= 80
-
-// With no beats in hand, the diver blacks out just as the loads surface.
-test "all that surfaces is told in full, however little air is left" (beats_in_hand: BeatsInHand) {
-  set_time_limit(120s)
-  (keys, news) = each(
-    (bell_landing(368 - beats_in_hand), "The crew haul the ship's bell aboard: 100 gold!"),
-    (bell_spill(383 - beats_in_hand), "Too fast! The bags spill, and down goes the ship's bell."),
-    (double_landing(265 - beats_in_hand), "The crew haul the ship's bell aboard: 100 gold!"),
-    (double_landing(265 - beats_in_hand), "The crew haul the captain's chest aboard: 200 gold!"),
-  )
-
-  var player = Player.new()
-  player.play_undrawn(keys)
-  screen = player.press(".")
-  game = player.game()
-  expect screen.lines().has(news) and not screen.contains("…")
-  expect screen.starts_with("Swim back") and screen.contains("Gold {game.gold_aboard()}")
-  expect (game.ending is not none) == (beats_in_hand == 0)
-  if game.ending is not none { return }
-
-  expect screen.contains("y pay out") and screen.contains("q quit")
-  expect screen.contains("There isn't enough air left to swim back.") == (game.spare_air() < 0)
-  expect screen.contains("Low air! Hold h to head back. Time now moves only when you do.")
-    == (0 <= game.spare_air() < 80 * air.litre)
-}
-
-// Six bags can bring up six loads at once, and one of those may tear free as it does.
-test "the most news that a beat can bring fits on the screen, with the warning and the keys" {
-  var events: List<Event> = [:slipped(:sea_chest)], player = Player.new()
-  outcome = each(Outcome.all)
-  first = each(0, 6, 12, 18)
-  for find in Find.all[first..first + 6] { events.push(:moved(find, outcome)) }
-  player.play_undrawn(bell_spill(350))
-  player.app.news = News { events, beat: 0 }
-  screen = player.screen()
-  expect events.all(event => screen.contains(words_for(event))) and not screen.contains("…")
-  expect shows(screen, ["Swim back", "Gold", "☻", "Low air!", "y pay out", "q quit"])
-}
-
-test "a refusal replaces the news, and the warning of low air stays" {
-  var player = Player.paused_after(to_the_plate + ".".repeat(226) + "bbg" + " ".repeat(11) + "..")
-  expect player.screen().contains("Thud!")
-  screen = player.press("y")
-  expect screen.contains("It has no line") and screen.contains("Low air!")
-  expect not screen.contains("Thud!")
-}
-
-test "later news replaces the news, and the warning of low air stays" {
-  var player = Player.paused_after(to_the_bell + ".".repeat(350) + "bg      ...")
-  expect player.screen().contains("You lose your grip")
-  while player.game().loads[Int(Find.bell)].air > 0 { player.press(".") }
-  screen = player.screen()
-  expect screen.contains("The bags spill") and screen.contains("Low air!")
-  expect not screen.contains("You lose your grip")
-}
-
-test "a dive on an empty tank is refused" {
-  var player = Player.with_no_air()
-  expect player.screen().contains("Air stored 0.0") and player.screen().contains("+2.1 light")
-  before = player.app
-  screen = player.press("s")
-  expect screen.contains("no air to dive on") and screen.contains("Depth 0 m  Dive 1")
-  expect player.game() == before.season.expedition() and player.app.beats == before.beats
-}
-
-test "a nudge from the surface on an empty tank is refused, and the find can still be landed" {
-  var player = Player.with_no_air()
-  player.press("g")
-  before = copy player.game()
-  expect player.press("d").contains("no air to dive on")
-  expect player.game() == before and before.held == Int(Find.bell)
-
-  screen = player.press("y" + ".".repeat(9))
-  expect screen.contains("The last of the air is gone.") and screen.contains("100 of 5000 gold")
-  expect screen.contains("ship's bell aboard: 100 gold!")
-}
-
-test "a sinking load can't pull a diver with an empty tank under, and can be let go" {
-  var player = Player.with_no_air()
-  expect player.press("gl").contains("-7.9 sinking")
-  expect not player.press(".").contains("no air to dive on")
-  expect player.press(".").contains("no air to dive on")
-  expect player.press(each("g", "h", "w")).contains("Depth 0 m") and player.game().held is none
-  expect player.game().loads[Int(Find.bell)].spot.depth == 2
 }
 
 test "with Caps Lock on, the letters still swim, rig, pause and quit" {

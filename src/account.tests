@@ -1,7 +1,7 @@
 // The season's account, and starting a new season from it.
 import ./app { App }
-import ./openings { riding_the_bell }
-import ./player { Player }
+import ./openings { bell_aboard, riding_the_bell }
+import ./player { Player, rows_of, screen_after }
 
 // The bell is aboard, and the player has been asked about leaving the third wreck.
 const about_to_finish = "p{riding_the_bell}zqr\rqr\rq"
@@ -61,4 +61,34 @@ test "at the question, every key but y, n, Esc and Ctrl-C does nothing" {
   for key in all_keys().filter(key => not "yYnN\x1b\x03".contains(key)) {
     expect player.press(key) == asking and not player.session.has_quit()
   }
+}
+
+test "leaving the third wreck shows the account, with wrecks that paid nothing" {
+  var player = Player.paused_after(bell_aboard + "qr2\rqr\r")
+  expect player.press("q").contains("r end the season")
+  figures = player.press("r").words().filter_map(word => word.to_int())
+  expect figures == [100, 0, 0, 100, 0]
+  player.press("q")
+  expect player.session.has_quit()
+}
+
+test "a whole season ends in its account, and r and y start another" {
+  set_time_limit(120s)
+  var player = Player.in_port_with_5000()
+  for _ in 0..2 {
+    player.press("1" + "4".repeat(7) + "\r")
+    player.clear_wreck()
+    player.press("r")
+  }
+
+  rows = rows_of(player.screen())
+  expect rows[1..6] == [
+    "Takings from the Marigold 5000 gold",
+    "Takings from the Santa Lucia 7500 gold",
+    "Takings from the Iron Duchess 10000 gold",
+    "Spent in port 4400 gold",
+    "Purse, which is your score 18100 gold",
+  ]
+
+  expect player.press("ry") == screen_after("") and player.app == App.new()
 }

@@ -177,3 +177,36 @@ test "the tank turns red when air is low" {
   player.press("s".repeat(420))
   expect tank_line(player.game()).any(run => run.style.color == :red)
 }
+
+test "the screen accounts for the air" {
+  screen = screen_after("ss")
+  expect screen.contains("Tank  997.7 L") and screen.contains("stored 7997.7  breathed 2.3")
+}
+
+test "the screen shows the air to swim back, and h takes that way" {
+  expect screen_after("sss").contains("Swim back   2.3 L ↑")
+  expect screen_after("sssh").contains("Swim back   1.1 L ↑")
+}
+
+test "the air to swim back is on the screen at any size, and behind any dialog" {
+  var player = Player.new((each(20, 40, 80, 200), each(1, 5, 12, 24, 60)))
+  expect player.press("sss" + each("", "?", "q", "m")).contains("Swim back   2.3 L")
+}
+
+test "the screen shows the load within reach, and its bag" {
+  screen = screen_after(to_the_bell + "b  ")
+  expect screen.contains("ship's bell") and screen.contains("weighs 30  lift 18.1")
+  expect screen.contains("bagged 40.0") and screen.contains("▗▄▖")
+}
+
+test "a load that has drifted out of reach is still reported" {
+  expect screen_after(to_the_bell + "b    " + ".".repeat(12))
+    .contains("ship's bell  at 6 m  rising fast!")
+}
+
+test "every key is named in full, in the longest that the line gets" {
+  expect screen_after("p{to_the_bell}g").contains("p PAUSED  m finds  ? help  q quit")
+  expect screen_after("p{to_the_bell}g")
+    .contains("b/n bag ×4  space puff  v vent  l/k lead ×4  t tether ×2  y pay out  z skip")
+  expect not screen_after("p{to_the_bell}g").contains("…")
+}

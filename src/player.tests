@@ -34,6 +34,14 @@ pub fn Player.with_no_air() -> Player {
   player
 }
 
+// In the first port, with all of the Marigold's gold.
+pub fn Player.in_port_with_5000() -> Player {
+  var player = Player.new()
+  player.clear_wreck()
+  player.press("r")
+  player
+}
+
 // The player who quits now, and starts again from the save.
 pub fn Player.restarted(self) -> Player {
   saved = save.decode(save.encode(@app.to_save())) else panic("the save doesn't read back")

@@ -1,5 +1,5 @@
-import ./openings { bell_landing, chest_on_leaded_bell, to_the_bell }
-import ./player { Player }
+import ./openings { bell_landing, chest_on_leaded_bell, to_the_bell, to_the_hatch }
+import ./player { Player, screen_after }
 
 // Returns what's drawn for a tile, in a frame that just holds the whole world.
 fn drawn_at(app: App, column: Int, depth: Int) -> Text {
@@ -54,4 +54,27 @@ test "a load's bags don't cover a find that's just above it" {
   var app = Player.after(chest_on_leaded_bell + "ngb     ").app
   while app.season.expedition().loads[0].spot.depth > 11 { app.play(:wait) }
   expect drawn_at(app, 16, 12) == "[≡]" and drawn_at(app, 16, 11) == `▂Ω\`
+}
+
+test "the view follows the diver down to the seabed" {
+  expect not screen_after("").contains("▒▒▒")
+  expect screen_after("a".repeat(17) + "s".repeat(26)).contains("▒▒▒")
+}
+
+test "a find below deck is hidden until the lamp reaches it" {
+  expect not screen_after(to_the_hatch).contains("(o)")
+  expect screen_after(to_the_hatch + "a".repeat(6)).contains("(o)")
+}
+
+test "the diver turns, and vented air bubbles up" {
+  expect screen_after("d").contains("■☻") and screen_after("a").contains("☻■")
+  expect not screen_after(to_the_bell + "b ").contains("oO°")
+  expect screen_after(to_the_bell + "b v").contains("oO°")
+}
+
+test "a tether is drawn from its knot to the load" {
+  screen = screen_after(to_the_bell + "gbt     yyy..")
+  expect screen.contains("straining  line 4 m")
+    and screen.contains("▓§▓")
+    and screen.count("┊") == 3
 }

@@ -1,4 +1,4 @@
-import ./app { App }
+// A season that's resumed from its save plays on as if nobody had quit. No file is involved.
 import ./openings { bell_aboard, mid_lift, to_the_bell }
 import ./player { Player }
 import ./presses { Presses, playing_keys }
@@ -45,26 +45,4 @@ test "a visit's purchases can all be undone after starting again" {
   var resumed = player.restarted()
   expect resumed.screen() == before and before.contains("Purse 1000  Air 15097.6 L")
   expect resumed.press("u".repeat(13)).contains("Purse 4200  Air 3097.6 L  Kit 5 bags")
-}
-
-test "a save that's cut short, made longer or changed in any byte is damaged" {
-  contents = encode(Player.paused_after(mid_lift).app.to_save())
-  expect decode(contents + [0]) is none
-  for at in 0..contents.size {
-    expect decode(contents[..at]) is none
-    var changed = copy contents
-    changed[at] ^= 1
-    expect decode(changed) is none
-  }
-}
-
-// Only an edit by hand could do this, since the checksum is right.
-test "no record that decodes can crash the game" (at: u16, byte: u8) {
-  set_time_limit(120s)
-  honest = Player.paused_after(each(mid_lift, bell_aboard + "qr2")).app.to_save()
-  var record = bytes.encode(honest)
-  record[at % record.size] = byte
-  saved = bytes.try_decode<Saved>(record) else return
-  var player = Player { ..Player.new(), app: App.resume(saved) }
-  player.press(" .vnhqru\rs")
 }

@@ -1,4 +1,5 @@
-// These tests run the real main on a simulated machine, and start it again to see what it saved.
+// Writing the save's file on leaving, and reading it at the next start. These tests run the real
+// main on a simulated machine, and start it again to see what it saved.
 import extra/tui
 import server/scenarios {
   HostProcess, becomes_true, main_host, read_file_bytes, start_command, write_file,

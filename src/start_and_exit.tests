@@ -1,8 +1,13 @@
-// These tests run the real main on a fake terminal. Time is simulated, so waiting takes no time.
+// What the program checks before any play, and how it exits. These tests run the real main once, on
+// a fake terminal. Time is simulated, so waiting takes no time.
 import file_details
+import io
 import sockets { FakeSignals }
 import system { FakeDisk, FakeEnv, FakeLog, FakeStdin, FakeStdout }
 import unix { FakeTerminal }
+import ./app { App }
+import ./main
+import ./save
 
 with Env = FakeEnv.new(),
   Fs, Disk, FileInfo, FileControl = FakeDisk.new(),
@@ -12,12 +17,14 @@ with Env = FakeEnv.new(),
   Stdout, Console = FakeStdout.new(),
   Terminal = FakeTerminal.new()
 
+// ## The terminal and the exit code
+
 test "q quits, and the terminal is put back" {
   // If the q were lost, the program would rightly keep running.
   run_as_written()
   Stdin.after(1s, "s")
   Stdin.after(2s, "qy")
-  expect main() == 0 and Terminal.mode is :normal
+  expect main.main() == 0 and Terminal.mode is :normal
   expect Stdout.out.contains("Depth")
   expect Stdout.out.contains("You raised 0 of 8 finds in 1 dive: 0 of 5000 gold.")
 }
@@ -25,21 +32,23 @@ test "q quits, and the terminal is put back" {
 test "Ctrl-C isn't a success" {
   run_as_written()
   Stdin.after(1s, "\x03")
-  expect main() == 130
+  expect main.main() == 130
 }
 
 test "the terminal is put back after SIGTERM" {
   run_as_written()  // If the signal were lost, the program would rightly keep running.
   Signals.after(1s, :term)
-  _ = main()
+  _ = main.main()
   expect Terminal.mode is :normal and Signals.exit_signal == :term
 }
 
 test "it says so if there's no terminal" {
   Terminal.attached = false
-  expect main() == 1 and Log.lines.any(line => line.contains("can't use the terminal"))
+  expect main.main() == 1 and Log.lines.any(line => line.contains("can't use the terminal"))
   expect Fs.files.is_empty()
 }
+
+// ## Where the season is to be saved
 
 table Place        | can_be_saved_to: Bool {
   usual            | true
@@ -70,9 +79,11 @@ test "wherever the season is to go, it's either saved or never played" {
   (files, folders) = (copy Fs.files, copy Fs.folders)
   Env.arguments = ["--save", name]
   Stdin.after(1s, "pssqy")
-  code = main()
+  code = main.main()
   if place.can_be_saved_to {
-    expect code == 0 and load_or_begin("real/x.save").season.expedition().diver.depth == 2
+    expect code == 0
+    expect save.decode(io.read("real/x.save")) is some(saved)
+      and saved.season.expedition().diver.depth == 2
   } else {
     expect code == 1 and Stdout.out.is_empty()
     expect Log.lines.any(line => line.contains("can't save to {name}"))
@@ -86,5 +97,5 @@ test "a start that ends before any play leaves the disk as it was" {
   files = copy Fs.files
   Env.arguments = ["--save", "real/x.save"]
   Terminal.attached = false
-  expect main() == 1 and Fs.files == files
+  expect main.main() == 1 and Fs.files == files
 }

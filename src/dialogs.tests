@@ -40,6 +40,23 @@ test "the list of finds marks those aboard, even once the expedition is over" {
   expect screen.contains("12 m     100  aboard") and screen.count("aboard") == 1
 }
 
+test "Enter leaves the list open, and q closes it without asking about quitting" {
+  var player = Player.paused_after("")
+  diving = player.screen()
+  expect player.press("m\r").contains("The finds of the Marigold")
+  expect player.press("q") == diving
+}
+
+test "after a blackout the list opens but the help doesn't, and a second q quits" {
+  var player = Player.paused_after("s".repeat(500))
+  ending = player.screen()
+  expect ending.contains("Your tank ran dry.") and player.press("?") == ending
+  expect player.press("m").contains("The finds of the Marigold")
+  expect player.press("q") == ending and not player.session.has_quit()
+  player.press("q")
+  expect player.session.has_quit()
+}
+
 // ## Quitting
 
 test "q asks before it quits" {
@@ -64,4 +81,13 @@ test "in port, nothing is bought behind the help or the question about quitting"
   expect player.press("q1\r").contains("Quit?") and player.press("n") == before
   player.press("qy")
   expect player.session.has_quit()
+}
+
+test "in port, m does nothing, r leaves the question open, and Esc closes it" {
+  var player = Player.paused_after("qr")
+  port = player.screen()
+  expect port.contains("In port") and player.press("m") == port
+  asking = player.press("q")
+  expect asking.contains("Quit?") and player.press("r") == asking
+  expect player.press("\x1b") == port
 }

@@ -84,6 +84,19 @@ test "g is advised to hold on only if it would, and b is advised all the same" {
   expect hint_after(each(to_the_bell + "g", falling)) == "Press b to tie on a bag."
 }
 
+test "the hints on swollen bags and on nudging are general advice" {
+  var player = Player.paused_after(to_the_bell + "b")
+  expect player.screen().contains("bagged 0.0")
+  expect player.read_hint().starts_with("Swollen, its bags would lift too hard.")
+
+  // The bell is beside the mast, so only one way is free.
+  expect player.press("gl    dddd ").contains("+5.4")
+  expect player.read_hint().contains("left and right nudge it along")
+  expect player.press("d").contains("Something is in the way.")
+  player.press("a")
+  expect player.app.refusal is none and player.game().loads[Int(Find.bell)].spot.column == 19
+}
+
 // ## The last of the air
 
 const last_air = "The air is all but gone. A find may still come up, or q sails for home."

@@ -1,12 +1,29 @@
 // How an expedition ends, and leaving a wreck, as a player sees them.
+import ./finds
 import ./load { Load }
 import ./openings { bell_aboard, bell_landing, to_the_bell, to_the_plate }
-import ./player { Player }
+import ./player { Player, shows }
+import ./wreck
 
 test "a blackout ends the expedition, and r goes to port" {
   var player = Player.new()
   expect player.press("s".repeat(500)).contains("Your tank ran dry.")
   expect player.press("r").contains("Purse 0  Air 7000.0 L")
+}
+
+test "a blackout in the beat that lands the last find still halves the pay" {
+  var player = Player.paused_after("")
+  player.raise(finds.in_wreck(:marigold).filter(find => find != :bell))
+
+  // The last dive begins 10 m to the right of the bell, with a full tank.
+  while not player.game().is_surfaced() { player.play_undrawn("h") }
+  player.play_undrawn("a".repeat(wreck.width) + "d".repeat(26))
+  player.play_undrawn("{"a".repeat(10)}{"s".repeat(11)}bl{".".repeat(388)}     {".".repeat(26)}")
+
+  screen = player.screen()
+  expect screen.contains("Your tank ran dry.") and not screen.contains("The wreck is bare")
+  expect shows(screen, ["8 of 8 finds", "2500 gold goes into your purse."])
+  expect player.press("r").contains("Purse 2500")
 }
 
 test "when the air is spent, the screen says so, and q quits" {

@@ -2,7 +2,8 @@
 import ./app { App }
 import ./messages
 import ./openings {
-  after_wasting, mid_lift, out_of_air, riding_the_bell, to_the_bell, two_rising, watching_the_bell,
+  after_wasting, bell_spill, mid_lift, out_of_air, riding_the_bell, to_the_bell, two_rising,
+  watching_the_bell,
 }
 import ./player { Player, shows }
 import ./presses { Presses, playing_keys }
@@ -167,6 +168,12 @@ test "a slip and a spill in different beats are both told, and stay for 5 s" {
   expect shows(player.screen(), news)
   player.session.advance(100ms)
   expect not player.screen().contains("The bags spill")
+}
+
+test "a z that brings no news leaves the earlier news showing" {
+  var player = Player.paused_after(bell_spill(0) + ".")
+  expect shows(player.press("z"), ["Tank  816.4 L", "down goes the ship's bell"])
+  expect player.game().loads[0].spot.depth == 12
 }
 
 test "finds that land in different beats are all named" {

@@ -29,6 +29,12 @@ test "q quits, and the terminal is put back" {
   expect Stdout.out.contains("You raised 0 of 8 finds in 1 dive: 0 of 5000 gold.")
 }
 
+test "quitting after a blackout is a success" {
+  run_as_written()
+  Stdin.after(1s, "p" + "s".repeat(500) + "?mqq")
+  expect main.main() == 0
+}
+
 test "Ctrl-C isn't a success" {
   run_as_written()
   Stdin.after(1s, "\x03")

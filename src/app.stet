@@ -3,7 +3,7 @@
 must not panic
 
 import ./bubbles { Bubble }
-import ./game { Action, Event, Game }
+import ./game { Action, Event, Game, Refusal }
 import ./harbour { Ware }
 import ./lamp { Sight }
 import ./route
@@ -15,8 +15,16 @@ import ./wreck { Spot }
 // The most beats that one key skips.
 pub const max_skip = 50
 
-// The question about quitting holds the reason why the wreck can't be left, once that's been tried.
-pub type Dialog = help | finds | confirm_quit(Text?) | confirm_new_season
+// What can be open at sea. Once the expedition is over, that's only the list of finds.
+pub type SeaDialog =
+  | help
+  | finds
+  // This asks whether to quit or to leave the wreck. If leaving was refused, it holds the reason.
+  | sail_for_home(refusal: Refusal?)
+
+pub type PortDialog = help | confirm_quit
+
+pub type AccountDialog = confirm_new_season
 
 // All that happened in one beat.
 pub data News { events: List<Event>, beat: u32 }
@@ -29,7 +37,10 @@ pub type App {
   // This only times animations and names timers, so it may wrap around.
   pub readonly beats: u32 = 0,
   pub readonly is_clock_on: Bool = true,
-  pub dialog: Dialog? = none,
+  // Each stage of the season has dialogs of its own, and reads only its own field.
+  pub sea_dialog: SeaDialog? = none,
+  pub port_dialog: PortDialog? = none,
+  pub account_dialog: AccountDialog? = none,
   // Why the last key did nothing, until a beat brings something more pressing to say.
   pub readonly refusal: Text? = none,
   // The latest events, until they have been on the screen for long enough.
@@ -70,7 +81,7 @@ pub fn App.resume(take saved: Saved) -> App {
 }
 
 pub fn App.is_playing(self) -> Bool {
-  @dialog is none and @season.stage is :at_sea(game) and game.ending is none
+  @sea_dialog is none and @season.stage is :at_sea(game) and game.ending is none
 }
 
 pub fn App.toggle_clock(edit self) { @is_clock_on = not @is_clock_on }
@@ -89,11 +100,11 @@ pub fn App.play(edit self, action: Action) {
 
 pub fn App.leave_wreck(edit self) {
   @season.leave_wreck() catch refusal {
-    @dialog = :confirm_quit(refusal.message)
+    @sea_dialog = :sail_for_home(refusal)
     return
   }
 
-  (@dialog, @refusal, @news) = (none, none, none)
+  (@sea_dialog, @refusal, @news) = (none, none, none)
 }
 
 pub fn App.buy(edit self, ware: Ware) {

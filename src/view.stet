@@ -3,7 +3,7 @@ import extra/term_ui as ui
 import extra/tui { Key, Run, Style }
 import ./app { App }
 import ./finds
-import ./game { Action, Ending, Game }
+import ./game { Action, Ending, Game, Refusal }
 import ./gauges
 import ./harbour { Visit, Ware }
 import ./lists
@@ -45,6 +45,9 @@ fn is_letter_pressed(letter: Char, help: Str = "") -> Bool {
   ui.is_pressed(:char(letter), help: help) or ui.is_pressed(:char(letter.upper_ascii()))
 }
 
+// True when a question is answered with n or Esc.
+fn is_declined(help: Str) -> Bool { is_letter_pressed('n', help) or ui.is_pressed(:escape) }
+
 // This runs again after every key or timer, so it changes the state only inside a handler. Dialogs
 // are panels, since one that floats could cover the air to swim back.
 pub fn show(edit app: App) {
@@ -61,13 +64,13 @@ fn show_wreck(edit app: App, game: Game) {
   ui.styled_text(gauges.tank_line(game), wraps: false)
   ui.column(height: :fill, () => {
     ui.styled_text(gauges.account_line(game), wraps: false)
-    if app.dialog != :help { ui.canvas((edit frame) => scene.draw(edit frame, app, game)) }
-    match (game.ending, app.dialog) {
+    if app.sea_dialog != :help { ui.canvas((edit frame) => scene.draw(edit frame, app, game)) }
+    match (game.ending, app.sea_dialog) {
       (_, some(:finds)) => show_finds(edit app, game)
       (some(ending), _) => show_ending(edit app, game, ending)
-      (none, some(:help)) => show_help(edit app)
-      (none, some(:confirm_quit(refusal))) => show_quit_question(edit app, game, refusal)
-      (none, none | some(:confirm_new_season)) => show_controls(edit app, game)
+      (none, some(:help)) => show_help(close: () => { app.sea_dialog = none })
+      (none, some(:sail_for_home(refusal))) => show_sea_question(edit app, game, refusal)
+      (none, none) => show_controls(edit app, game)
     }
   })
 }
@@ -93,16 +96,16 @@ fn show_controls(edit app: App, game: Game) {
 
   if is_letter_pressed('z') { app.skip_ahead() }
   if is_letter_pressed('p') { app.toggle_clock() }
-  if is_letter_pressed('m') { app.dialog = :finds }
-  if ui.is_pressed(:char('?')) { app.dialog = :help }
-  if is_letter_pressed('q') { app.dialog = :confirm_quit(none) }
+  if is_letter_pressed('m') { app.sea_dialog = :finds }
+  if ui.is_pressed(:char('?')) { app.sea_dialog = :help }
+  if is_letter_pressed('q') { app.sea_dialog = :sail_for_home(refusal: none) }
 }
 
-fn show_help(edit app: App) {
+fn show_help(close: fn()) {
   ui.panel("Gold on a Bag of Air (Esc closes)", height: :fill, () => {
     ui.scroll("text", () => for line in messages.help.lines() { ui.label(line) })
     if [Key.escape, :enter, :char('?')].any(key => ui.is_pressed(key)) or is_letter_pressed('q') {
-      app.dialog = none
+      close()
     }
   })
 }
@@ -111,19 +114,18 @@ fn show_finds(edit app: App, game: Game) {
   ui.panel("The finds of the {game.ship.title} (m closes)", () => {
     show_rows(lists.of_finds(game.loads))
     if is_letter_pressed('m') or is_letter_pressed('q') or ui.is_pressed(:escape) {
-      app.dialog = none
+      app.sea_dialog = none
     }
   })
 }
 
-fn show_quit_question(edit app: App, game: Game, refusal: Text?) {
+fn show_sea_question(edit app: App, game: Game, refusal: Refusal?) {
   ui.panel("Sail for home?", () => {
     ui.text("{messages.summary(game)}\n{messages.quitting_saves}\n{messages.kit_left_behind(game)}")
-    if refusal is some(reason) { ui.label(reason, style: Style { color: :yellow }) }
+    if refusal is some(reason) { ui.label(reason.message, style: Style { color: :yellow }) }
     if is_letter_pressed('y', help: "quit") { ui.quit() }
     if is_letter_pressed('r', help: messages.way_out(game)) { app.leave_wreck() }
-    if is_letter_pressed('n', help: "keep diving") or ui.is_pressed(:escape) { app.dialog = none }
-
+    if is_declined(help: "keep diving") { app.sea_dialog = none }
     ui.key_help()
   })
 }
@@ -134,22 +136,34 @@ fn show_ending(edit app: App, game: Game, ending: Ending) {
   ui.panel("The expedition is over", () => {
     ui.text("{messages.epilogue(ending)}\n{messages.summary(game)}\n{messages.payment(game)}")
     if is_letter_pressed('r', help: messages.way_out(game)) { app.leave_wreck() }
-    if is_letter_pressed('m', help: "finds") { app.dialog = :finds }
+    if is_letter_pressed('m', help: "finds") { app.sea_dialog = :finds }
     if is_letter_pressed('q', help: "quit") { ui.quit() }
     ui.key_help()
   })
 }
 
 fn show_port(edit app: App, visit: Visit) {
-  if app.dialog == :help { return show_help(edit app) }
+  match app.port_dialog {
+    some(:help) => show_help(close: () => { app.port_dialog = none })
+    some(:confirm_quit) => {
+      show_wares(app, visit)
+      show_port_question(edit app)
+    }
+    none => {
+      show_wares(app, visit)
+      show_port_controls(edit app)
+    }
+  }
+}
 
+fn show_wares(app: App, visit: Visit) {
   ui.panel("In port", () => {
     show_rows([gauges.stores_line(app.season.purse(), visit.stores()), []])
     show_rows(lists.of_wares())
   })
+}
 
-  if app.dialog is not none { return show_port_question(edit app) }
-
+fn show_port_controls(edit app: App) {
   if app.season.ship() is some(ship) { show_next_wreck(ship) }
   ui.label(app.refusal else "", style: Style { color: :yellow })
   show_rows([gauges.port_key_line()])
@@ -160,8 +174,8 @@ fn show_port(edit app: App, visit: Visit) {
 
   if is_letter_pressed('u') { app.undo() }
   if ui.is_pressed(:enter) { app.sail() }
-  if ui.is_pressed(:char('?')) { app.dialog = :help }
-  if is_letter_pressed('q') { app.dialog = :confirm_quit(none) }
+  if ui.is_pressed(:char('?')) { app.port_dialog = :help }
+  if is_letter_pressed('q') { app.port_dialog = :confirm_quit }
 }
 
 fn show_next_wreck(ship: Ship) {
@@ -173,19 +187,18 @@ fn show_port_question(edit app: App) {
   ui.panel("Quit?", () => {
     ui.text(messages.quitting_saves)
     if is_letter_pressed('y', help: "quit") { ui.quit() }
-    if is_letter_pressed('n', help: "stay in port") or ui.is_pressed(:escape) { app.dialog = none }
-
+    if is_declined(help: "stay in port") { app.port_dialog = none }
     ui.key_help()
   })
 }
 
 fn show_account(edit app: App) {
-  is_asking = app.dialog == :confirm_new_season
+  is_asking = app.account_dialog == :confirm_new_season
   ui.panel("The season's account", () => {
     show_rows(lists.of_takings(app.season))
     if is_asking { return }
 
-    if is_letter_pressed('r', help: "new season") { app.dialog = :confirm_new_season }
+    if is_letter_pressed('r', help: "new season") { app.account_dialog = :confirm_new_season }
     if is_letter_pressed('q', help: "quit") { ui.quit() }
     ui.key_help()
   })
@@ -197,8 +210,7 @@ fn show_new_season_question(edit app: App) {
   ui.panel("Start a new season?", () => {
     ui.text("This season's score won't be kept.")
     if is_letter_pressed('y', help: "new season") { app = App.new() }
-    if is_letter_pressed('n', help: "keep this one") or ui.is_pressed(:escape) { app.dialog = none }
-
+    if is_declined(help: "keep this one") { app.account_dialog = none }
     ui.key_help()
   })
 }

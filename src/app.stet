@@ -26,7 +26,7 @@ pub type PortDialog = help | confirm_quit
 
 pub type AccountDialog = confirm_new_season
 
-// All that happened in one beat.
+// What happened in one beat, or in all the beats of a `z`. `beat` is the last of them.
 pub data News { events: List<Event>, beat: u32 }
 
 pub type App {
@@ -41,7 +41,8 @@ pub type App {
   pub sea_dialog: SeaDialog? = none,
   pub port_dialog: PortDialog? = none,
   pub account_dialog: AccountDialog? = none,
-  // Why the last key did nothing, until a beat brings something more pressing to say.
+  // Why a key did nothing. It stays until another key plays, buys or undoes something, or a beat
+  // brings something more pressing to say.
   pub readonly refusal: Text? = none,
   // The latest events, until they have been on the screen for long enough.
   pub news: News? = none,
@@ -133,6 +134,10 @@ pub fn App.idle(edit self) {
     and game.air.tank >= route.way_back(game.ship, game.diver).air
 
   @advance(:wait)
+
+  // The clock stops at the warning of low air. An old refusal would then stay just below it, as if
+  // the two belonged together.
+  if @season.expedition().is_low_on_air() { @refusal = none }
 }
 
 // Lets beats pass all at once, while a load is adrift and until a warning of low air comes on. Only
@@ -175,94 +180,105 @@ pub fn App.skip_ahead(edit self) {
     return
   }
 
-  var events = List<Event>()
   spec first = game
   was_warned = game.is_low_on_air()
+  var events = List<Event>()
   for beat in 0..max_skip {
-    invariant @season.stage is :at_sea(_) and @refusal is none
-    invariant rules.skipped(@season.expedition(), 50 - beat, was_warned)
-      == rules.skipped(first, 50, was_warned)
-    invariant if beat == 0 {
-      @season.expedition() == first
-    } else {
-      rules.can_get_back(@season.expedition())
-    }
-
-    invariant was_warned
-      or @season.expedition().is_surfaced()
-      or @season.expedition().spare_air() >= 600
-    invariant rules.reports_all_surfacing(events, first.loads, @season.expedition().loads)
-
-    if @season.expedition().refusal_to_skip() is not none { break }
-    if @season.expedition().is_low_on_air() and not was_warned { break }
     spec now = @season.expedition()
-    prove rules.can_skip(now)
-    prove rules.skipped(now, 50 - beat, was_warned)
-      == rules.skipped(now.after_waiting(), 50 - (beat + 1), was_warned)
-    events.append(@advance(:wait))
-    prove identical(@season.expedition(), now.after_waiting())
+
+    invariant @season.stage is :at_sea(_)
+
+    // The beats that are left lead to where the rules say that the skip ends.
+    invariant rules.skipped(now, 50 - beat, was_warned) == rules.skipped(first, 50, was_warned)
+
+    // The claims on air and on news hold after each beat, since any may be the last.
+    invariant if beat == 0 { now == first } else { rules.can_get_back(now) }
+    invariant was_warned or now.is_surfaced() or now.spare_air() >= 600
+    invariant rules.reports_all_surfacing(events, first.loads, now.loads)
+
+    if ends_a_skip(@season.expedition(), was_warned) { break }
+    events.append(@play_beat(:wait) catch _ { break })  // A beat that can be skipped never fails.
   }
 
-  if not events.is_empty() { @news = News { events, beat: @beats } }
+  @announce(events)
+}
+
+// True if a skip stops before the next beat. A warning that showed when it began doesn't stop it.
+fn ends_a_skip(game: Game, was_warned: Bool) -> Bool {
+  claim result == (not rules.can_skip(game) or rules.is_warned(game) and not was_warned)
+
+  game.refusal_to_skip() is not none or game.is_low_on_air() and not was_warned
 }
 
 spec fn App.tells(self, event: Event) -> Bool {
   @refusal is none and @news is some(news) and news.events.has(event)
 }
 
-fn App.advance(edit self, action: Action) -> ignorable List<Event> {
+// Plays one beat, and tells the player what came of it or why it was refused.
+fn App.advance(edit self, action: Action) {
+  spec before = (old @season).expedition()
+  spec is_allowed = before.ending is none and rules.is_allowed(before, action)
   proved require @season.stage is :at_sea(_)
 
   claim terminates
   claim @season.stage is :at_sea(_)
-  claim if action is :wait {
-    identical(@season.expedition(), (old @season).expedition().after_waiting())
-  }
-
-  claim if action is :wait {
-    rules.reports_all_surfacing(
-      result,
-      (old @season).expedition().loads,
-      @season.expedition().loads,
-    )
-  }
-
-  claim if old @refusal is none
-      and (old @season).expedition().ending is none
-      and rules.is_allowed((old @season).expedition(), action) {
-    @refusal is none
-  }
+  claim if action is :wait { identical(@season.expedition(), before.after_waiting()) }
+  claim if is_allowed and old @refusal is none { @refusal is none }
 
   // Every find that's landed or spilled is in the news, and no old refusal stands in its way.
-  claim every at, tied in (old @season).expedition().loads {
+  claim every at, tied in before.loads {
     if @season.expedition().loads[at].is_aboard and not tied.is_aboard {
       @tells(:moved(tied.find, :landed))
     }
   }
 
-  claim if (old @season).expedition().ending is none
-      and rules.is_allowed((old @season).expedition(), action) {
-    every at, tied in (old @season).expedition().loads {
-      if rules.handled((old @season).expedition(), action, at, tied).spills() {
-        @tells(:moved(tied.find, :spilled))
-      }
+  claim every at, tied in before.loads {
+    if is_allowed and rules.handled(before, action, at, tied).spills() {
+      @tells(:moved(tied.find, :spilled))
     }
   }
 
-  before = copy @season.expedition()
-  events = @season.play(action) catch refusal {
+  events = @play_beat(action) catch refusal {
     @refusal = refusal.message
-    return []
+    return
   }
 
+  @announce(events)
+}
+
+// Plays one beat, and moves the bubbles, the diver's figure and the lamp along with it.
+fn App.play_beat(edit self, action: Action) -> List<Event> {
+  spec first = (old @season).expedition()
+  proved require @season.stage is :at_sea(_)
+
+  claim terminates
+  claim @season.takings == old @season.takings and @season.spent() == old @season.spent()
+  claim @season.stage is :at_sea(_)
+  claim succeeds == (first.ending is none and rules.is_allowed(first, action))
+
+  // This is all that `skip_ahead` needs to know of each of its beats.
+  claim if action is :wait and succeeds {
+    @season.stage is :at_sea(after)
+      and identical(after, first.after_waiting())
+      and rules.reports_all_surfacing(result, first.loads, after.loads)
+      and (rules.is_warned(first) or after.is_surfaced() or after.spare_air() >= 600)
+  }
+
+  before = copy @season.expedition()
+  events = @season.play(action)
   game = @season.expedition()
   @beats = @beats +% 1
   @bubbles = bubbles.after_beat(@bubbles, before, game, @beats)
   @faces_left = faces_left(game, before.diver) else @faces_left
   @sight.shine_from(game.ship, game.diver)
-  if not events.is_empty() or game.is_low_on_air() { @refusal = none }
-  if not events.is_empty() { @news = News { events, beat: @beats } }
   events
+}
+
+// Makes these events the news. With none, the earlier news stays.
+fn App.announce(edit self, take events: List<Event>) {
+  if events.is_empty() { return }
+  @news = News { events, beat: @beats }
+  @refusal = none  // It would be shown in the place of the news.
 }
 
 // The diver looks at a load that's in hand, and otherwise the way that the last stroke went.

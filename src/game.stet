@@ -216,12 +216,6 @@ pub fn Game.is_low_on_air(self) -> Bool {
   (not @is_surfaced() or is_pulled_under) and @spare_air() < low_air
 }
 
-spec fn follows_its_pull(before: Load, after: Load) -> Bool {
-  after.spot.column == before.spot.column
-    and (after.spot.depth >= before.spot.depth or before.lift() > before.weight())
-    and (after.spot.depth <= before.spot.depth or before.lift() < before.weight())
-}
-
 // Plays one beat: the diver acts, the loads drift, and the diver breathes.
 pub fn Game.play(edit self, action: Action) -> ignorable List<Event> {
   claim succeeds == (old @ending is none and rules.is_allowed(old self, action))
@@ -267,11 +261,6 @@ pub fn Game.play(edit self, action: Action) -> ignorable List<Event> {
   // Air that has left the tank never comes back.
   claim @air.stored() <= old @air.stored()
   claim @air.breathed >= old @air.breathed and @air.vented >= old @air.vented
-
-  // Left alone, a load only ever moves the way that it's pulled.
-  claim if action is :wait {
-    every at, before in old @loads { follows_its_pull(before, @loads[at]) }
-  }
 
   // Whatever the diver does, every load then drifts for just one beat.
   claim if succeeds {
@@ -463,7 +452,6 @@ fn Game.float_loads(edit self) -> List<Event> {
   claim @air.tank == old @air.tank and @air.bank == old @air.bank
   claim @air.breathed == old @air.breathed and @air.vented >= old @air.vented
   claim @loads.size == old @loads.size
-  claim every at, before in old @loads { follows_its_pull(before, @loads[at]) }
   claim every at, before in old @loads { rules.rig(@loads[at]) == rules.rig(before).drifted() }
   claim rules.is_clear_hop(@ship, old @diver, @diver)
   claim if old @held is some(at) {

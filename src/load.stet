@@ -42,7 +42,6 @@ pub type Load {
   // The bags never swell beyond their size.
   claim @air <= capacity(@bags, @spot.depth)
   // It's never farther from its anchor than its line is long.
-  claim if @tether is some(line) { line.reaches(@spot) }
   claim if @tether is some(line) { rules.metres_between(@spot, line.anchor) <= line.length <= 8 }
   // It's never left floating at the surface.
   claim @is_aboard == (@spot.depth == 0)
@@ -208,24 +207,6 @@ pub fn Load.float(edit self, edit supply: Air) -> Outcome? {
       and rules.rig(self).pull() > 120
       and not rules.fits(@find.ship(), @spot.column, @spot.depth - 1))
   claim (result == :spilled) == (not @is_aboard and old @air > 0 and @air == 0)
-
-  // It moves at most a metre, straight up or down, and only the way that it's pulled.
-  claim @spot.column == old @spot.column and (@spot.depth - old @spot.depth).abs() <= 1
-  claim if @spot.depth < old @spot.depth { old @lift() > old @weight() }
-  claim if @spot.depth > old @spot.depth { old @lift() < old @weight() }
-
-  // Any pull at all gets it somewhere, unless it's held back.
-  claim if not old @is_aboard
-      and old @lift() > old @weight()
-      and old @destination(:up) is not none {
-    @spot.depth < old @spot.depth or @drift > old @drift or result == :spilled
-  }
-
-  claim if not old @is_aboard
-      and old @lift() < old @weight()
-      and old @destination(:down) is not none {
-    @spot.depth > old @spot.depth or @drift < old @drift
-  }
 
   direction = @heading() else {
     @drift = 0

@@ -218,17 +218,37 @@ pub fn Game.is_low_on_air(self) -> Bool {
 
 // Plays one beat: the diver acts, the loads drift, and the diver breathes.
 pub fn Game.play(edit self, action: Action) -> ignorable List<Event> {
+  // ## What's refused
+
+  // An action is refused just when the rules say so, and then nothing changes.
   claim succeeds == (old @ending is none and rules.is_allowed(old self, action))
   claim if fails { identical(self, old self) }
-
-  // A beat that begins at the surface never blacks the diver out.
-  claim if old @diver.depth == 0 and old @ending is none { @ending != :blacked_out }
 
   // Heading back and letting go are never refused.
   claim if old @ending is none
       and (action is :head_back | :move(:up) or action is :grip and old @held is not none) {
     succeeds
   }
+
+  // ## Air
+
+  // Whatever the diver does, a beat takes just the breath of the depth at which it ends.
+  claim if succeeds {
+    rules.breathes(
+      old @air,
+      rules.puffed(old self, action),
+      @diver.depth,
+      @air,
+      @ending == :blacked_out,
+    )
+  }
+
+  // Air that has left the tank never comes back.
+  claim @air.stored() <= old @air.stored()
+  claim @air.breathed >= old @air.breathed and @air.vented >= old @air.vented
+
+  // A beat that begins at the surface never blacks the diver out.
+  claim if old @diver.depth == 0 and old @ending is none { @ending != :blacked_out }
 
   // A diver who heads back with enough air stays conscious, and surfaces or gets nearer with just
   // as much to spare.
@@ -244,23 +264,13 @@ pub fn Game.play(edit self, action: Action) -> ignorable List<Event> {
     succeeds and @ending != :blacked_out and @spare_air() >= if @is_surfaced() { 0 } else { 600 }
   }
 
-  // Whatever the diver does, a beat takes just the breath of the depth at which it ends.
-  claim if succeeds {
-    rules.breathes(
-      old @air,
-      rules.puffed(old self, action),
-      @diver.depth,
-      @air,
-      @ending == :blacked_out,
-    )
+  // ## The loads
+
+  // What's aboard stays aboard.
+  claim @loads.size == old @loads.size
+  claim every at, before in old @loads {
+    @loads[at].find == before.find and if before.is_aboard { @loads[at].is_aboard }
   }
-
-  // The wreck, the kit and the supply stay those that the diver sailed with.
-  claim @ship == old @ship and @kit == old @kit and @air.supply == old @air.supply
-
-  // Air that has left the tank never comes back.
-  claim @air.stored() <= old @air.stored()
-  claim @air.breathed >= old @air.breathed and @air.vented >= old @air.vented
 
   // Whatever the diver does, every load then drifts for just one beat.
   claim if succeeds {
@@ -271,9 +281,22 @@ pub fn Game.play(edit self, action: Action) -> ignorable List<Event> {
     }
   }
 
-  // Nothing passes through the wreck on its way.
-  claim rules.swims_clear(@ship, old @diver, @diver)
+  // No load passes through the wreck on its way.
   claim every at, before in old @loads { rules.floats_clear(@ship, before.spot, @loads[at].spot) }
+
+  // The events include a landing or a spill just when there is one.
+  claim if succeeds { rules.reports_landings(result, old @loads, @loads) }
+  claim if succeeds {
+    every at, before in old @loads {
+      result.has(:moved(before.find, :spilled))
+        == rules.handled(old self, action, at, before).spills()
+    }
+  }
+
+  // ## The diver
+
+  // The diver never passes through the wreck.
+  claim rules.swims_clear(@ship, old @diver, @diver)
 
   // A diver who has empty hands, or lets go, just swims. One who holds on moves only with the load.
   claim if succeeds {
@@ -285,22 +308,14 @@ pub fn Game.play(edit self, action: Action) -> ignorable List<Event> {
 
   claim if succeeds { @held == rules.still_in_hand(old self, action) }
   claim @dives == old @dives + if old @diver.depth == 0 and @diver.depth > 0 { 1 } else { 0 }
+
+  // ## The expedition
+
+  // The wreck, the kit and the supply stay those that the diver sailed with.
+  claim @ship == old @ship and @kit == old @kit and @air.supply == old @air.supply
+
+  // Short of a blackout, it ends just when the wreck is bare or the air is spent.
   claim if succeeds and @ending != :blacked_out { @ending == rules.peaceful_ending(self) }
-
-  // The events include a landing or a spill just when there is one.
-  claim if succeeds { rules.reports_landings(result, old @loads, @loads) }
-  claim if succeeds {
-    every at, before in old @loads {
-      result.has(:moved(before.find, :spilled))
-        == rules.handled(old self, action, at, before).spills()
-    }
-  }
-
-  // What's aboard stays aboard.
-  claim @loads.size == old @loads.size
-  claim every at, before in old @loads {
-    @loads[at].find == before.find and if before.is_aboard { @loads[at].is_aboard }
-  }
 
   if @ending is not none { fail Refusal.game_over }
 

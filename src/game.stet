@@ -30,29 +30,29 @@ pub type Task =
 pub type Action = move(Direction) | work(Task) | grip | head_back | wait
 
 // Why an action can't be done. A refused action takes no time.
-pub table Refusal | message: Str {
-  game_over       | "The expedition is over."
-  out_of_reach    | "There's no load within reach."
-  no_spare_bag    | "All of your bags are in use."
-  no_bag_tied     | "It has no bag. Tie one on first."
-  bags_full       | "Its bags are full. Tie on another to lift more."
-  bags_empty      | "There's no air to let out."
-  no_spare_lead   | "All of your lead is in use."
-  no_lead_owned   | "You have no lead."
-  no_lead_tied    | "It has no lead to take off."
-  no_spare_line   | "Both of your lines are in use."
-  short_of_lines  | "You have no line to spare."
-  no_anchor       | "There's nothing near enough to tie it to."
-  no_line_tied    | "It has no line to pay out."
-  line_all_out    | "That's the whole line."
-  line_taut       | "Its line is taut. Pay some out, or cast it off."
-  too_heavy       | "It's too heavy to nudge. Add air, take off lead, or let go."
-  too_buoyant     | "It's pulling too hard to nudge. Vent, add lead, or let go."
-  blocked         | "Something is in the way. Float it over, or sink it under."
-  no_air_to_dive  | "That would take you under, and there's no air to dive on."
-  under_water     | "You can't leave the wreck while under water. Surface first."
-  nothing_adrift  | "Nothing is drifting, so there's no wait to skip."
-  no_air_to_skip  | "You can't spare the air to skip ahead. You need it to swim back."
+pub table Refusal   | message: Str {
+  game_over         | "The expedition is over."
+  out_of_reach      | "There's no load within reach."
+  no_spare_bag      | "All of your bags are in use."
+  no_bag_tied       | "It has no bag. Tie one on first."
+  bags_full         | "Its bags are full. Tie on another to lift more."
+  bags_empty        | "There's no air to let out."
+  no_spare_lead     | "All of your lead is in use."
+  no_lead_owned     | "You have no lead."
+  no_lead_tied      | "It has no lead to take off."
+  both_lines_in_use | "Both of your lines are in use."
+  no_line_to_spare  | "You have no line to spare."
+  no_anchor         | "There's nothing near enough to tie it to."
+  no_line_tied      | "It has no line to pay out."
+  line_all_out      | "That's the whole line."
+  line_taut         | "Its line is taut. Pay some out, or cast it off."
+  too_heavy         | "It's too heavy to nudge. Add air, take off lead, or let go."
+  too_buoyant       | "It's pulling too hard to nudge. Vent, add lead, or let go."
+  blocked           | "Something is in the way. Float it over, or sink it under."
+  no_air_to_dive    | "That would take you under, and there's no air to dive on."
+  under_water       | "You can't leave the wreck while under water. Surface first."
+  nothing_adrift    | "Nothing is drifting, so there's no wait to skip."
+  no_air_to_skip    | "You can't spare the air to skip ahead. You need it to swim back."
 }
 
 pub type Event = moved(Find, Outcome) | slipped(Find)
@@ -433,10 +433,11 @@ fn Game.refusal(self, task: Task, target: Load) -> Refusal? {
     :add_lead if @kit.leads == 0 => :no_lead_owned
     :add_lead if @spare_leads() == 0 => :no_spare_lead
     :remove_lead if target.leads == 0 => :no_lead_tied
+    // The two mean the same, but "both" would be wrong for a diver who owns one line or none.
     :tie_or_cast_off if target.tether is none and @spare_lines() == 0 => if @kit.lines == 2 {
-      :no_spare_line
+      :both_lines_in_use
     } else {
-      :short_of_lines
+      :no_line_to_spare
     }
     :tie_or_cast_off if target.tether is none and tether.tie_off(@ship, target.spot) is none =>
       :no_anchor
@@ -561,8 +562,10 @@ fn Game.breathe(edit self) {
 // by itself, but a load that has some already may need only its line paid out or its lead taken
 // off.
 pub fn Game.may_still_rise(self, target: Load) -> Bool {
+  claim result == rules.has_a_chance(self, target)
+
   is_in_range = route.way_back(@ship, target.spot).air <= @air.stored()
-  target.heading() is not none or target.air > 0 and is_in_range
+  target.air > 0 and (target.heading() is not none or is_in_range)
 }
 
 fn Game.peaceful_ending(self) -> Ending? {
@@ -570,5 +573,8 @@ fn Game.peaceful_ending(self) -> Ending? {
 
   if @loads.all(each_load => each_load.is_aboard) { return :cleared }
   if not @is_surfaced() or @air.stored() >= load.puff { return none }
+
+  // Whatever is adrift comes to rest first, even a load that's sinking with no air.
+  if @loads.any(each_load => each_load.heading() is not none) { return none }
   if @loads.any(each_load => @may_still_rise(each_load)) { none } else { :air_spent }
 }

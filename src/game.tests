@@ -256,7 +256,7 @@ test "there are only two lines" {
   }
 
   game.diver = game.load_of(:idol).spot
-  expect game.play(:work(:tie_or_cast_off)) fails :no_spare_line
+  expect game.play(:work(:tie_or_cast_off)) fails :both_lines_in_use
 }
 
 test "a careful diver raises every find, first to last or last to first, with air to spare" {
@@ -523,7 +523,7 @@ test "a refusal doesn't speak of lead or lines that the diver hasn't got" {
   expect game.play(:work(:add_lead)) fails :no_lead_owned
   game.repeat(:work(:tie_or_cast_off), game.kit.lines)
   game.diver = game.load_of(:plate).spot
-  expect game.play(:work(:tie_or_cast_off)) fails :short_of_lines
+  expect game.play(:work(:tie_or_cast_off)) fails :no_line_to_spare
 }
 
 test "the tank is filled from the air that the boat sails with" {

@@ -10,9 +10,10 @@ import ./wreck { Direction, Ship }
 
 pub const bag_lift = load.bag_size / air.litre
 
+// The first two show on the same air, and differ in whether any find still has a chance.
 pub table Hint | words: Text {
-  last_air     | "The air is all but gone. A find may still come up, or q sails for home."
-  no_air       | "The air is all but gone, and q sails for home."
+  last_chance  | "The air is all but gone. A find may still come up, or q sails for home."
+  no_chance    | "The air is all but gone, and q sails for home."
   dive         | "Dive! The ship's bell lies on the deck below. Press ? for help."
   find_a_load  | "Swim up beside a find to work on it."
   first_bag    | "Press b to tie on a bag, and g to hold on."
@@ -38,15 +39,15 @@ spec fn can_follow(game: Game, advice: Hint) -> Bool {
     :vent => rules.is_allowed(game, :work(:deflate))
     :pay_out => rules.is_allowed(game, :work(:pay_out))
     :nudge => rules.can_nudge_once_held(game)
-    :last_air | :no_air | :out_of_bags => true
+    :last_chance | :no_chance | :out_of_bags => true
   }
 }
 
 // True if what a hint says of the finds, and of what its keys would do, is so.
 spec fn is_true(game: Game, advice: Hint) -> Bool {
   match advice {
-    :last_air => any tied in game.loads { rules.has_a_chance(game, tied) }
-    :no_air => every tied in game.loads { not rules.has_a_chance(game, tied) }
+    :last_chance => any tied in game.loads { rules.has_a_chance(game, tied) }
+    :no_chance => every tied in game.loads { not rules.has_a_chance(game, tied) }
     :dive => any tied in game.loads {
       tied.find == :bell
         and tied.spot.column == 16
@@ -71,7 +72,7 @@ spec fn is_true_of(game: Game, at: Size, target: rules.Rig, advice: Hint) -> Boo
     :add_puffs => target.pull() <= 0 and pull_when_full > 0
     :pay_out => target.pull() > 0 and not target.line_reaches(target.column, target.depth - 1)
     :nudge => target.pull() > 0
-    :last_air | :no_air | :dive | :find_a_load => false
+    :last_chance | :no_chance | :dive | :find_a_load => false
   }
 }
 
@@ -83,15 +84,14 @@ pub fn hint(game: Game) -> Hint? {
   claim if result is some(advice) { is_true(game, advice) }
 
   // The hints for a first lift belong to the first wreck alone.
-  claim if game.ship != :marigold { result is none | some(:last_air | :no_air) }
+  claim if game.ship != :marigold { result is none | some(:last_chance | :no_chance) }
 
   // A diver who surfaces with less than a puff stored is told so, whatever is aboard.
-  claim (result is some(:last_air | :no_air))
+  claim (result is some(:last_chance | :no_chance))
     == (game.diver.depth == 0 and game.air.tank + game.air.bank < 200)
 
   if game.is_surfaced() and game.air.stored() < load.puff {
-    has_hope = game.loads.any(tied => tied.air > 0 and game.may_still_rise(tied))
-    return if has_hope { :last_air } else { :no_air }
+    return if game.loads.any(tied => game.may_still_rise(tied)) { :last_chance } else { :no_chance }
   }
 
   if game.ship != :marigold or game.gold_aboard() > 0 { return none }

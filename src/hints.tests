@@ -99,13 +99,13 @@ test "the hints on swollen bags and on nudging are general advice" {
 
 // ## The last of the air
 
-const last_air = "The air is all but gone. A find may still come up, or q sails for home."
+const last_chance = "The air is all but gone. A find may still come up, or q sails for home."
 
 test "at the surface with less than a puff, the screen says why the expedition goes on" {
   var player = Player.with_no_air()
-  expect player.screen().lines().has(last_air)
-  expect hint_after(after_wasting(391)) == last_air
-  expect hint_after(after_wasting(390)) != last_air
+  expect player.screen().lines().has(last_chance)
+  expect hint_after(after_wasting(391)) == last_chance
+  expect hint_after(after_wasting(390)) != last_chance
 }
 
 test "the air is called all but gone with gold aboard too" {
@@ -117,7 +117,7 @@ test "the air is called all but gone with gold aboard too" {
 
   // No time has passed, so the chest's landing is still news.
   expect player.screen().contains("aboard: 200 gold!")
-  expect player.look_away(8).lines().has(last_air) and player.game().ending is none
+  expect player.look_away(8).lines().has(last_chance) and player.game().ending is none
 }
 
 test "the line about the last air shows on a later wreck too" {
@@ -127,7 +127,7 @@ test "the line about the last air shows on a later wreck too" {
   while player.game().diver.depth > 7 { player.play_undrawn(".") }
   player.play_undrawn("t" + "h".repeat(7))
   while player.game().air.stored() >= 200 { player.play_undrawn("sw") }
-  expect player.look_away(8).lines().has(last_air)
+  expect player.look_away(8).lines().has(last_chance)
 }
 
 test "with no air in any bag, no find is said to be able to come up" {

@@ -6,7 +6,7 @@ import ./air { in_litres }
 import ./app { App }
 import ./game { Game }
 import ./harbour { Stores }
-import ./load { Load }
+import ./load { Load, in_kilograms }
 import ./route
 import ./wreck { Direction }
 
@@ -89,9 +89,9 @@ fn balance(target: Load) -> List<Run> {
     dim("  weighs "),
     plain("{target.weight() / load.kilogram}"),
     dim("  lift "),
-    plain(in_litres(target.lift())),
-    dim("/{target.bags * load.bag_size / air.litre} kg  "),
-    bold("{sign}{in_litres(target.pull().abs())} {state}", color),
+    plain(in_kilograms(target.lift())),
+    dim("/{target.bags * load.kilograms_per_bag} kg  "),
+    bold("{sign}{in_kilograms(target.pull().abs())} {state}", color),
     dim(if target.tether is some(line) { "  line {line.length} m" } else { "" }),
   ]
 }

@@ -1,14 +1,11 @@
 // The advice that walks a player through the first lift, and explains the last of the air.
 must not panic
 
-import ./air
 import ./finds { Find }
 import ./game { Action, Game }
 import ./load { Load }
 import ./rules
 import ./wreck { Direction, Ship }
-
-pub const bag_lift = load.bag_size / air.litre
 
 // The first two show on the same air, and differ in whether any find still has a chance.
 pub table Hint | words: Text {
@@ -18,7 +15,7 @@ pub table Hint | words: Text {
   find_a_load  | "Swim up beside a find to work on it."
   first_bag    | "Press b to tie on a bag, and g to hold on."
   just_a_bag   | "Press b to tie on a bag."
-  another_bag  | "A bag lifts {bag_lift} kg at most, so tie on another with b."
+  another_bag  | "A bag lifts {load.kilograms_per_bag} kg at most, so tie on another with b."
   out_of_bags  | "It needs more lift, but you have no bag to spare."
   add_lead     | "Swollen, its bags would lift too hard. Add lead with l, or be ready to vent."
   add_puffs    | "Add puffs with space until it's just lighter than water."

@@ -5,6 +5,7 @@ import ./openings {
 }
 import ./player { Player, screen_after }
 import ./presses { Presses, playing_keys }
+import ./air
 
 // Of the screen's 24 rows, the last two list the keys, and the hint is just above them.
 const hint_row = 24 - 3

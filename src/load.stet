@@ -13,6 +13,9 @@ pub const kilogram = 10
 pub const bag_size = 50 * air.litre
 pub const puff = 20 * air.litre
 
+// What a full bag lifts, as the player is told it.
+pub const kilograms_per_bag = bag_size / kilogram
+
 pub const lead_weight = 10 * kilogram
 
 // A load that's within this of weightless moves gently.
@@ -52,6 +55,9 @@ pub Load is Bytes
 pub fn Load.new(find: Find) -> Load {
   Load { find, spot: Spot { column: find.column, depth: find.depth } }
 }
+
+// Writes a weight or a lift exactly.
+pub fn in_kilograms(tenths: Size) -> Text { "{tenths / kilogram}.{tenths % kilogram}" }
 
 // Boyle's law: the room that this much air takes up at a depth, rounded down.
 pub fn volume(amount: Amount, depth: Depth) -> Int {

@@ -7,7 +7,7 @@ import ./app { App }
 import ./finds
 import ./game { Ending, Event, Game }
 import ./harbour
-import ./hints { bag_lift }
+import ./hints
 import ./kit { Kit }
 import ./load
 import ./season { Season }
@@ -51,7 +51,7 @@ pub const help = """
   Float each wreck's eight finds to the surface (m lists them). One tank feeds
   your lungs and your bags, and the boat tops it up whenever you surface, for
   as long as its air lasts. Keep more in it than it takes to swim back.
-  Bags     Each lifts up to {bag_lift} kg. Air swells as it rises, so a rising load
+  Bags     Each lifts up to {load.kilograms_per_bag} kg. Air swells as it rises, so a rising load
            speeds up. What a full bag can't hold overflows.
   Nudging  Grip a load that's within {gentle_kilograms} kg of weightless, and push it left or
            right. Only air and lead move it up or down.

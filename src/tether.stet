@@ -2,7 +2,8 @@
 import ./rules
 import ./wreck { Ship, Spot }
 
-// In metres. Only the wreck's highest points are this near the surface.
+// The longest that a line can be paid out, in metres. So it lets a load up to the surface only if
+// it's tied to one of a wreck's highest points.
 pub const max_length = 8
 
 // How far from a load the diver can find something to tie it to.

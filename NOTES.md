@@ -56,7 +56,7 @@
 - `m` lists the wreck's finds, with the depths at which they started, even those that are still in the dark. `m`, `q` or Esc closes the list. It works once the expedition is over, when `?` doesn't, and it does nothing in port.
 - `q` asks first while diving and in port, and quits at once when an expedition or the season is over. `n` or Esc closes any question.
 - Under water, `r` in the question about quitting is refused, and the question stays open. That reason shows only in the question, and goes when it's closed.
-- The question about a new season shows below the account. No key but `y`, `n` and Esc does anything there, not even `q`.
+- The question about a new season shows below the account. No key but `y`, `n`, Esc and Ctrl-C does anything there, not even `q`.
 
 ### The season
 - The air is spent when the diver is at the surface with less than a puff stored and nothing left to land: no load is adrift, and none with air in its bags is within a one-way swim on that air.
